@@ -1,0 +1,40 @@
+const low: i32 = -2_147_483_648
+const high: i32 = 2_147_483_647
+
+fn at(x: i32, y: i32) -> Point { Point { x, y } }
+
+fn segment(x1: i32, y1: i32, x2: i32, y2: i32) -> Segment {
+  Segment { from: at(x1, y1), to: at(x2, y2) }
+}
+
+test "sides are exact across the whole range" {
+  diagonal = segment(low, low, high, high - 1)
+  expect diagonal.side_of(at(high - 1, high - 2)) == :below
+  expect diagonal.side_of(at(low + 1, low + 1)) == :above
+  expect diagonal.side_of(at(high, high - 1)) == :on
+  expect diagonal.side_of(at(low, high)) == :above and diagonal.side_of(at(high, low)) == :below
+}
+
+test "a point on a line is nudged east, and then north" {
+  origin = at(0, 0)
+  expect segment(-1, 0, 1, 0).is_under_nudged(origin)
+  expect segment(-1, 1, 1, -1).is_under_nudged(origin)
+  expect not segment(-1, -1, 1, 1).is_under_nudged(origin)
+  expect not segment(0, -1, 0, 1).is_under_nudged(origin)
+  expect not segment(low, 0, high, 1).is_under_nudged(at(low, 0))
+}
+
+test "segments that only touch don't cross" {
+  base = segment(0, 0, 4, 0)
+  expect base.crosses(segment(2, -1, 2, 1)) and base.crosses(segment(0, 1, 4, -1))
+  for other in [
+    base,
+    segment(2, 0, 6, 0),
+    segment(2, 0, 2, 3),
+    segment(4, 0, 5, 5),
+    segment(4, -1, 4, 1),
+    segment(5, -1, 5, 1),
+  ] {
+    expect not base.crosses(other) and not other.crosses(base)
+  }
+}
