@@ -1,0 +1,33 @@
+// Why a set of polygons was refused.
+
+import ./geometry { Point }
+
+pub table Fault     | complaint: Str {
+  too_few_corners   | "has fewer than three corners"
+  not_simple        | "crosses or touches itself"
+  edges_cross       | "have edges that cross"
+  interiors_overlap | "overlap"
+}
+
+// `polygons` has the positions of the one or two that are at fault, in ascending order. `near` is
+// within a unit of the trouble on each axis, and is none only if there's no corner to point to.
+pub data Refusal { fault: Fault, polygons: List<Size>, near: Point? }
+
+Refusal is Shown {
+  fn text(self) -> Text {
+    noun = if @polygons.size == 1 { "polygon" } else { "polygons" }
+    positions = @polygons.map(polygon => "{polygon}").join(" and ")
+    place = if @near is some(point) { " near ({point.x}, {point.y})" } else { "" }
+    "{noun} {positions} {@fault.complaint}{place}"
+  }
+}
+
+pub fn not_simple(polygon: Size, near: Point) -> Refusal {
+  Refusal { fault: :not_simple, polygons: [polygon], near }
+}
+
+// Blames two polygons for a fault, unless they're the same one, which then isn't simple.
+pub fn between(a: Size, b: Size, fault: Fault, near: Point) -> Refusal {
+  if a == b { return not_simple(a, near) }
+  Refusal { fault, polygons: [min(a, b), max(a, b)], near }
+}
