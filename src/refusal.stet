@@ -9,8 +9,9 @@ pub table Fault     | complaint: Str {
   interiors_overlap | "overlap"
 }
 
-// `polygons` has the positions of the one or two that are at fault, in ascending order. `near` is
-// within a unit of the trouble on each axis, and is none only if there's no corner to point to.
+// `polygons` has the positions of the one or two that are at fault, in ascending order. `near` is a
+// corner at which the fault shows, or a crossing rounded to whole numbers. An empty ring has
+// neither.
 pub data Refusal { fault: Fault, polygons: List<Size>, near: Point? }
 
 Refusal is Shown {

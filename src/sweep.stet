@@ -1,0 +1,188 @@
+// Checks that polygons fit together, and turns their edges into borders that meet only at their
+// ends. An edge is cut wherever a corner touches it, and edges that then coincide become one
+// border.
+//
+// A line sweeps from west to east, and stops at each corner. It keeps the borders that it's over in
+// order, so it knows who owns each gap between them, and finds the first crossing by comparing only
+// borders that become adjacent (Shamos and Hoey). What it finds doesn't depend on random numbers.
+
+import random
+import ./geometry { Point, Segment, turn }
+import ./refusal { Refusal }
+import ./ring { Ring }
+import ./sequence { Sequence }
+import ./subdivision { Border, Subdivision }
+
+data Corner { at: Point, previous: Point, next: Point, ring: Size }
+
+// The part of a ring's edge that's still ahead of the sweep line. Going up across it, we enter its
+// polygon if it's a floor, and otherwise leave it.
+data Edge { end: Point, ring: Size, polygon: Size, is_floor: Bool }
+
+// A border that has started, at the vertex `start`, and not yet ended. It's the ceiling of one
+// polygon, the floor of another, or both. Its segment goes as far as the nearer of their ends.
+data Strand { segment: Segment, start: Size, ceiling: Edge?, floor: Edge? }
+
+type Sweep {
+  rings: [Ring],
+  plane: Subdivision,
+  line: Sequence<Strand>,    // From the lowest strand to the highest.
+  last_vertex: List<Size?>,  // By ring, where the sweep last met it.
+}
+
+// The random numbers only keep the sweep line's tree balanced.
+pub fn subdivide(polygon_count: Size, rings: [Ring], edit rng: random.Rng) -> Subdivision
+    fails Refusal {
+  var sweep = Sweep {
+    rings,
+    plane: Subdivision { polygon_count, vertices: [], borders: [] },
+    line: Sequence.new(),
+    last_vertex: List<Size?>.filled(rings.size, none),
+  }
+
+  all_corners = sorted_corners(rings)
+  for corners in all_corners.chunks_by(corner => corner.at) { sweep.pass(corners, edit rng) }
+  sweep.plane
+}
+
+fn sorted_corners(rings: [Ring]) -> List<Corner> {
+  var corners = List<Corner>()
+  for number, each_ring in rings {
+    for index, at in each_ring.corners {
+      (previous, next) = ring.neighbours(each_ring.corners, index)
+      corners.push(Corner { at, previous, next, ring: number })
+    }
+  }
+
+  corners.sort_with((a, b) => a.at < b.at)
+  corners
+}
+
+// Moves the line past one vertex, given all the corners that are there.
+fn Sweep.pass(edit self, corners: [Corner], edit rng: random.Rng) fails Refusal {
+  point = corners[0].at
+  var arriving = @line.split_off(strand => strand.segment.side_of(point) == :above)
+  higher = arriving.split_off(strand => strand.segment.side_of(point) == :on)
+
+  vertex = @plane.vertices.size
+  @plane.vertices.push(point)
+  var edges = @end_strands(arriving, vertex)
+  for edge in edges { @meet(edge.ring, vertex) }
+  for corner in corners {
+    @meet(corner.ring, vertex)
+    polygon = @rings[corner.ring].polygon
+    for (end, is_floor) in [(corner.previous, false), (corner.next, true)] {
+      if point < end {
+        edges.push(Edge { end, ring: corner.ring, polygon, is_floor })
+      }
+    }
+  }
+
+  edges.sort_with((a, b) => is_reached_first(point, a, b))
+  var beneath = @line.last()
+  check_owners(point, beneath?.floor?.polygon, edges)
+  for strand in start_strands(point, vertex, edges) {
+    check_apart(beneath, strand)
+    @line.push(strand, edit rng)
+    beneath = strand
+  }
+
+  check_apart(beneath, higher.first())
+  @line.append(higher)
+}
+
+// Records the borders that end at a vertex, and returns those of their edges that carry on.
+fn Sweep.end_strands(edit self, strands: Sequence<Strand>, vertex: Size) -> List<Edge> {
+  point = @plane.vertices[vertex]
+  var edges = List<Edge>()
+  strands.each(strand => {
+    @plane.borders.push(Border { from: strand.start, to: vertex, above: strand.floor?.polygon })
+    for side in [strand.ceiling, strand.floor] {
+      if side is some(edge) and edge.end != point { edges.push(edge) }
+    }
+  })
+
+  edges
+}
+
+// A simple ring goes through a vertex at most once, whether at a corner or along an edge.
+fn Sweep.meet(edit self, ring_number: Size, vertex: Size) fails Refusal {
+  if @last_vertex[ring_number] == vertex {
+    fail refusal.not_simple(@rings[ring_number].polygon, @plane.vertices[vertex])
+  }
+
+  @last_vertex[ring_number] = vertex
+}
+
+// Orders the edges that leave a point from the lowest to the highest. Where some coincide, we leave
+// one polygon before we enter the next.
+fn is_reached_first(point: Point, a: Edge, b: Edge) -> Bool {
+  area = turn(point, a.end, b.end)
+  area > 0 or (area == 0 and not a.is_floor and b.is_floor)
+}
+
+// Goes up across the edges that leave a point, starting in the gap that `lowest_owner` has. We must
+// leave only the polygon that we're in, and enter one only from unowned ground.
+fn check_owners(point: Point, lowest_owner: Size?, edges: [Edge]) fails Refusal {
+  var owner = lowest_owner
+  for edge in edges {
+    if edge.is_floor {
+      if owner is some(other) {
+        fail refusal.between(other, edge.polygon, :interiors_overlap, point)
+      }
+
+      owner = edge.polygon
+    } else {
+      if owner != edge.polygon { fail refusal.not_simple(edge.polygon, point) }
+      owner = none
+    }
+  }
+}
+
+// Makes a strand for each direction in which edges leave a vertex. Their owners have been checked,
+// so edges that coincide are a ceiling and then a floor.
+fn start_strands(point: Point, vertex: Size, edges: [Edge]) -> List<Strand> {
+  var strands = List<Strand>()
+  for edge in edges {
+    if edit strands.last() is some(shared) and shared.segment.side_of(edge.end) == :on {
+      shared.floor = edge
+      if edge.end < shared.segment.to { shared.segment = Segment { from: point, to: edge.end } }
+    } else {
+      strands.push(Strand {
+        segment: Segment { from: point, to: edge.end },
+        start: vertex,
+        ceiling: if edge.is_floor { none } else { edge },
+        floor: if edge.is_floor { edge } else { none },
+      })
+    }
+  }
+
+  strands
+}
+
+// Refuses two strands that have just become adjacent, if they're going to cross.
+fn check_apart(lower: Strand?, upper: Strand?) fails Refusal {
+  if lower is some(a) and upper is some(b) and a.segment.crosses(b.segment) {
+    fail refusal.between(
+      a.polygon(),
+      b.polygon(),
+      :edges_cross,
+      near_crossing(a.segment, b.segment),
+    )
+  }
+}
+
+// Returns a polygon that has an edge along this strand.
+fn Strand.polygon(self) -> Size {
+  (@floor else @ceiling else panic("a strand has an edge")).polygon
+}
+
+// Returns the point where two segments cross, rounded towards the start of the first.
+fn near_crossing(a: Segment, b: Segment) -> Point {
+  part = turn(b.from, b.to, a.from)
+  whole = part - turn(b.from, b.to, a.to)
+  Point {
+    x: i32(a.from.x + (i128(a.to.x) - a.from.x) * part / whole),
+    y: i32(a.from.y + (i128(a.to.y) - a.from.y) * part / whole),
+  }
+}
