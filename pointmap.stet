@@ -1,7 +1,60 @@
-// Finds which of a fixed set of labelled polygons contains a point.
+// Finds which of a fixed set of labelled polygons contains a point, in expected logarithmic time.
+//
+// A point on a border counts as nudged east by a tiny amount, and north by a far tinier one, so it
+// has at most one owner. Here x grows to the east and y to the north.
 
 pub module
 
+import random
 import ./src/geometry
+import ./src/refusal
+import ./src/ring { Ring }
+import ./src/search { Search }
+import ./src/sweep
+import ./src/trapezoids
 
+// Has the fields x and y, each an i32. All the geometry is exact over that whole range.
 pub type Point = geometry.Point
+
+// Says why polygons were refused. It has a `fault`, the positions of the `polygons` that are to
+// blame, and a point that's `near` the trouble.
+pub type Refusal = refusal.Refusal
+pub type Fault = refusal.Fault
+
+// The outline lists the corners in order, either way round. It mustn't cross or touch itself.
+pub data Polygon<Label: Owned> { label: Label, outline: List<Point> }
+
+pub type PointMap<Label: Owned> { labels: List<Label>, search: Search }
+  claim @labels.size == @search.polygon_count
+
+// Builds a map, in expected n log n time for n corners. Polygons may touch in any way, but mustn't
+// overlap. The random numbers affect only the map's speed and size, and never an answer or a
+// refusal.
+pub fn PointMap.new(take polygons: List<Polygon<Label>>, edit rng: random.Rng) -> PointMap<Label>
+    fails Refusal {
+  var rings = List<Ring>()
+  for position, polygon in polygons { rings.push(Ring.outline(position, polygon.outline)) }
+
+  plane = sweep.subdivide(polygons.size, rings, edit rng)
+  search = trapezoids.build(plane, edit rng)
+
+  var labels = List<Label>()
+  for polygon in take polygons { labels.push(take polygon.label) }
+  PointMap { labels, search }
+}
+
+// Returns the label of the polygon that contains a point, or none if no polygon does.
+pub fn PointMap.label_at(self, point: Point) -> read Label? {
+  claim terminates
+  claim never panics
+
+  @labels[try @position_at(point)]
+}
+
+// Like label_at, but returns the polygon's position in the list that the map was built from.
+pub fn PointMap.position_at(self, point: Point) -> Size? {
+  claim terminates
+  claim never panics
+
+  @search.find(point)
+}

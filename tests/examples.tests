@@ -1,0 +1,78 @@
+import pointmap { Point, PointMap, Polygon, Refusal }
+import random
+import ./shapes { at, box, high, low, map_of, numbered, points }
+
+test "an empty map finds nothing" { expect map_of([]).label_at(at(0, 0)) is none }
+
+test "a box owns its west and south sides, and only its south-west corner" (seed: u64) {
+  map = map_of(numbered([box(0, 0, 4, 4)]), seed)
+  for x in -1..=5 {
+    for y in -1..=5 {
+      expect (map.label_at(at(x, y)) == 0) == (0 <= x < 4 and 0 <= y < 4)
+    }
+  }
+}
+
+test "where four boxes meet, the north-east one owns the corner" (seed: u64) {
+  map = map_of(
+    numbered([box(-2, -2, 0, 0), box(0, -2, 2, 0), box(-2, 0, 0, 2), box(0, 0, 2, 2)]),
+    seed,
+  )
+  expect map.label_at(at(0, 0)) == 3
+  expect map.label_at(at(0, -1)) == 1 and map.label_at(at(-1, 0)) == 2
+}
+
+test "a sloping border belongs to the polygon east of it" (seed: u64) {
+  west = points([(0, 0), (4, 4), (0, 8)])
+  east = points([(0, 0), (8, 4), (0, 8), (4, 4)])
+  map = map_of(numbered([west, east]), seed)
+  expect map.label_at(at(2, 2)) == 1 and map.label_at(at(2, 6)) == 1 and map.label_at(at(4, 4)) == 1
+  expect map.label_at(at(3, 4)) == 0
+}
+
+test "a sliver across the whole range is found exactly" (seed: u64) {
+  south = points([(low, low), (high, low), (high, high - 1)])
+  sliver = points([(low, low), (high, high - 1), (high, high)])
+  north = points([(low, low), (high, high), (low, high)])
+  map = map_of(numbered([south, sliver, north]), seed)
+  for x in [low + 1, -1, 0, high - 1] {
+    expect map.label_at(at(x, x - 1)) == 0
+    expect map.label_at(at(x, x)) == 1
+    expect map.label_at(at(x, x + 1)) == if x + 1 < high { some(2) } else { none }
+  }
+
+  expect map.label_at(at(low, low)) == 0 and map.label_at(at(high, 0)) is none
+}
+
+test "a crossing of the longest edges is placed exactly" {
+  bow_tie = points([(low, low), (high, high), (high, low), (low, high)])
+  expect map_of(numbered([bow_tie])) fails Refusal { fault: :not_simple, polygons: [0], .. }
+
+  rising = points([(low, low), (high, high), (high, low)])
+  falling = points([(low, high), (high, low), (high, high)])
+  expect map_of(numbered([rising, falling])) fails Refusal {
+    fault: :edges_cross,
+    polygons: [0, 1],
+    near: some(Point { x: -1, y: -1 }),
+  }
+}
+
+test "polygons may share a label, and their positions tell them apart" {
+  var rng = random.new(1)
+  islands =
+    [box(0, 0, 1, 1), box(5, 5, 6, 6)].map(outline => Polygon<Text> { label: "Isles", outline })
+  map = PointMap<Text>.new(islands, edit rng)
+  expect map.label_at(at(0, 0)) == "Isles" and map.label_at(at(5, 5)) == "Isles"
+  expect map.position_at(at(0, 0)) == 0 and map.position_at(at(5, 5)) == 1
+}
+
+unique type Deed { number: Int }
+
+test "a label needn't be copied, compared or printed" {
+  var rng = random.new(1)
+  map = PointMap<Deed>.new(
+    [Polygon { label: Deed { number: 7 }, outline: box(0, 0, 2, 2) }],
+    edit rng,
+  )
+  expect map.label_at(at(1, 1))?.number == 7
+}

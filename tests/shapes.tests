@@ -1,0 +1,25 @@
+// Helpers that make polygons for the tests.
+
+import pointmap { Point, PointMap, Polygon }
+import random
+
+pub const low = -2_147_483_648
+pub const high = 2_147_483_647
+
+pub fn at(x: Int, y: Int) -> Point { Point { x: i32(x), y: i32(y) } }
+
+pub fn points(pairs: [(Int, Int)]) -> List<Point> { pairs.map(((x, y)) => at(x, y)) }
+
+pub fn box(left: Int, bottom: Int, right: Int, top: Int) -> List<Point> {
+  points([(left, bottom), (right, bottom), (right, top), (left, top)])
+}
+
+// Labels each outline with its position.
+pub fn numbered(outlines: [List<Point>]) -> List<Polygon<Int>> {
+  List.filled_by(outlines.size, label => Polygon<Int> { label, outline: outlines[label] })
+}
+
+pub fn map_of(polygons: [Polygon<Int>], seed: u64 = 1) -> PointMap<Int> {
+  var rng = random.new(seed)
+  PointMap<Int>.new(copy polygons, edit rng)
+}
