@@ -1,0 +1,128 @@
+// Compares the package with the model, on a grid so small that shared edges, corners that touch
+// edges, and points in line are all common.
+
+import pointmap { Point, Polygon, Refusal }
+import random
+import ./model { extent, spacing }
+import ./shapes { at, box, high, low, map_of }
+
+// Returns a box, or a few corners that may well not make a simple ring.
+fn random_ring(edit rng: random.Rng) -> List<Point> {
+  size = rng.between(1, extent / spacing)
+  left = rng.between(0, extent / spacing - size)
+  bottom = rng.between(0, extent / spacing - size)
+  corners = List.filled_by(
+    if rng.chance(0.5) { 3 } else { rng.between(3, 7) },
+    _ => at((left + rng.between(0, size)) * spacing, (bottom + rng.between(0, size)) * spacing),
+  )
+
+  if rng.chance(0.3) {
+    box(corners[0].x, corners[0].y, corners[1].x, corners[1].y)
+  } else {
+    corners
+  }
+}
+
+fn random_polygon(label: Int, edit rng: random.Rng) -> Polygon<Int> {
+  Polygon { label, outline: random_ring(edit rng) }
+}
+
+fn fits(polygons: [Polygon<Int>], added: Polygon<Int>) -> Bool {
+  model.is_valid(added) and not polygons.any(other => model.clash(other, added))
+}
+
+// Keeps each random polygon that the model says fits.
+fn random_layout(edit rng: random.Rng) -> List<Polygon<Int>> {
+  var polygons = List<Polygon<Int>>()
+  for _ in 0..rng.below(120) {
+    polygon = random_polygon(polygons.size, edit rng)
+    if fits(polygons, polygon) { polygons.push(polygon) }
+  }
+
+  polygons
+}
+
+fn refusal_of(polygons: [Polygon<Int>], seed: u64) -> Refusal? {
+  _ = map_of(polygons, seed) catch refusal { return refusal }
+  none
+}
+
+fn is_deserved(refusal: Refusal, polygons: [Polygon<Int>]) -> Bool {
+  blamed = refusal.polygons.map(position => polygons[position])
+  match blamed {
+    [one] => match refusal.fault {
+      :too_few_corners => model.has_too_few_corners(one)
+      :not_simple => not model.has_simple_rings(one)
+      else => false
+    }
+    [a, b] if a.label < b.label => match refusal.fault {
+      :edges_cross => model.edges_cross(a, b)
+      :interiors_overlap => model.clash(a, b)
+      else => false
+    }
+    else => false
+  }
+}
+
+test "every point has the model's owner, whatever the shuffle" (seed: u64) {
+  var rng = random.new(seed)
+  polygons = random_layout(edit rng)
+  maps = List.filled_by(3, _ => map_of(polygons, rng.next()))
+  for x in -1..=extent + 1 {
+    for y in -1..=extent + 1 {
+      expected = model.owner(polygons, at(x, y))
+      for map in maps { expect map.label_at(at(x, y)) == expected }
+    }
+  }
+}
+
+// Spreads the grid over the whole coordinate range, upside down.
+fn stretched(point: Point) -> Point {
+  step = (high - low) / extent
+  at(low + point.x * step, high - point.y * step)
+}
+
+test "so do points on and beside borders that span the coordinate range" (seed: u64) {
+  var rng = random.new(seed)
+  polygons = random_layout(edit rng)
+    .map(polygon => Polygon { ..polygon, outline: polygon.outline.map(stretched) })
+  map = map_of(polygons, seed)
+  for _ in 0..300 {
+    centre = stretched(at(rng.between(0, extent), rng.between(0, extent)))
+    point = at(
+      (centre.x + rng.between(-1, 1)).clamp(low, high),
+      (centre.y + rng.between(-1, 1)).clamp(low, high),
+    )
+
+    expect map.label_at(point) == model.owner(polygons, point)
+  }
+}
+
+test "one more polygon is refused just when it doesn't fit, and is to blame" (seed: u64) {
+  var rng = random.new(seed)
+  layout = random_layout(edit rng)
+  for _ in 0..20 {
+    added = random_polygon(layout.size, edit rng)
+    polygons = layout + [added]
+    outcome = refusal_of(polygons, rng.next())
+    expect (outcome is none) == fits(layout, added)
+    if outcome is some(refusal) {
+      expect is_deserved(refusal, polygons) and refusal.polygons.has(added.label)
+    }
+  }
+}
+
+test "among many faults, a real one is named, and the shuffle doesn't change which" (seed: u64) {
+  var rng = random.new(seed)
+  var polygons = List<Polygon<Int>>(), is_sound = true
+  while polygons.size < 8 {
+    added = random_polygon(polygons.size, edit rng)
+    if model.has_too_few_corners(added) { continue }  // That would hide every other fault.
+    is_sound = is_sound and fits(polygons, added)
+    polygons.push(added)
+
+    outcome = refusal_of(polygons, rng.next())
+    expect (outcome is none) == is_sound and outcome == refusal_of(polygons, rng.next())
+    if outcome is some(refusal) { expect is_deserved(refusal, polygons) }
+  }
+}

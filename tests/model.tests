@@ -1,0 +1,100 @@
+// A slow, plain version of the rules, which tests the polygons one by one. It calls nothing in the
+// package.
+
+import pointmap { Point, Polygon }
+
+type Edge = (Point, Point)
+
+fn edges(corners: [Point]) -> List<Edge> {
+  List.filled_by(corners.size, i => (corners[i], corners[(i + 1) % corners.size]))
+}
+
+// Counts the edges that a ray to the east meets. The ray starts just east of the point, and runs
+// just north of it.
+fn encloses(corners: [Point], point: Point) -> Bool {
+  var is_inside = false
+  for i, a in corners {
+    b = corners[(i + 1) % corners.size]
+    (bottom, top) = if a.y < b.y { (a, b) } else { (b, a) }
+    if not bottom.y <= point.y < top.y { continue }
+
+    // These are the two x values at the ray's height, each multiplied by the edge's height.
+    edge_x = i128(bottom.x) * (i128(top.y) - point.y) + i128(top.x) * (i128(point.y) - bottom.y)
+    point_x = i128(point.x) * (i128(top.y) - bottom.y)
+    if edge_x > point_x { is_inside = not is_inside }
+  }
+
+  is_inside
+}
+
+pub fn contains(polygon: Polygon<Int>, point: Point) -> Bool { encloses(polygon.outline, point) }
+
+pub fn owner(polygons: [Polygon<Int>], point: Point) -> Int? {
+  owners =
+    polygons.filter_map(polygon => if contains(polygon, point) { polygon.label } else { none })
+  expect owners.size <= 1
+  owners.first()
+}
+
+// The rest is only for small polygons, whose coordinates are multiples of `spacing` from 0 to
+// `extent`. If no edges cross, every face then has a point with whole coordinates inside it, since
+// it holds a triangle of grid points, and so that triangle's centroid.
+pub const spacing = 3
+pub const extent = 6 * spacing
+
+fn somewhere(holds: fn(Point) -> Bool) -> Bool {
+  for x in 0..extent {
+    for y in 0..extent {
+      if holds(Point { x: i32(x), y: i32(y) }) { return true }
+    }
+  }
+
+  false
+}
+
+fn side(edge: Edge, point: Point) -> Int {
+  (a, b) = edge
+  Int((a.x - point.x) * (b.y - point.y) - (a.y - point.y) * (b.x - point.x)).sign()
+}
+
+fn is_on(edge: Edge, point: Point) -> Bool {
+  (a, b) = edge
+  side(edge, point) == 0
+    and (a.x - point.x) * (b.x - point.x) + (a.y - point.y) * (b.y - point.y) <= 0
+}
+
+fn cross(a: Edge, b: Edge) -> Bool {
+  side(a, b.0) * side(a, b.1) < 0 and side(b, a.0) * side(b, a.1) < 0
+}
+
+fn rings_cross(a: [Point], b: [Point]) -> Bool {
+  others = edges(b)
+  edges(a).any(edge => others.any(other => cross(edge, other)))
+}
+
+fn without_repeats(corners: [Point]) -> List<Point> {
+  edges(corners).filter_map(((a, b)) => if a != b { a } else { none })
+}
+
+// No edges cross, and each corner is on its own two edges and no other.
+fn is_simple(given: [Point]) -> Bool {
+  corners = without_repeats(given)
+  sides = edges(corners)
+  corners.size >= 3
+    and not rings_cross(corners, corners)
+    and corners.all(corner => sides.count(edge => is_on(edge, corner)) == 2)
+}
+
+pub fn has_too_few_corners(polygon: Polygon<Int>) -> Bool {
+  without_repeats(polygon.outline).size < 3
+}
+
+pub fn has_simple_rings(polygon: Polygon<Int>) -> Bool { is_simple(polygon.outline) }
+
+pub fn is_valid(polygon: Polygon<Int>) -> Bool { has_simple_rings(polygon) }
+
+pub fn edges_cross(a: Polygon<Int>, b: Polygon<Int>) -> Bool { rings_cross(a.outline, b.outline) }
+
+pub fn clash(a: Polygon<Int>, b: Polygon<Int>) -> Bool {
+  edges_cross(a, b) or somewhere(point => contains(a, point) and contains(b, point))
+}
