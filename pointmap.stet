@@ -21,8 +21,10 @@ pub type Point = geometry.Point
 pub type Refusal = refusal.Refusal
 pub type Fault = refusal.Fault
 
-// The outline lists the corners in order, either way round. It mustn't cross or touch itself.
-pub data Polygon<Label: Owned> { label: Label, outline: List<Point> }
+// The outline and each hole are rings, which list their corners in order, either way round, and
+// mustn't cross or touch themselves. Holes go inside the outline, and may touch it or each other at
+// points, but not along an edge. Other polygons can lie in a hole.
+pub data Polygon<Label: Owned> { label: Label, outline: List<Point>, holes: List<List<Point>> = [] }
 
 pub type PointMap<Label: Owned> { labels: List<Label>, search: Search }
   claim @labels.size == @search.polygon_count
@@ -33,7 +35,10 @@ pub type PointMap<Label: Owned> { labels: List<Label>, search: Search }
 pub fn PointMap.new(take polygons: List<Polygon<Label>>, edit rng: random.Rng) -> PointMap<Label>
     fails Refusal {
   var rings = List<Ring>()
-  for position, polygon in polygons { rings.push(Ring.outline(position, polygon.outline)) }
+  for position, polygon in polygons {
+    rings.push(Ring.outline(position, polygon.outline))
+    for hole in polygon.holes { rings.push(Ring.hole(position, hole)) }
+  }
 
   plane = sweep.subdivide(polygons.size, rings, edit rng)
   search = trapezoids.build(plane, edit rng)

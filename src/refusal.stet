@@ -3,8 +3,9 @@
 import ./geometry { Point }
 
 pub table Fault     | complaint: Str {
-  too_few_corners   | "has fewer than three corners"
+  too_few_corners   | "has a ring of fewer than three corners"
   not_simple        | "crosses or touches itself"
+  misplaced_hole    | "has a misplaced hole"
   edges_cross       | "have edges that cross"
   interiors_overlap | "overlap"
 }

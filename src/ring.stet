@@ -1,4 +1,4 @@
-// A closed chain of a polygon's edges, in the form that the sweep needs.
+// A polygon's outline or one of its holes, in the form that the sweep needs.
 
 import ./geometry { Point, turn }
 import ./refusal { Refusal }
@@ -19,6 +19,11 @@ pub fn Ring.outline(polygon: Size, given: [Point]) -> Ring fails Refusal {
 
   if not runs_anticlockwise(corners) { corners.reverse() }
   Ring { polygon, corners }
+}
+
+// A hole runs clockwise, since its polygon is outside it.
+pub fn Ring.hole(polygon: Size, given: [Point]) -> Ring fails Refusal {
+  Ring { polygon, corners: Ring.outline(polygon, given).corners.reversed() }
 }
 
 // A simple ring is convex at its least corner, so the turn there says which way it runs.

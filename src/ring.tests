@@ -7,6 +7,10 @@ test "an outline is turned anticlockwise" {
   expect Ring.outline(0, [c, b, a]).corners == [a, b, c]
 }
 
+test "a hole is turned clockwise" {
+  expect Ring.hole(0, each([a, b, c], [c, b, a])).corners == [c, b, a]
+}
+
 test "a corner that repeats the one before it is dropped" {
   expect Ring.outline(0, [a, a, b, b, b, c, a, a]).corners == [a, b, c]
 }

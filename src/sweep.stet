@@ -33,6 +33,22 @@ type Sweep {
 // The random numbers only keep the sweep line's tree balanced.
 pub fn subdivide(polygon_count: Size, rings: [Ring], edit rng: random.Rng) -> Subdivision
     fails Refusal {
+  sweep_rings(polygon_count, rings, edit rng) catch refused {
+    if refused.fault != :not_simple { fail refused }
+
+    // The sweep can't tell a ring's clash with itself from one with another ring of its polygon. If
+    // each of those rings passes on its own, it was the second.
+    for suspect in rings {
+      if suspect.polygon != refused.polygons[0] { continue }
+      _ = sweep_rings(polygon_count, [Ring.outline(suspect.polygon, suspect.corners)], edit rng)
+    }
+
+    fail Refusal { ..refused, fault: :misplaced_hole }
+  }
+}
+
+fn sweep_rings(polygon_count: Size, rings: [Ring], edit rng: random.Rng) -> Subdivision
+    fails Refusal {
   var sweep = Sweep {
     rings,
     plane: Subdivision { polygon_count, vertices: [], borders: [] },

@@ -4,7 +4,7 @@
 import pointmap { Point, Polygon, Refusal }
 import random
 import ./model { extent, spacing }
-import ./shapes { at, box, high, low, map_of }
+import ./shapes { at, box, high, low, map_of, numbered }
 
 // Returns a box, or a few corners that may well not make a simple ring.
 fn random_ring(edit rng: random.Rng) -> List<Point> {
@@ -23,8 +23,16 @@ fn random_ring(edit rng: random.Rng) -> List<Point> {
   }
 }
 
+// Few random holes are in the right place, so most of the others are left out.
 fn random_polygon(label: Int, edit rng: random.Rng) -> Polygon<Int> {
-  Polygon { label, outline: random_ring(edit rng) }
+  var polygon = Polygon { label, outline: random_ring(edit rng) }
+  if rng.chance(0.7) { return polygon }
+  for _ in 0..10 {
+    polygon.holes.push(random_ring(edit rng))
+    if not model.is_valid(polygon) and rng.chance(0.95) { _ = polygon.holes.pop() }
+  }
+
+  polygon
 }
 
 fn fits(polygons: [Polygon<Int>], added: Polygon<Int>) -> Bool {
@@ -53,6 +61,7 @@ fn is_deserved(refusal: Refusal, polygons: [Polygon<Int>]) -> Bool {
     [one] => match refusal.fault {
       :too_few_corners => model.has_too_few_corners(one)
       :not_simple => not model.has_simple_rings(one)
+      :misplaced_hole => model.has_simple_rings(one) and model.has_misplaced_hole(one)
       else => false
     }
     [a, b] if a.label < b.label => match refusal.fault {
@@ -64,9 +73,7 @@ fn is_deserved(refusal: Refusal, polygons: [Polygon<Int>]) -> Bool {
   }
 }
 
-test "every point has the model's owner, whatever the shuffle" (seed: u64) {
-  var rng = random.new(seed)
-  polygons = random_layout(edit rng)
+fn expect_owners(polygons: [Polygon<Int>], edit rng: random.Rng) {
   maps = List.filled_by(3, _ => map_of(polygons, rng.next()))
   for x in -1..=extent + 1 {
     for y in -1..=extent + 1 {
@@ -74,6 +81,12 @@ test "every point has the model's owner, whatever the shuffle" (seed: u64) {
       for map in maps { expect map.label_at(at(x, y)) == expected }
     }
   }
+}
+
+test "every point has the model's owner, whatever the shuffle" (seed: u64) {
+  var rng = random.new(seed)
+  polygons = random_layout(edit rng)
+  expect_owners(polygons, edit rng)
 }
 
 // Spreads the grid over the whole coordinate range, upside down.
@@ -84,8 +97,12 @@ fn stretched(point: Point) -> Point {
 
 test "so do points on and beside borders that span the coordinate range" (seed: u64) {
   var rng = random.new(seed)
-  polygons = random_layout(edit rng)
-    .map(polygon => Polygon { ..polygon, outline: polygon.outline.map(stretched) })
+  polygons = random_layout(edit rng).map(polygon => Polygon {
+    label: polygon.label,
+    outline: polygon.outline.map(stretched),
+    holes: polygon.holes.map(hole => hole.map(stretched)),
+  })
+
   map = map_of(polygons, seed)
   for _ in 0..300 {
     centre = stretched(at(rng.between(0, extent), rng.between(0, extent)))
@@ -125,4 +142,26 @@ test "among many faults, a real one is named, and the shuffle doesn't change whi
     expect (outcome is none) == is_sound and outcome == refusal_of(polygons, rng.next())
     if outcome is some(refusal) { expect is_deserved(refusal, polygons) }
   }
+}
+
+test "holes are accepted just when they're in place, and other polygons can use them" (seed: u64) {
+  var rng = random.new(seed)
+  var polygons = numbered([box(0, 0, extent, extent)])
+  for _ in 0..40 {
+    var changed = copy polygons
+    ring = random_ring(edit rng)
+    is_hole = rng.chance(0.6)
+    if is_hole {
+      changed[0].holes.push(ring)
+    } else {
+      changed.push(Polygon { label: changed.size, outline: ring })
+    }
+
+    outcome = refusal_of(changed, rng.next())
+    expect (outcome is none)
+      == if is_hole { model.is_valid(changed[0]) } else { fits(polygons, changed[polygons.size]) }
+    if outcome is some(refusal) { expect is_deserved(refusal, changed) } else { polygons = changed }
+  }
+
+  expect_owners(polygons, edit rng)
 }

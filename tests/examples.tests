@@ -76,3 +76,32 @@ test "a label needn't be copied, compared or printed" {
   )
   expect map.label_at(at(1, 1))?.number == 7
 }
+
+fn with_holes(holes: [List<Point>]) -> Polygon<Int> {
+  Polygon { label: 0, outline: box(0, 0, 9, 9), holes }
+}
+
+test "a hole is empty, unless another polygon lies in it" (seed: u64) {
+  country = with_holes([box(1, 1, 3, 3), box(3, 3, 6, 6)])
+  map = map_of([country, Polygon { label: 1, outline: box(3, 3, 6, 6) }], seed)
+  owners = List.filled_by(7, n => map.position_at(at(n, n)) else -1)
+  expect owners == [0, -1, -1, 1, 1, 1, 0]
+}
+
+test "a hole is refused if it's outside, across or along the outline, or clashes with another" {
+  misplaced =
+    each(box(10, 10, 12, 12), box(7, 7, 12, 12), box(0, 6, 2, 8), box(2, 2, 3, 3), box(4, 1, 6, 3))
+  expect map_of([with_holes([box(1, 1, 4, 4), misplaced])]) fails Refusal {
+    fault: :misplaced_hole,
+    polygons: [0],
+    ..,
+  }
+}
+
+test "a hole has to be simple" {
+  expect map_of([with_holes([points([(1, 1), (5, 5), (5, 1), (1, 5)])])]) fails Refusal {
+    fault: :not_simple,
+    polygons: [0],
+    ..,
+  }
+}

@@ -27,7 +27,9 @@ fn encloses(corners: [Point], point: Point) -> Bool {
   is_inside
 }
 
-pub fn contains(polygon: Polygon<Int>, point: Point) -> Bool { encloses(polygon.outline, point) }
+pub fn contains(polygon: Polygon<Int>, point: Point) -> Bool {
+  encloses(polygon.outline, point) and not polygon.holes.any(hole => encloses(hole, point))
+}
 
 pub fn owner(polygons: [Polygon<Int>], point: Point) -> Int? {
   owners =
@@ -85,15 +87,49 @@ fn is_simple(given: [Point]) -> Bool {
     and corners.all(corner => sides.count(edge => is_on(edge, corner)) == 2)
 }
 
-pub fn has_too_few_corners(polygon: Polygon<Int>) -> Bool {
-  without_repeats(polygon.outline).size < 3
+fn share_a_stretch(a: Edge, b: Edge) -> Bool {
+  common = [a.0, a.1, b.0, b.1].filter(end => is_on(a, end) and is_on(b, end))
+  common.any(end => end != common[0])
 }
 
-pub fn has_simple_rings(polygon: Polygon<Int>) -> Bool { is_simple(polygon.outline) }
+fn touch_at_most_at_points(a: [Point], b: [Point]) -> Bool {
+  others = edges(b)
+  not edges(a).any(edge => others.any(other => cross(edge, other) or share_a_stretch(edge, other)))
+}
 
-pub fn is_valid(polygon: Polygon<Int>) -> Bool { has_simple_rings(polygon) }
+fn rings(polygon: Polygon<Int>) -> List<List<Point>> { [polygon.outline] + polygon.holes }
 
-pub fn edges_cross(a: Polygon<Int>, b: Polygon<Int>) -> Bool { rings_cross(a.outline, b.outline) }
+pub fn has_too_few_corners(polygon: Polygon<Int>) -> Bool {
+  rings(polygon).any(ring => without_repeats(ring).size < 3)
+}
+
+pub fn has_simple_rings(polygon: Polygon<Int>) -> Bool {
+  rings(polygon).all(ring => is_simple(ring))
+}
+
+pub fn has_misplaced_hole(polygon: Polygon<Int>) -> Bool {
+  for i, hole in polygon.holes {
+    if not touch_at_most_at_points(hole, polygon.outline) { return true }
+    if somewhere(point => encloses(hole, point) and not encloses(polygon.outline, point)) {
+      return true
+    }
+
+    for other in polygon.holes[..i] {
+      if not touch_at_most_at_points(hole, other) { return true }
+      if somewhere(point => encloses(hole, point) and encloses(other, point)) { return true }
+    }
+  }
+
+  false
+}
+
+pub fn is_valid(polygon: Polygon<Int>) -> Bool {
+  has_simple_rings(polygon) and not has_misplaced_hole(polygon)
+}
+
+pub fn edges_cross(a: Polygon<Int>, b: Polygon<Int>) -> Bool {
+  rings(a).any(ring => rings(b).any(other => rings_cross(ring, other)))
+}
 
 pub fn clash(a: Polygon<Int>, b: Polygon<Int>) -> Bool {
   edges_cross(a, b) or somewhere(point => contains(a, point) and contains(b, point))
