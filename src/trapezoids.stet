@@ -158,19 +158,33 @@ fn Decomposition.trapezoid(self, at: NodeId) -> Trapezoid {
   trapezoid
 }
 
-// Keeps just what lookups need. A node's children always come after it, so they're done first.
+// Keeps just what lookups need. It goes depth first, so that the tests on a lookup's way end up
+// close together in memory.
 fn Decomposition.to_search(self) -> Search {
   var found = Search.new(@plane.polygon_count)
-  var links = List<Link>.filled(@nodes.size, search.outside)
-  for at, node in reverse @nodes {
-    links[at] = match node {
-      :leaf(trapezoid) => trapezoid.owner.map(search.inside) else search.outside
-      :wall(test) => found.add_test(vertical(test.x), links[test.east], links[test.west])
-      :border(test) => found.add_test(test.segment, links[test.below], links[test.above])
+  var links = List<Link?>.filled(@nodes.size, none), pending: List<NodeId> = [root]
+  while pending.last() is some(at) {
+    (line, below, above) = match @nodes[at] {
+      :wall(test) => (vertical(test.x), test.east, test.west)
+      :border(test) => (test.segment, test.below, test.above)
+      :leaf(trapezoid) => {
+        links[at] = trapezoid.owner.map(search.inside) else search.outside
+        _ = pending.pop()
+        continue
+      }
+    }
+
+    match (links[below], links[above]) {
+      (none, _) => pending.push(below)
+      (_, none) => pending.push(above)
+      (some(below_link), some(above_link)) => {
+        links[at] = found.add_test(line, below_link, above_link)
+        _ = pending.pop()
+      }
     }
   }
 
-  found.start_at(links[root])
+  found.start_at(links[root] else panic("the root is finished last"))
   found
 }
 
