@@ -1,3 +1,6 @@
+import /bench/layouts { Layout }
+import /tests/growth { plane_of, shuffles }
+
 // Borders have their ends on a small grid, so that many are vertical, in line or joined. The grid
 // is spread out, so that there are points between them to look up.
 const grid_size = 6
@@ -73,4 +76,35 @@ test "each border and each vertex adds exactly one trapezoid" (seed: u64) {
   ends = Set.of(plane.borders.map(border => border.from) + plane.borders.map(border => border.to))
   trapezoids = decompose(plane, edit rng).nodes.count(node => node is :leaf(_))
   expect trapezoids == 1 + plane.borders.size + ends.size
+}
+
+// Counts the tests on the way to where a border starts, which is at least what adding it took.
+fn Decomposition.depth_of(self, border: Border) -> Int {
+  segment = @plane.segment(border)
+  var at = root, depth = 0
+  loop {
+    at = match @nodes[at] {
+      :leaf(_) => return depth
+      :wall(test) => if border.from < test.vertex { test.west } else { test.east }
+      :border(test) => if runs_above(segment, test.segment) { test.above } else { test.below }
+    }
+
+    depth += 1
+  }
+}
+
+// Adding a border takes one search, and then a constant time for each node that it makes.
+test "averaged over shuffles, adding a border takes a logarithmic search and a few nodes" {
+  var rng = random.new(1)
+  plane = plane_of(each(Layout.all), each(200, 2_000, 20_000), edit rng)
+  var nodes = 0, steps = 0
+  for _ in 0..shuffles {
+    map = decompose(plane, edit rng)
+    nodes += map.nodes.size
+    steps += plane.borders.sum(border => map.depth_of(border))
+  }
+
+  added = shuffles * plane.borders.size
+  expect nodes <= 10 * added
+  expect F64(steps) <= 7.0 * F64(added) * F64(plane.borders.size).ln()
 }
