@@ -34,7 +34,7 @@ pub fn contains(polygon: Polygon<Int>, point: Point) -> Bool {
 pub fn owner(polygons: [Polygon<Int>], point: Point) -> Int? {
   owners =
     polygons.filter_map(polygon => if contains(polygon, point) { polygon.label } else { none })
-  expect owners.size <= 1
+  if owners.size > 1 { panic("polygons {owners} all contain one point") }
   owners.first()
 }
 
