@@ -34,6 +34,10 @@ pub type PointMap<Label: Owned> { labels: List<Label>, search: Search }
 // refusal.
 pub fn PointMap.new(take polygons: List<Polygon<Label>>, edit rng: random.Rng) -> PointMap<Label>
     fails Refusal {
+  claim if succeeds {
+    identical(result.labels, (old polygons).map(polygon => polygon.label))
+  }
+
   var rings = List<Ring>()
   for position, polygon in polygons {
     rings.push(Ring.outline(position, polygon.outline))
@@ -52,6 +56,11 @@ pub fn PointMap.new(take polygons: List<Polygon<Label>>, edit rng: random.Rng) -
 pub fn PointMap.label_at(self, point: Point) -> read Label? {
   claim terminates
   claim never panics
+  claim if @position_at(point) is some(position) {
+    identical(result, some(@labels[position]))
+  } else {
+    result is none
+  }
 
   @labels[try @position_at(point)]
 }

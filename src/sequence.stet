@@ -36,8 +36,13 @@ pub fn Sequence.push(edit self, take item: T, edit rng: random.Rng) {
 }
 
 pub fn Sequence.append(edit self, take other: Sequence<T>) {
+  claim terminates
+  claim identical(@items(), (old self).items() + (old other).items())
+  decreases @items().size + other.items().size
+
   var theirs = other.root.take() else return
   if edit @root is some(ours) and ours.priority >= theirs.priority {
+    // allow(deep-input): the random priorities keep the tree's height logarithmic.
     ours.after.append(Sequence { root: theirs })
     return
   }
@@ -49,10 +54,20 @@ pub fn Sequence.append(edit self, take other: Sequence<T>) {
 
 // Keeps the items that pass the test, which have to come first, and returns the rest.
 pub fn Sequence.split_off(edit self, stays: fn(T) -> Bool) -> Sequence<T> {
+  claim terminates
+  claim identical(@items() + result.items(), (old self).items())
+  decreases @items().size
+
+  // allow(deep-input): the random priorities keep the tree's height logarithmic.
   if edit @root is some(kept) and stays(kept.item) { return kept.after.split_off(stays) }
 
   var node = @root.take() else return Sequence.new()
   @root = node.before.root.take()
   node.before = @split_off(stays)
   Sequence { root: node }
+}
+
+spec fn Sequence.items(self) -> [T] {
+  node = @root else return []
+  node.before.items() + [node.item] + node.after.items()
 }
