@@ -95,13 +95,14 @@ fn stretched(point: Point) -> Point {
   at(low + point.x * step, high - point.y * step)
 }
 
+fn stretched_polygon(polygon: Polygon<Int>) -> Polygon<Int> {
+  holes = polygon.holes.map(hole => hole.map(stretched))
+  Polygon { label: polygon.label, outline: polygon.outline.map(stretched), holes }
+}
+
 test "so do points on and beside borders that span the coordinate range" (seed: u64) {
   var rng = random.new(seed)
-  polygons = random_layout(edit rng).map(polygon => Polygon {
-    label: polygon.label,
-    outline: polygon.outline.map(stretched),
-    holes: polygon.holes.map(hole => hole.map(stretched)),
-  })
+  polygons = random_layout(edit rng).map(stretched_polygon)
 
   map = map_of(polygons, seed)
   for _ in 0..300 {
@@ -121,10 +122,12 @@ test "one more polygon is refused just when it doesn't fit, and is to blame" (se
   for _ in 0..20 {
     added = random_polygon(layout.size, edit rng)
     polygons = layout + [added]
-    outcome = refusal_of(polygons, rng.next())
-    expect (outcome is none) == fits(layout, added)
-    if outcome is some(refusal) {
-      expect is_deserved(refusal, polygons) and refusal.polygons.has(added.label)
+    for given in [polygons, polygons.map(stretched_polygon)] {
+      outcome = refusal_of(given, rng.next())
+      expect (outcome is none) == fits(layout, added)
+      if outcome is some(refusal) {
+        expect is_deserved(refusal, polygons) and refusal.polygons.has(added.label)
+      }
     }
   }
 }
