@@ -11,3 +11,12 @@
 5. Neighbours that only touch are never refused.
 6. A lookup always ends, and never crashes my program.
 7. Averaged over shuffles, lookups take logarithmic time, storage is linear and building takes n log n, whatever the shapes and their order.
+
+## Other rules that a user would notice
+- A refusal reports one fault. A ring with too few corners comes first, and otherwise it's the first that a sweep from west to east finds. So polygons that both cross and overlap may get either fault.
+- If a crossed edge is shared by two neighbours, only one of them is named.
+- A refusal's `near` is a crossing rounded to whole numbers, or a corner at which the fault shows. For a ring that crosses itself, that can be a corner of the part that's inside out. It's none only for an empty ring.
+- A corner in the middle of a straight side is allowed. A ring with no area, or with a spike or a slit of no width, touches itself and is refused.
+- An empty list of polygons makes a map that finds nothing.
+- Building takes the polygons. If labels can't be copied, a refusal drops them.
+- Nothing owns a point whose x or y is 2,147,483,647, since the nudge takes it past every polygon.
