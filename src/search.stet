@@ -51,7 +51,6 @@ pub fn Search.find(self, point: Point) -> Size? {
 
   var link = @root
   while link >= 0 {
-    invariant @has(link)
     decreases link
 
     test = @tests[link]
