@@ -1,0 +1,24 @@
+import pointmap { Polygon }
+import random
+import /bench/region { city }
+import ./model
+import ./shapes { at, map_of }
+
+test "a city of wiggly zones agrees with the model, beside its borders and at its customers" {
+  var rng = random.new(1)
+  zones = city.zones(edit rng, each(0.4, 1.5, 5.0))
+  polygons = List.filled_by(zones.size, label => Polygon<Int> {
+    label,
+    outline: zones[label].outline,
+    holes: zones[label].holes,
+  })
+
+  map = map_of(polygons, rng.next())
+  corners = rng.sample(polygons.flat_map(polygon => polygon.outline), 200)
+  beside = corners.map(
+    corner => at(corner.x + rng.between(-3000, 3000), corner.y + rng.between(-3000, 3000))
+  )
+  for point in corners + beside + city.customers(200, edit rng) {
+    expect map.label_at(point) == model.owner(polygons, point)
+  }
+}
