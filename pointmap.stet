@@ -8,7 +8,7 @@ pub module
 import random
 import ./src/geometry
 import ./src/refusal
-import ./src/ring { Ring }
+import ./src/ring { Given }
 import ./src/search { Search }
 import ./src/sweep
 import ./src/trapezoids
@@ -34,21 +34,23 @@ pub type PointMap<Label: Owned> { labels: List<Label>, search: Search }
 // refusal.
 pub fn PointMap.new(take polygons: List<Polygon<Label>>, edit rng: random.Rng) -> PointMap<Label>
     fails Refusal {
-  claim if succeeds {
+  tested claim if succeeds {
     identical(result.labels, (old polygons).map(polygon => polygon.label))
   }
 
-  var rings = List<Ring>()
-  for position, polygon in polygons {
-    rings.push(Ring.outline(position, polygon.outline))
-    for hole in polygon.holes { rings.push(Ring.hole(position, hole)) }
+  var labels = List<Label>(), given = List<Given>()
+  for polygon in take polygons {
+    Polygon { label, outline, holes } = take polygon
+    given.push(Given { polygon: labels.size, corners: outline })
+    for corners in take holes {
+      given.push(Given { polygon: labels.size, corners, is_hole: true })
+    }
+
+    labels.push(label)
   }
 
-  plane = sweep.subdivide(polygons.size, rings, edit rng)
+  plane = sweep.subdivide(labels.size, ring.tidy_all(given), edit rng)
   search = trapezoids.build(plane, edit rng)
-
-  var labels = List<Label>()
-  for polygon in take polygons { labels.push(take polygon.label) }
   PointMap { labels, search }
 }
 

@@ -9,6 +9,15 @@ pub data Point { x: i32, y: i32 }
 
 Point is Ordered
 
+// Returns a number that's in the same order as the points, and is quicker to compare.
+pub fn Point.rank(self) -> Int {
+  claim every other: Point {
+    (result < other.x * (1 << 32) + other.y + (1 << 31)) == (self < other)
+  }
+
+  Int(@x) * (1 << 32) + (Int(@y) + (1 << 31))
+}
+
 pub data Segment { from: Point, to: Point } where from < to
 
 pub type Side = below | on | above

@@ -1,5 +1,7 @@
 // A polygon's outline or one of its holes, in the form that the sweep needs.
 
+import parallel
+import ./batches
 import ./geometry { Point, turn }
 import ./refusal { Refusal }
 
@@ -8,29 +10,67 @@ import ./refusal { Refusal }
 pub type Ring { pub readonly polygon: Size, pub readonly corners: List<Point> }
   where corners.size >= 3
 
-// The corners can run either way round, and the last may repeat the first.
-pub fn Ring.outline(polygon: Size, given: [Point]) -> Ring fails Refusal {
-  var corners = copy given
-  corners.dedup()
+// A ring as the caller gave it. Its corners can run either way round, and may repeat.
+pub data Given { polygon: Size, corners: List<Point>, is_hole: Bool = false }
+
+// Tidying fewer corners than this takes less time than waking a thread.
+const least_batch = 50_000
+
+// Tidies the rings in their own memory. It fails with the first that has too few corners.
+pub fn tidy_all(take given: List<Given>) -> List<Ring> fails Refusal {
+  bounds = batches.bounds(given, least_batch, ring => ring.corners.size)
+  tidied = parallel.map_parts(edit given, bounds, (_, edit batch) => {
+    var rings = List<Ring>()
+    for edit ring in batch {
+      rings.push(Ring.of(ring.polygon, ring.corners.take(), ring.is_hole))
+    }
+
+    rings
+  })
+
+  var rings = List<Ring>()
+  for batch in take tidied { rings.append(batch) }
+  rings
+}
+
+pub fn Ring.outline(polygon: Size, take corners: List<Point>) -> Ring fails Refusal {
+  Ring.of(polygon, corners, is_hole: false)
+}
+
+// A hole runs clockwise, since its polygon is outside it.
+fn Ring.of(polygon: Size, take corners: List<Point>, is_hole: Bool) -> Ring fails Refusal {
+  if has_repeats(corners) { corners.dedup() }
   if corners.size > 1 and corners.first() == corners.last() { _ = corners.pop() }
   if corners.size < 3 {
     fail Refusal { fault: :too_few_corners, polygons: [polygon], near: corners.first() }
   }
 
-  if not runs_anticlockwise(corners) { corners.reverse() }
+  if runs_anticlockwise(corners) == is_hole { corners.reverse() }
   Ring { polygon, corners }
 }
 
-// A hole runs clockwise, since its polygon is outside it.
-pub fn Ring.hole(polygon: Size, given: [Point]) -> Ring fails Refusal {
-  Ring { polygon, corners: Ring.outline(polygon, given).corners.reversed() }
+simd fn has_repeats(corners: [Point]) -> Bool {
+  var repeats: u64 = 0
+  for at in 1..corners.size { repeats |= u64(corners[at - 1].rank() == corners[at].rank()) }
+  repeats != 0
 }
 
 // A simple ring is convex at its least corner, so the turn there says which way it runs.
 fn runs_anticlockwise(corners: [Point]) -> Bool {
-  at = corners.find_min_by(corner => corner) else panic("a ring has corners")
+  at = find_least(corners)
   (previous, next) = neighbours(corners, at)
   turn(previous, corners[at], next) > 0
+}
+
+// Vectors can find the least rank and then look for it sooner than one loop could do both.
+simd fn find_least(corners: [Point]) -> Size {
+  var least = Int.max_value()
+  for corner in corners { least = min(least, corner.rank()) }
+  for at, corner in corners {
+    if corner.rank() == least { return at }
+  }
+
+  panic("a ring has corners")
 }
 
 // Returns the corners before and after one.

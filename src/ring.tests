@@ -8,7 +8,7 @@ test "an outline is turned anticlockwise" {
 }
 
 test "a hole is turned clockwise" {
-  expect Ring.hole(0, each([a, b, c], [c, b, a])).corners == [c, b, a]
+  expect Ring.of(0, each([a, b, c], [c, b, a]), is_hole: true).corners == [c, b, a]
 }
 
 test "a corner that repeats the one before it is dropped" {
@@ -19,4 +19,13 @@ test "a ring needs three corners that aren't repeats" {
   expect Ring.outline(7, [a, b, b, a]) fails Refusal { fault: :too_few_corners, polygons: [7], .. }
   expect Ring.outline(7, [a, a, a]) fails Refusal { fault: :too_few_corners, near: some(_), .. }
   expect Ring.outline(7, []) fails Refusal { fault: :too_few_corners, near: none, .. }
+}
+
+test "of many rings, the first with too few corners is refused" {
+  var given = List.filled_by(3, polygon => Given { polygon, corners: [a, b, c].repeat(20_000) })
+  expect tidy_all(copy given).map(ring => ring.polygon) == [0, 1, 2]
+
+  given.insert(2, Given { polygon: 1, corners: [a, b], is_hole: true })
+  given.push(Given { polygon: 3, corners: [] })
+  expect tidy_all(given) fails Refusal { fault: :too_few_corners, polygons: [1], .. }
 }
