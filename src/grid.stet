@@ -1,0 +1,124 @@
+// Divides the box round all the polygons into tiles, and each tile into cells.
+//
+// A tile's sides lie half a unit west and south of its first whole coordinates, so no corner and no
+// nudged point is ever on one.
+
+import ./geometry { Point }
+
+pub const cells_across = 16
+pub const cells_up = 12
+
+// More tiles make lookups quicker, and the map larger and slower to build.
+const corners_per_tile = 12
+
+// On each axis, edges cross the sides of tiles at most about this often for each corner. That keeps
+// storage linear, however long the edges are.
+const crossings_per_corner = 0.75
+
+// The box round some rings, and how far their edges go along each axis in all.
+pub data Extent { low: Point, high: Point, travel_x: F64, travel_y: F64, corners: Size }
+
+pub simd fn Extent.of(corners: [Point]) -> Extent {
+  require corners.size > 0
+
+  (first, last) = (corners[0], corners[corners.size - 1])
+  var low_x = first.x, low_y = first.y, high_x = first.x, high_y = first.y
+  var travel_x = distance(last.x, first.x), travel_y = distance(last.y, first.y)
+  for at in 1..corners.size {
+    Point { x, y } = corners[at]
+    (low_x, high_x) = (min(low_x, x), max(high_x, x))
+    (low_y, high_y) = (min(low_y, y), max(high_y, y))
+
+    // These can't wrap, since a ring has fewer than 2^32 corners.
+    travel_x +%= distance(corners[at - 1].x, x)
+    travel_y +%= distance(corners[at - 1].y, y)
+  }
+
+  Extent {
+    low: Point { x: low_x, y: low_y },
+    high: Point { x: high_x, y: high_y },
+    travel_x: F64(travel_x),
+    travel_y: F64(travel_y),
+    corners: corners.size,
+  }
+}
+
+inline fn distance(a: i32, b: i32) -> u64 { u32.wrap(max(a, b)) -% u32.wrap(min(a, b)) }
+
+pub fn Extent.add(edit self, other: Extent) {
+  @low = Point { x: min(@low.x, other.low.x), y: min(@low.y, other.low.y) }
+  @high = Point { x: max(@high.x, other.high.x), y: max(@high.y, other.high.y) }
+  @travel_x += other.travel_x
+  @travel_y += other.travel_y
+  @corners += other.corners
+}
+
+// Numbers the cells along one axis. `factor` is the cells in a unit, times 2^32.
+pub type Scale {
+  pub readonly origin: i32,
+  pub readonly last: u32,  // How far the last coordinate is from the origin.
+  factor: u32,
+  pub readonly starts: List<Int>,  // Each tile's first coordinate, and then the one after them all.
+}
+
+// Makes about this many tiles, or fewer if their cells would be under a unit wide.
+fn Scale.new(low: i32, high: i32, tiles: Int, cells_per_tile: Int) -> Scale {
+  last = u32(Int(high) - low)
+  cells = min(tiles * cells_per_tile, last)
+  factor = max(1, (i128(cells) << 32) / (Int(last) + 1))
+  used = Int((factor * last) >> 32) / cells_per_tile + 1
+  starts = List.filled_by(used + 1, tile => {
+    Int(min(high + i128(1), low + ((i128(tile * cells_per_tile) << 32) + factor - 1) / factor))
+  })
+
+  Scale { origin: low, last, factor: u32(factor), starts }
+}
+
+pub fn Scale.tiles(self) -> Int { @starts.size - 1 }
+
+// Returns the position of a coordinate that's this far from the origin, in cells times 2^32.
+pub inline fn Scale.position(self, offset: u32) -> u64 { u64(offset) * u64(@factor) }
+
+// The coordinate has to be in the grid.
+pub inline fn Scale.cell_of(self, coordinate: i32) -> Int {
+  Int(@position(u32.wrap(coordinate) -% u32.wrap(@origin)) >> 32)
+}
+
+pub data Grid { x: Scale, y: Scale }
+
+// The whole coordinates in a tile are from `west` and `south`, up to but not including the others.
+pub data Tile { west: Int, south: Int, east: Int, north: Int }
+
+// Shapes the tiles so that edges cross their sides as seldom as they can.
+pub fn Grid.covering(extent: Extent) -> Grid {
+  // These are how many edges an average line between two columns, or two rows, would meet.
+  per_column = 1.0 + extent.travel_x / (F64(extent.high.x) - F64(extent.low.x) + 1.0)
+  per_row = 1.0 + extent.travel_y / (F64(extent.high.y) - F64(extent.low.y) + 1.0)
+  crossings = crossings_per_corner * F64(extent.corners)
+
+  tiles = max(1, extent.corners / corners_per_tile)
+  ideal_columns = (F64(tiles) * per_row / per_column).sqrt()
+  columns = min(ideal_columns, crossings / per_column).to_int_clamped(1, tiles)
+  rows = (crossings / per_row).to_int_clamped(1, tiles / columns)
+  Grid.with_tiles(extent, columns, rows)
+}
+
+pub fn Grid.with_tiles(extent: Extent, columns: Int, rows: Int) -> Grid {
+  Grid {
+    x: Scale.new(extent.low.x, extent.high.x, columns, cells_across),
+    y: Scale.new(extent.low.y, extent.high.y, rows, cells_up),
+  }
+}
+
+pub inline fn Grid.tile(self, column: Int, row: Int) -> Tile {
+  Tile {
+    west: @x.starts[column],
+    south: @y.starts[row],
+    east: @x.starts[column + 1],
+    north: @y.starts[row + 1],
+  }
+}
+
+pub inline fn Tile.has(self, point: Point) -> Bool {
+  (@west <= point.x) & (point.x < @east) & (@south <= point.y) & (point.y < @north)
+}

@@ -1,0 +1,97 @@
+// Cuts rings into runs, each of which is one ring's way through one tile.
+
+import ./geometry { Point }
+import ./grid { Grid, Tile, cells_across, cells_up }
+
+// The side by which a run enters or leaves its tile. It's `neither` for a ring that's all inside.
+pub type Gate = west | south | east | north | neither
+
+// A run has `size` of its ring's corners, from the one at `first`, and may go round past the last.
+// Its first and last corners lie outside the tile, so an edge that only passes through is a run of
+// two. A ring that's all inside has those two again instead.
+pub data Run { column: u32, row: u32, ring: u32, first: u32, size: u32, entry: Gate, exit: Gate }
+
+// Adds the runs of one ring, which has to be in the grid.
+pub fn cut(grid: Grid, ring: u32, corners: [Point], edit runs: List<Run>) {
+  var column = grid.x.cell_of(corners[0].x) / cells_across
+  var row = grid.y.cell_of(corners[0].y) / cells_up
+  var tile = grid.tile(column, row), first = corners.size - 1, entry = Gate.neither
+
+  // The walk starts partway through a run, so that one is finished when the walk comes back to it.
+  opening = runs.size
+  for at in 1..=corners.size {
+    to = corners[if at < corners.size { at } else { 0 }]
+    while not tile.has(to) {
+      exit = exit_of(tile, corners[at - 1], to)
+      size = if entry == :neither { at } else { at + 1 - first }
+      runs.push(Run {
+        column: u32(column),
+        row: u32(row),
+        ring,
+        first: u32(first),
+        size: u32(size),
+        entry,
+        exit,
+      })
+
+      column += Int(exit == :east) - Int(exit == :west)
+      row += Int(exit == :north) - Int(exit == :south)
+      (tile, first, entry) = (grid.tile(column, row), at - 1, exit.opposite())
+    }
+  }
+
+  if entry == :neither {
+    size = u32(corners.size + 2)
+    runs.push(Run {
+      column: u32(column),
+      row: u32(row),
+      ring,
+      first: u32(first),
+      size,
+      entry,
+      exit: entry,
+    })
+  } else {
+    edit run = runs[opening]
+    (run.first, run.entry) = (u32(first), entry)
+    run.size += u32(corners.size + 1 - first)
+  }
+}
+
+// Says by which side an edge leaves a tile that it's in, on its way to a point outside.
+inline fn exit_of(tile: Tile, from: Point, to: Point) -> Gate {
+  (is_eastward, is_northward) = (to.x >= tile.east, to.y >= tile.north)
+  sideways: Gate = if is_eastward { :east } else { :west }
+  upright: Gate = if is_northward { :north } else { :south }
+  is_past_column = is_eastward | (to.x < tile.west)
+  is_past_row = is_northward | (to.y < tile.south)
+  if not (is_past_column & is_past_row) {
+    return if is_past_column { sideways } else { upright }
+  }
+
+  // An edge that goes right through the tile's corner counts as passing north of it, whichever way
+  // it runs. These are twice the distances to that corner.
+  across = 2 * ((if is_eastward { tile.east } else { tile.west }) - from.x) - 1
+  up = 2 * ((if is_northward { tile.north } else { tile.south }) - from.y) - 1
+  area = i128(Int(to.x) - from.x) * up - i128(Int(to.y) - from.y) * across
+  passes_north = if is_eastward { area <= 0 } else { area >= 0 }
+  if passes_north == is_northward { upright } else { sideways }
+}
+
+pub table Gate.opposite(self) -> Gate {
+  :west    => :east
+  :south   => :north
+  :east    => :west
+  :north   => :south
+  :neither => :neither
+}
+
+// Appends a run's corners to a list.
+pub fn Run.copy_corners(self, corners: [Point], edit out: List<Point>) {
+  var at = Int(@first), remaining = Int(@size)
+  while remaining > 0 {
+    part = corners[at..min(at + remaining, corners.size)]
+    out.extend(part)
+    (at, remaining) = (0, remaining - part.size)
+  }
+}

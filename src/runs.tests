@@ -1,0 +1,64 @@
+import random
+import ./grid { Extent }
+
+fn at(x: Int, y: Int) -> Point { Point { x: i32(x), y: i32(y) } }
+
+// Its tiles are 32 units wide and 24 high.
+fn small_grid() -> Grid { Grid.with_tiles(Extent.of([at(0, 0), at(127, 95)]), 4, 4) }
+
+fn runs_of(corners: [Point]) -> List<Run> {
+  var runs = List<Run>()
+  cut(small_grid(), 0, corners, edit runs)
+  runs
+}
+
+fn Run.corners_in(self, ring: [Point]) -> List<Point> {
+  var corners = List<Point>()
+  @copy_corners(ring, edit corners)
+  corners
+}
+
+fn random_ring(seed: u64) -> List<Point> {
+  var rng = random.new(seed)
+  List.filled_by(rng.between(3, 12), _ => at(rng.below(128), rng.below(96)))
+}
+
+test "a ring that stays in its tile is one run, with a corner repeated at each end" {
+  ring = [at(1, 1), at(5, 1), at(1, 5)]
+  [run] = runs_of(ring) else panic("there's one run")
+  expect run.entry == :neither and run.exit == :neither
+  expect run.corners_in(ring) == [ring[2], ring[0], ring[1], ring[2], ring[0]]
+}
+
+test "runs join up, from tile to tile, and have each corner inside once" (seed: u64) {
+  ring = random_ring(seed)
+  runs = runs_of(ring)
+  expect runs.sum(run => Int(run.size) - 2) == ring.size
+  for number, run in runs {
+    tile = small_grid().tile(run.column, run.row)
+    corners = run.corners_in(ring)
+    expect corners[1..corners.size - 1].all(corner => tile.has(corner))
+    if run.entry == :neither { continue }
+
+    next = runs[(number + 1) % runs.size]
+    expect not tile.has(corners[0]) and not tile.has(corners[corners.size - 1])
+    expect next.entry == run.exit.opposite()
+    expect next.corners_in(ring)[..2] == corners.last_items(2)
+  }
+}
+
+test "a ring goes through the same tiles in both directions" (seed: u64) {
+  ring = random_ring(seed)
+  expect runs_of(ring).map(run => (run.column, run.row)).sorted()
+    == runs_of(ring.reversed()).map(run => (run.column, run.row)).sorted()
+}
+
+test "an edge through the corner of four tiles passes north of it" {
+  expect small_grid().tile(1, 1) == Tile { west: 32, south: 24, east: 64, north: 48 }
+
+  rising = runs_of([at(31, 23), at(32, 24), at(31, 24)])
+  expect rising.map(run => (run.column, run.row)) == [(0, 0), (0, 1), (1, 1), (0, 1)]
+
+  falling = runs_of([at(31, 24), at(32, 23), at(32, 24)])
+  expect falling.map(run => (run.column, run.row)) == [(0, 1), (1, 1), (1, 0), (1, 1)]
+}
