@@ -18,6 +18,9 @@ pub fn Point.rank(self) -> Int {
   Int(@x) * (1 << 32) + (Int(@y) + (1 << 31))
 }
 
+// Reflects a point in the line x = y.
+pub fn Point.transposed(self) -> Point { Point { x: @y, y: @x } }
+
 pub data Segment { from: Point, to: Point } where from < to
 
 pub type Side = below | on | above
