@@ -23,6 +23,9 @@ pub type SkipList {
   cursor: [u32; max_levels] = [end; max_levels],  // By level, the last item that's not past it.
 }
 
+// Reset it before it's used.
+pub fn SkipList.new() -> SkipList { SkipList {} }
+
 // Empties the list, to be used for about this many items.
 pub fn SkipList.reset(edit self, expected: Size) {
   @levels = min(1 + (u64(expected / short_list).bit_width() + 1) / 2, max_levels)

@@ -3,52 +3,9 @@
 
 import pointmap { Point, Polygon, Refusal }
 import random
-import ./model { extent, spacing }
+import ./crowded { fits, random_layout, random_polygon, random_ring, stretched, stretched_polygon }
+import ./model { extent }
 import ./shapes { at, box, high, low, map_of, numbered }
-
-// Returns a box, or a few corners that may well not make a simple ring.
-fn random_ring(edit rng: random.Rng) -> List<Point> {
-  size = rng.between(1, extent / spacing)
-  left = rng.between(0, extent / spacing - size)
-  bottom = rng.between(0, extent / spacing - size)
-  corners = List.filled_by(
-    if rng.chance(0.5) { 3 } else { rng.between(3, 7) },
-    _ => at((left + rng.between(0, size)) * spacing, (bottom + rng.between(0, size)) * spacing),
-  )
-
-  if rng.chance(0.3) {
-    box(corners[0].x, corners[0].y, corners[1].x, corners[1].y)
-  } else {
-    corners
-  }
-}
-
-// Few random holes are in the right place, so most of the others are left out.
-fn random_polygon(label: Int, edit rng: random.Rng) -> Polygon<Int> {
-  var polygon = Polygon { label, outline: random_ring(edit rng) }
-  if rng.chance(0.7) { return polygon }
-  for _ in 0..10 {
-    polygon.holes.push(random_ring(edit rng))
-    if not model.is_valid(polygon) and rng.chance(0.95) { _ = polygon.holes.pop() }
-  }
-
-  polygon
-}
-
-fn fits(polygons: [Polygon<Int>], added: Polygon<Int>) -> Bool {
-  model.is_valid(added) and not polygons.any(other => model.clash(other, added))
-}
-
-// Keeps each random polygon that the model says fits.
-fn random_layout(edit rng: random.Rng) -> List<Polygon<Int>> {
-  var polygons = List<Polygon<Int>>()
-  for _ in 0..rng.below(120) {
-    polygon = random_polygon(polygons.size, edit rng)
-    if fits(polygons, polygon) { polygons.push(polygon) }
-  }
-
-  polygons
-}
 
 fn refusal_of(polygons: [Polygon<Int>], seed: u64) -> Refusal? {
   _ = map_of(polygons, seed) catch refusal { return refusal }
@@ -87,17 +44,6 @@ test "every point has the model's owner, whatever the shuffle" (seed: u64) {
   var rng = random.new(seed)
   polygons = random_layout(edit rng)
   expect_owners(polygons, edit rng)
-}
-
-// Spreads the grid over the whole coordinate range, upside down.
-fn stretched(point: Point) -> Point {
-  step = (high - low) / extent
-  at(low + point.x * step, high - point.y * step)
-}
-
-fn stretched_polygon(polygon: Polygon<Int>) -> Polygon<Int> {
-  holes = polygon.holes.map(hole => hole.map(stretched))
-  Polygon { label: polygon.label, outline: polygon.outline.map(stretched), holes }
 }
 
 test "so do points on and beside borders that span the coordinate range" (seed: u64) {
