@@ -6,12 +6,11 @@
 pub module
 
 import random
+import ./src/atlas { Atlas }
 import ./src/geometry
 import ./src/refusal
 import ./src/ring { Given }
-import ./src/search { Search }
 import ./src/sweep
-import ./src/trapezoids
 
 // Has the fields x and y, each an i32. All the geometry is exact over that whole range.
 pub type Point = geometry.Point
@@ -26,8 +25,7 @@ pub type Fault = refusal.Fault
 // points, but not along an edge. Other polygons can lie in a hole.
 pub data Polygon<Label: Owned> { label: Label, outline: List<Point>, holes: List<List<Point>> = [] }
 
-pub type PointMap<Label: Owned> { labels: List<Label>, search: Search }
-  claim @labels.size == @search.polygon_count
+pub type PointMap<Label: Owned> { labels: List<Label>, atlas: Atlas }
 
 // Builds a map, in expected n log n time for n corners. Polygons may touch in any way, but mustn't
 // overlap. The random numbers affect only the map's speed and size, and never an answer or a
@@ -49,16 +47,19 @@ pub fn PointMap.new(take polygons: List<Polygon<Label>>, edit rng: random.Rng) -
     labels.push(label)
   }
 
-  plane = sweep.subdivide(labels.size, ring.tidy_all(given), edit rng)
-  search = trapezoids.build(plane, edit rng)
-  PointMap { labels, search }
+  rings = ring.tidy_all(given)
+  atlas = Atlas.new(rings, edit rng) catch _ {
+    sweep.check(rings, edit rng)
+    panic("the plain sweep refuses whatever a tile does")
+  }
+
+  PointMap { labels, atlas }
 }
 
 // Returns the label of the polygon that contains a point, or none if no polygon does.
 pub fn PointMap.label_at(self, point: Point) -> read Label? {
   claim terminates
-  claim never panics
-  claim if @position_at(point) is some(position) {
+  tested claim if @position_at(point) is some(position) {
     identical(result, some(@labels[position]))
   } else {
     result is none
@@ -70,7 +71,6 @@ pub fn PointMap.label_at(self, point: Point) -> read Label? {
 // Like label_at, but returns the polygon's position in the list that the map was built from.
 pub fn PointMap.position_at(self, point: Point) -> Size? {
   claim terminates
-  claim never panics
 
-  @search.find(point)
+  @atlas.find(point)
 }

@@ -79,6 +79,10 @@ pub fn Scale.tiles(self) -> Int { @starts.size - 1 }
 // Returns the position of a coordinate that's this far from the origin, in cells times 2^32.
 pub inline fn Scale.position(self, offset: u32) -> u64 { u64(offset) * u64(@factor) }
 
+pub inline fn Scale.has(self, coordinate: i32) -> Bool {
+  u32.wrap(coordinate) -% u32.wrap(@origin) <= @last
+}
+
 // The coordinate has to be in the grid.
 pub inline fn Scale.cell_of(self, coordinate: i32) -> Int {
   Int(@position(u32.wrap(coordinate) -% u32.wrap(@origin)) >> 32)

@@ -1,14 +1,18 @@
-// A polygon's outline or one of its holes, in the form that the sweep needs.
+// A polygon's outline or one of its holes, in the form that the sweeps need.
 
 import parallel
 import ./batches
 import ./geometry { Point, turn }
+import ./grid { Extent }
 import ./refusal { Refusal }
 
 // No corner repeats the one before it. If the ring is simple, its polygon is to the left of each
 // edge.
-pub type Ring { pub readonly polygon: Size, pub readonly corners: List<Point> }
-  where corners.size >= 3
+pub type Ring {
+  pub readonly polygon: Size,
+  pub readonly corners: List<Point>,
+  pub readonly extent: Extent,
+} where corners.size >= 3
 
 // A ring as the caller gave it. Its corners can run either way round, and may repeat.
 pub data Given { polygon: Size, corners: List<Point>, is_hole: Bool = false }
@@ -46,7 +50,7 @@ fn Ring.of(polygon: Size, take corners: List<Point>, is_hole: Bool) -> Ring fail
   }
 
   if runs_anticlockwise(corners) == is_hole { corners.reverse() }
-  Ring { polygon, corners }
+  Ring { polygon, extent: Extent.of(corners), corners }
 }
 
 simd fn has_repeats(corners: [Point]) -> Bool {

@@ -1,61 +1,73 @@
-// The structure that lookups use: a graph of tests, each of which asks which side of a line the
-// nudged point is on. It knows nothing of trapezoids, and holds only what a lookup reads.
-
-must not panic
+// The structure that lookups walk: a graph of tests, each of which asks which side of a wall or a
+// chain the nudged point is on. It knows nothing of trapezoids, and holds only what a lookup reads.
+// One Search holds the graphs of many tiles, each with its own root.
 
 import ./geometry { Point, Segment }
+import ./patch { Owner }
 
-// Where a lookup goes next. It's one number, and not a variant, so that a Test takes 32 bytes.
+// Where a lookup goes next. It's one number, and not a variant, so that a Test takes 16 bytes.
 // From 0 up it's a test's position, -1 is outside every polygon, and from -2 down it's a polygon.
-pub type Link = Int
+pub type Link = i32
 
 pub const outside: Link = -1
 
-pub fn inside(polygon: Size) -> Link { -2 - polygon }
+pub fn owned_by(owner: Owner) -> Link { -1 - i32(owner) }
 
-type Test { line: Segment, below: Link, above: Link }
+// A chain whose points are stored from `first` on.
+pub data StoredChain { first: i32, edges: u8 }
 
-pub type Search { pub readonly polygon_count: Size, tests: List<Test>, root: Link }
-  // Tests lead only to earlier tests and to polygons that exist, so every lookup ends well.
-  claim -2 - @polygon_count < @root < @tests.size
-  claim every at, test in @tests {
-    -2 - @polygon_count < test.below < at and -2 - @polygon_count < test.above < at
+// With no edges it's a wall, `at` is its x, and east of it counts as above. Otherwise `at` is where
+// a chain's points start.
+data Test { below: Link, above: Link, at: i32, edges: u8 }
+
+// Tests lead only to earlier tests, so add them from the last step to the first.
+pub type Search { tests: List<Test> = [], points: List<Point> = [] }
+
+pub fn Search.new() -> Search { Search {} }
+
+// Copies the points from `first` to `last`, which may count down. They have to go from west to
+// east.
+pub fn Search.store_chain(edit self, points: [Point], first: Int, last: Int) -> StoredChain {
+  start = @points.size
+  @points.extend(points[min(first, last)..=max(first, last)])
+  if last < first { @points[start..].reverse() }
+  StoredChain { first: i32(start), edges: u8((last - first).abs()) }
+}
+
+// Returns a link that leads to `below` or `above`, by the side of the chain that a point is on.
+pub fn Search.add_chain_test(edit self, chain: StoredChain, below: Link, above: Link) -> Link {
+  @add(Test { below, above, at: chain.first, edges: chain.edges })
+}
+
+pub fn Search.add_wall_test(edit self, x: i32, west: Link, east: Link) -> Link {
+  @add(Test { below: west, above: east, at: x, edges: 0 })
+}
+
+inline fn Search.add(edit self, test: Test) -> Link {
+  if test.below == test.above { return test.below }
+  @tests.push(test)
+  i32(@tests.size - 1)
+}
+
+// Follows the tests from a root, and returns the link to the point's owner.
+pub fn Search.find(self, root: Link, point: Point) -> Link {
+  var link = root
+  while link >= 0 { link = @step(@tests[link], point) }
+  link
+}
+
+inline fn Search.step(self, test: Test, point: Point) -> Link {
+  // A nudged point is east of every wall with its own x.
+  if test.edges == 0 {
+    return if point.x < test.at { test.below } else { test.above }
   }
 
-// Returns a search that finds nothing. Add its tests from the last step to the first.
-pub fn Search.new(polygon_count: Size) -> Search {
-  Search { polygon_count, tests: [], root: outside }
-}
-
-pub fn Search.has(self, link: Link) -> Bool { -2 - @polygon_count < link < @tests.size }
-
-// Returns a link that leads to `below` or `above`, by the side of the line that a point is on.
-pub fn Search.add_test(edit self, line: Segment, below: Link, above: Link) -> Link {
-  require @has(below), @has(above)
-
-  if below == above { return below }
-  @tests.push(Test { line, below, above })
-  @tests.size - 1
-}
-
-pub fn Search.start_at(edit self, root: Link) {
-  require @has(root)
-
-  @root = root
-}
-
-// Returns the position of the polygon that owns a point.
-pub fn Search.find(self, point: Point) -> Size? {
-  claim terminates
-  claim if result is some(polygon) { polygon < @polygon_count }
-
-  var link = @root
-  while link >= 0 {
-    decreases link
-
-    test = @tests[link]
-    link = if test.line.is_under_nudged(point) { test.above } else { test.below }
+  // It's over or under the last edge that starts at its x or before.
+  chain = @points[test.at..=Int(test.at) + test.edges]
+  at = chain[1..test.edges].partition_point(corner => corner.x <= point.x)
+  if Segment { from: chain[at], to: chain[at + 1] }.is_under_nudged(point) {
+    test.above
+  } else {
+    test.below
   }
-
-  if link == outside { none } else { -2 - link }
 }

@@ -1,34 +1,45 @@
 import random
 import /bench/layouts { Layout }
-import /tests/growth { plane_of, shuffles }
-import ./trapezoids
+import /tests/growth { shuffles, tile_of }
+import /tests/shapes { points }
+import ./trapezoids { Decomposition }
 
-fn line(x1: i32, y1: i32, x2: i32, y2: i32) -> Segment {
-  Segment { from: Point { x: x1, y: y1 }, to: Point { x: x2, y: y2 } }
+test "with no tests, the root is the answer" (point: Point) {
+  expect Search.new().find(outside, point) == outside
 }
 
-test "a new search finds nothing" (point: Point) { expect Search.new(3).find(point) is none }
-
 test "two tests divide the north into two quadrants" (point: Point) {
-  var search = Search.new(2)
-  north = search.add_test(line(0, 0, 0, 1), below: inside(1), above: inside(0))
-  search.start_at(search.add_test(line(0, 0, 1, 0), below: outside, above: north))
+  var search = Search.new()
+  north = search.add_wall_test(0, west: owned_by(1), east: owned_by(2))
+  equator = search.store_chain(points([(0, 0), (1, 0)]), 0, 1)
+  root = search.add_chain_test(equator, below: outside, above: north)
 
-  expected: Size? = if point.y < 0 { none } else if point.x < 0 { 0 } else { 1 }
-  expect search.find(point) == expected
+  expected: Owner = if point.y < 0 { 0 } else if point.x < 0 { 1 } else { 2 }
+  expect search.find(root, point) == owned_by(expected)
+}
+
+test "a chain's test uses the edge that the nudged point is over" {
+  var search = Search.new()
+  step = search.store_chain(points([(9, 5), (4, 5), (4, 0), (0, 0)]), 3, 0)
+  root = search.add_chain_test(step, below: owned_by(1), above: outside)
+  for x in 0..9 {
+    for y in -1..=6 {
+      is_below = y < (if x < 4 { 0 } else { 5 })
+      expect (search.find(root, Point { x: i32(x), y: i32(y) }) != outside) == is_below
+    }
+  }
 }
 
 test "a test that decides nothing isn't stored" {
-  var search = Search.new(1)
-  expect search.add_test(line(0, 0, 1, 1), inside(0), inside(0)) == inside(0)
+  var search = Search.new()
+  expect search.add_wall_test(0, owned_by(1), owned_by(1)) == owned_by(1)
   expect search.tests.is_empty()
 }
 
-fn Search.steps_to_find(self, point: Point) -> Int {
-  var link = @root, steps = 0
+fn Search.steps_to_find(self, root: Link, point: Point) -> Int {
+  var link = root, steps = 0
   while link >= 0 {
-    test = @tests[link]
-    link = if test.line.is_under_nudged(point) { test.above } else { test.below }
+    link = @step(@tests[link], point)
     steps += 1
   }
 
@@ -36,15 +47,15 @@ fn Search.steps_to_find(self, point: Point) -> Int {
 }
 
 test "averaged over shuffles, storage is linear and a lookup is logarithmic" {
-  var rng = random.new(1)
-  plane = plane_of(each(Layout.all), each(200, 2_000, 20_000), edit rng)
-  searches = List.filled_by(shuffles, _ => trapezoids.build(plane, edit rng))
-  size = plane.borders.size
-  expect searches.sum(search => search.tests.size) <= shuffles * 6 * size
+  var rng = random.new(1), map = Decomposition.new(), search = Search.new()
+  (tile, corners) = tile_of(each(Layout.all), each(200, 2_000, 20_000), edit rng)
+  roots = List.filled_by(shuffles, _ => map.build(tile, corners, edit search, edit rng))
+  size = tile.chains.size
+  expect search.tests.size <= shuffles * 6 * size
 
   // The textbook bound is for each point, and not just for the average one.
-  for point in plane.vertices + List.filled_by(1000, _ => layouts.random_point(edit rng)) {
-    steps = searches.sum(search => search.steps_to_find(point))
+  for point in Set.of(corners).keys() + List.filled_by(1000, _ => layouts.random_point(edit rng)) {
+    steps = roots.sum(root => search.steps_to_find(root, point))
     expect F64(steps) <= shuffles * 12.0 * F64(size).ln()
   }
 }

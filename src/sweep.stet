@@ -1,6 +1,6 @@
-// Checks that polygons fit together, and turns their edges into borders that meet only at their
-// ends. An edge is cut wherever a corner touches it, and edges that then coincide become one
-// border.
+// Finds the first fault in some polygons, and says who's to blame. It's plain and slow, so building
+// calls it only once a tile has found that there's a fault. An edge is cut wherever a corner
+// touches it, and edges that then coincide count as one border.
 //
 // A line sweeps from west to east, and stops at each corner. It keeps the borders that it's over in
 // order, so it knows who owns each gap between them, and finds the first crossing by comparing only
@@ -11,7 +11,6 @@ import ./geometry { Point, Segment, turn }
 import ./refusal { Refusal }
 import ./ring { Ring }
 import ./sequence { Sequence }
-import ./subdivision { Border, Subdivision }
 
 data Corner { at: Point, previous: Point, next: Point, ring: Size }
 
@@ -19,46 +18,41 @@ data Corner { at: Point, previous: Point, next: Point, ring: Size }
 // polygon if it's a floor, and otherwise leave it.
 data Edge { end: Point, ring: Size, polygon: Size, is_floor: Bool }
 
-// A border that has started, at the vertex `start`, and not yet ended. It's the ceiling of one
+// A border that has started, and not yet ended. It's the ceiling of one
 // polygon, the floor of another, or both. Its segment goes as far as the nearer of their ends.
-data Strand { segment: Segment, start: Size, ceiling: Edge?, floor: Edge? }
+data Strand { segment: Segment, ceiling: Edge?, floor: Edge? }
 
 type Sweep {
   rings: [Ring],
-  plane: Subdivision,
-  line: Sequence<Strand>,    // From the lowest strand to the highest.
-  last_vertex: List<Size?>,  // By ring, where the sweep last met it.
+  line: Sequence<Strand>,     // From the lowest strand to the highest.
+  last_vertex: List<Point?>,  // By ring, where the sweep last met it.
 }
 
 // The random numbers only keep the sweep line's tree balanced.
-pub fn subdivide(polygon_count: Size, rings: [Ring], edit rng: random.Rng) -> Subdivision
-    fails Refusal {
-  sweep_rings(polygon_count, rings, edit rng) catch refused {
+pub fn check(rings: [Ring], edit rng: random.Rng) fails Refusal {
+  sweep_rings(rings, edit rng) catch refused {
     if refused.fault != :not_simple { fail refused }
 
     // The sweep can't tell a ring's clash with itself from one with another ring of its polygon. If
     // each of those rings passes on its own, it was the second.
     for suspect in rings {
       if suspect.polygon != refused.polygons[0] { continue }
-      _ = sweep_rings(polygon_count, [Ring.outline(suspect.polygon, suspect.corners)], edit rng)
+      sweep_rings([Ring.outline(suspect.polygon, suspect.corners)], edit rng)
     }
 
     fail Refusal { ..refused, fault: :misplaced_hole }
   }
 }
 
-fn sweep_rings(polygon_count: Size, rings: [Ring], edit rng: random.Rng) -> Subdivision
-    fails Refusal {
+fn sweep_rings(rings: [Ring], edit rng: random.Rng) fails Refusal {
   var sweep = Sweep {
     rings,
-    plane: Subdivision { polygon_count, vertices: [], borders: [] },
     line: Sequence.new(),
-    last_vertex: List<Size?>.filled(rings.size, none),
+    last_vertex: List<Point?>.filled(rings.size, none),
   }
 
   all_corners = sorted_corners(rings)
   for corners in all_corners.chunks_by(corner => corner.at) { sweep.pass(corners, edit rng) }
-  sweep.plane
 }
 
 fn sorted_corners(rings: [Ring]) -> List<Corner> {
@@ -80,12 +74,10 @@ fn Sweep.pass(edit self, corners: [Corner], edit rng: random.Rng) fails Refusal 
   var arriving = @line.split_off(strand => strand.segment.side_of(point) == :above)
   higher = arriving.split_off(strand => strand.segment.side_of(point) == :on)
 
-  vertex = @plane.vertices.size
-  @plane.vertices.push(point)
-  var edges = @end_strands(arriving, vertex)
-  for edge in edges { @meet(edge.ring, vertex) }
+  var edges = edges_past(arriving, point)
+  for edge in edges { @meet(edge.ring, point) }
   for corner in corners {
-    @meet(corner.ring, vertex)
+    @meet(corner.ring, point)
     polygon = @rings[corner.ring].polygon
     for (end, is_floor) in [(corner.previous, false), (corner.next, true)] {
       if point < end {
@@ -97,7 +89,7 @@ fn Sweep.pass(edit self, corners: [Corner], edit rng: random.Rng) fails Refusal 
   edges.sort_with((a, b) => is_reached_first(point, a, b))
   var beneath = @line.last()
   check_owners(point, beneath?.floor?.polygon, edges)
-  for strand in start_strands(point, vertex, edges) {
+  for strand in start_strands(point, edges) {
     check_apart(beneath, strand)
     @line.push(strand, edit rng)
     beneath = strand
@@ -107,12 +99,10 @@ fn Sweep.pass(edit self, corners: [Corner], edit rng: random.Rng) fails Refusal 
   @line.append(higher)
 }
 
-// Records the borders that end at a vertex, and returns those of their edges that carry on.
-fn Sweep.end_strands(edit self, strands: Sequence<Strand>, vertex: Size) -> List<Edge> {
-  point = @plane.vertices[vertex]
+// Returns the edges that carry on, of the strands that end at a point.
+fn edges_past(strands: Sequence<Strand>, point: Point) -> List<Edge> {
   var edges = List<Edge>()
   strands.each(strand => {
-    @plane.borders.push(Border { from: strand.start, to: vertex, above: strand.floor?.polygon })
     for side in [strand.ceiling, strand.floor] {
       if side is some(edge) and edge.end != point { edges.push(edge) }
     }
@@ -122,9 +112,9 @@ fn Sweep.end_strands(edit self, strands: Sequence<Strand>, vertex: Size) -> List
 }
 
 // A simple ring goes through a vertex at most once, whether at a corner or along an edge.
-fn Sweep.meet(edit self, ring_number: Size, vertex: Size) fails Refusal {
+fn Sweep.meet(edit self, ring_number: Size, vertex: Point) fails Refusal {
   if @last_vertex[ring_number] == vertex {
-    fail refusal.not_simple(@rings[ring_number].polygon, @plane.vertices[vertex])
+    fail refusal.not_simple(@rings[ring_number].polygon, vertex)
   }
 
   @last_vertex[ring_number] = vertex
@@ -157,7 +147,7 @@ fn check_owners(point: Point, lowest_owner: Size?, edges: [Edge]) fails Refusal 
 
 // Makes a strand for each direction in which edges leave a vertex. Their owners have been checked,
 // so edges that coincide are a ceiling and then a floor.
-fn start_strands(point: Point, vertex: Size, edges: [Edge]) -> List<Strand> {
+fn start_strands(point: Point, edges: [Edge]) -> List<Strand> {
   var strands = List<Strand>()
   for edge in edges {
     if edit strands.last() is some(shared) and shared.segment.side_of(edge.end) == :on {
@@ -166,7 +156,6 @@ fn start_strands(point: Point, vertex: Size, edges: [Edge]) -> List<Strand> {
     } else {
       strands.push(Strand {
         segment: Segment { from: point, to: edge.end },
-        start: vertex,
         ceiling: if edge.is_floor { none } else { edge },
         floor: if edge.is_floor { edge } else { none },
       })

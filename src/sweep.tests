@@ -1,39 +1,23 @@
-fn subdivided(outlines: [List<(i32, i32)>]) -> Subdivision {
+fn check_outlines(outlines: [List<(i32, i32)>]) {
   var rings = List<Ring>(), rng = random.new(1)
   for polygon, outline in outlines {
     rings.push(Ring.outline(polygon, outline.map(((x, y)) => Point { x, y })))
   }
 
-  subdivide(outlines.size, rings, edit rng)
+  check(rings, edit rng)
 }
 
 fn box(left: i32, bottom: i32, right: i32, top: i32) -> List<(i32, i32)> {
   [(left, bottom), (right, bottom), (right, top), (left, top)]
 }
 
-fn describe(plane: Subdivision, border: Border) -> Text {
-  Segment { from, to } = plane.segment(border)
-  "{from.x},{from.y} {to.x},{to.y} under {border.above else -1}"
-}
-
 fn complaint(outlines: [List<(i32, i32)>]) -> Text {
-  _ = subdivided(outlines) catch refused { return "{refused}" }
+  check_outlines(outlines) catch refused { return "{refused}" }
   "accepted"
 }
 
-test "edges are cut at the corners that touch them, and a shared part is one border" {
-  plane = subdivided([box(0, 0, 4, 1), box(2, 1, 6, 2)])
-  expect plane.borders.map(border => describe(plane, border)).sorted() == [
-    "0,0 0,1 under -1",
-    "0,0 4,0 under 0",
-    "0,1 2,1 under -1",
-    "2,1 2,2 under -1",
-    "2,1 4,1 under 1",
-    "2,2 6,2 under -1",
-    "4,0 4,1 under 0",
-    "4,1 6,1 under 1",
-    "6,1 6,2 under 1",
-  ]
+test "neighbours may share part of an edge" {
+  expect complaint([box(0, 0, 4, 1), box(2, 1, 6, 2)]) == "accepted"
 }
 
 test "crossing edges are refused, and a bystander isn't named" {
@@ -60,7 +44,7 @@ test "an outline that isn't simple is refused" {
   pinched: List<(i32, i32)> = [(0, 0), (4, 0), (4, 4), (2, 0), (0, 4)]
   spiked: List<(i32, i32)> = [(0, 0), (6, 0), (4, 0), (0, 4)]
   flat: List<(i32, i32)> = [(0, 0), (1, 1), (2, 2)]
-  expect subdivided([each(bow_tie, pinched, spiked, flat)]) fails Refusal {
+  expect check_outlines([each(bow_tie, pinched, spiked, flat)]) fails Refusal {
     fault: :not_simple,
     polygons: [0],
     ..,

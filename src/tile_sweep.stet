@@ -338,8 +338,9 @@ fn TileSweep.start_strands(
 
     to = patch.points[edge.to]
     if started > 0 and @strands[beneath].side_of(to) == 0 {
+      // Edges may coincide only as one ring's ceiling and then another's floor.
       edit shared = @strands[beneath]
-      if edge.below != nobody { fail Misfit {} }
+      if edge.below != nobody or edge.above == shared.lower.below { fail Misfit {} }
       shared.upper = edge
       if to < shared.to { shared.to = to }
       @found.chains[beneath].above = owners[edge.above]

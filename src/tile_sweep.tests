@@ -1,5 +1,6 @@
 import pointmap { Polygon }
 import /tests/crowded { random_layout, random_polygon }
+import /tests/growth { whole_tile }
 import /tests/shapes { at, box, numbered }
 import ./grid { Extent, Grid }
 import ./patch
@@ -41,7 +42,7 @@ fn fit_in_every_tile(rings: [Ring], tiles: Grid, edit rng: random.Rng) -> Bool {
 }
 
 fn fit_in_plain_sweep(rings: [Ring], edit rng: random.Rng) -> Bool {
-  _ = sweep.subdivide(rings.size, rings, edit rng) catch _ { return false }
+  sweep.check(rings, edit rng) catch _ { return false }
   true
 }
 
@@ -60,18 +61,26 @@ test "wherever the tiles' sides fall, the tiles refuse just what the plain sweep
   }
 }
 
-test "edges that neighbours share become one chain, and the levels count upwards" {
-  var rng = random.new(1), all = List<Run>(), tile_sweep = TileSweep {}, tile = Patch {}
-  rings = rings_of(numbered([box(0, 0, 4, 1), box(0, 1, 4, 2)]), 1) else panic("they're boxes")
-  tiles = Grid.with_tiles(Extent.of([at(0, 0), at(4, 2)]), 1, 1)
-  for number, each_ring in rings { runs.cut(tiles, u32(number), each_ring.corners, edit all) }
-  tile.load(tiles.tile(0, 0), all, rings)
-  tile_sweep.run(tile, nobody, patch.owners_of(rings), edit rng)
+test "edges are cut at the corners that touch them, and a shared part is one chain" {
+  var rng = random.new(1)
+  (tile, points) = whole_tile(numbered([box(0, 0, 4, 1), box(2, 1, 6, 2)]), edit rng)
+  in_order = tile.chains.sorted_by(chain => chain.from)
+  described = in_order.map(chain => {
+    (from, to) = (tile.vertices[chain.from].x, tile.vertices[chain.to].x)
+    "{from} to {to}, ending at y = {points[chain.last].y}, under {chain.above}"
+  })
 
-  shared = tile_sweep.found.chains.filter(
-    chain => tile.points[chain.first] == at(0, 1) and tile.points[chain.last] == at(4, 1)
-  )
-  expect shared.map(chain => chain.above) == [2]
-  expect tile_sweep.found.chains.count(chain => chain.level < shared[0].level and chain.above == 1)
-    > 0
+  // A chain also ends where a ring that's all inside comes round to its first corner.
+  expect described == [
+    "0 to 4, ending at y = 1, under 1",
+    "0 to 0, ending at y = 1, under 0",
+    "0 to 2, ending at y = 1, under 0",
+    "2 to 4, ending at y = 1, under 2",
+    "2 to 2, ending at y = 2, under 0",
+    "2 to 6, ending at y = 2, under 0",
+    "4 to 6, ending at y = 2, under 2",
+  ]
+
+  levels = in_order.map(chain => chain.level)
+  expect levels[0] < levels[2] and levels[0] < levels[3] < levels[5] and levels[6] < levels[5]
 }

@@ -1,155 +1,167 @@
-// The trapezoidal decomposition, built by adding borders in a random order (de Berg and others,
-// Computational Geometry, chapter 6).
+// A tile's trapezoidal decomposition, built by adding its chains in a random order (de Berg and
+// others, Computational Geometry, chapter 6).
 //
-// From each vertex, one wall goes up and one goes down, as far as the next border. Walls and
-// borders cut the plane into trapezoids. When one is cut up, its node becomes a test that leads to
-// the pieces, so the history of the cuts is the search structure.
+// From each vertex, one wall goes up and one goes down, as far as the next chain. Walls and chains
+// cut the tile into trapezoids, whose floors and ceilings may bend. When one is cut up, its node
+// becomes a test that leads to the pieces, so the history of the cuts is the search structure.
+//
+// The sweep has already put the vertices and the chains in order, so this needs no geometry.
 
 import random
-import ./geometry { Point, Segment }
-import ./search { Link, Search }
-import ./subdivision { Border, Subdivision }
+import ./chains { Chain, Chains }
+import ./geometry { Point }
+import ./patch { Owner }
+import ./search { Link, Search, StoredChain }
 
-// A position in Decomposition.nodes.
-type NodeId = Size
+// A position in Decomposition.nodes. A node's children always come after it.
+type NodeId = u32
 
 const root: NodeId = 0
 
-// `left` and `right` are the vertices whose walls bound it, or none where it's unbounded. Its left
-// side lacks the upper wall if its ceiling starts at that vertex, and the lower if its floor does.
+// `left` and `right` are the vertices whose walls bound it. Its left side lacks the upper wall if
+// its ceiling starts at that vertex, and the lower if its floor does. If its floor is the tile's
+// south side, `owner` is none, and its left vertex says who owns it.
 data Trapezoid {
-  owner: Size?,
-  left: Size?,
-  right: Size?,
+  owner: Owner?,
+  left: u32,
+  right: u32,
   has_upper_wall: Bool = true,
   has_lower_wall: Bool = true,
 }
 
-data WallTest { vertex: Size, x: i32, west: NodeId, east: NodeId }
-data BorderTest { segment: Segment, below: NodeId, above: NodeId }
-type Node = leaf(Trapezoid) | wall(WallTest) | border(BorderTest)
+data WallTest { vertex: u32, west: NodeId, east: NodeId }
+data ChainTest { chain: u32, level: u32, below: NodeId, above: NodeId }
+type Node = leaf(Trapezoid) | wall(WallTest) | chain(ChainTest)
 
 // The trapezoids just east of a vertex's two walls. These stand in for links between neighbours.
 data EastOfWalls { upper: NodeId, lower: NodeId }
 
-type Decomposition {
-  plane: read Subdivision,
-  nodes: List<Node>,
-  east_of: List<EastOfWalls?>,  // By vertex. It's none until the vertex has walls.
+// One of these serves for many tiles, so that it seldom allocates.
+pub type Decomposition {
+  nodes: List<Node> = [],
+  east_of: List<EastOfWalls?> = [],  // By vertex. It's none until the vertex has walls.
+  order: List<u32> = [],             // The chains, shuffled.
+  path: List<NodeId> = [],           // The trapezoids that the latest chain goes through.
+  stored: List<StoredChain> = [],    // By chain.
+  links: List<Link> = [],            // By node.
 }
 
-// Returns a search for the polygon above the nearest border that's under a point.
-pub fn build(plane: Subdivision, edit rng: random.Rng) -> Search {
-  decompose(plane, edit rng).to_search()
+pub fn Decomposition.new() -> Decomposition { Decomposition {} }
+
+// Adds a tile's tests to a search, and returns their root. They lead to the owner above the nearest
+// chain that's under a point.
+pub fn Decomposition.build(
+  edit self,
+  tile: Chains,
+  points: [Point],
+  edit found: Search,
+  edit rng: random.Rng,
+) -> Link {
+  @decompose(tile, edit rng)
+  @pack(tile, points, edit found)
 }
 
-fn decompose(plane: Subdivision, edit rng: random.Rng) -> Decomposition {
-  var map = Decomposition {
-    plane,
-    nodes: [:leaf(Trapezoid { owner: none, left: none, right: none })],
-    east_of: List<EastOfWalls?>.filled(plane.vertices.size, none),
-  }
+fn Decomposition.decompose(edit self, tile: Chains, edit rng: random.Rng) {
+  // The tile's west and east sides are the first and last vertices' walls.
+  east_side = u32(tile.vertices.size - 1)
+  @east_of.clear()
+  @east_of.grow_to(tile.vertices.size, none)
+  @east_of[east_side] = EastOfWalls { upper: root, lower: root }
+  @nodes.clear()
+  _ = @add_leaf(Trapezoid { owner: none, left: 0, right: east_side })
 
-  var borders = copy plane.borders, path = List<NodeId>()
-  rng.shuffle(edit borders)
-  for border in borders { map.add(border, edit path) }
-  map
+  @order.clear()
+  for number in 0..tile.chains.size { @order.push(u32(number)) }
+  rng.shuffle(edit @order)
+  for at in 0..@order.size { @add(tile, @order[at]) }
 }
 
-// Adds one border. `path` is scratch space.
-fn Decomposition.add(edit self, border: Border, edit path: List<NodeId>) {
-  @trace_path(border, edit path)
+fn Decomposition.add(edit self, tile: Chains, number: u32) {
+  chain = tile.chains[number]
+  @trace_path(tile, chain)
 
-  // With walls at both of its ends, the border goes right across each trapezoid on its path.
-  last = path.size - 1
-  if @east_of[border.from] is none { path[0] = @add_walls(path[0], border.from).east }
-  if @east_of[border.to] is none { path[last] = @add_walls(path[last], border.to).west }
-  @cut_along(border, path)
+  // With walls at both of its ends, the chain goes right across each trapezoid on its path.
+  last = @path.size - 1
+  if @east_of[chain.from] is none { @path[0] = @add_walls(@path[0], chain.from).east }
+  if @east_of[chain.to] is none { @path[last] = @add_walls(@path[last], chain.to).west }
+  @cut_along(tile, number)
 }
 
-// Lists the trapezoids that a border passes through, from west to east.
-fn Decomposition.trace_path(self, border: Border, edit path: List<NodeId>) {
-  segment = @plane.segment(border)
-  var at = @first_trapezoid(border)
-  path.clear()
-  path.push(at)
-  while @trapezoid(at).right is some(vertex) and vertex < border.to {
+// Lists the trapezoids that a chain passes through, from west to east.
+fn Decomposition.trace_path(edit self, tile: Chains, chain: Chain) {
+  var at = @first_trapezoid(chain)
+  @path.clear()
+  loop {
+    @path.push(at)
+    vertex = @trapezoid(at).right
+    if vertex >= chain.to { return }
+
     east = @east_of[vertex] else panic("a trapezoid ends at a vertex that has walls")
-    at = if segment.side_of(@plane.vertices[vertex]) == :above { east.lower } else { east.upper }
-    path.push(at)
+    at = if tile.vertices[vertex].level > chain.level { east.lower } else { east.upper }
   }
 }
 
-// Returns the trapezoid that a border is in, just after its start.
-fn Decomposition.first_trapezoid(self, border: Border) -> NodeId {
-  segment = @plane.segment(border)
+// Returns the trapezoid that a chain is in, just after its start.
+fn Decomposition.first_trapezoid(self, chain: Chain) -> NodeId {
   var at = root
   loop {
     at = match @nodes[at] {
       :leaf(_) => return at
-      :wall(test) => if border.from < test.vertex { test.west } else { test.east }
-      :border(test) => if runs_above(segment, test.segment) { test.above } else { test.below }
+      :wall(test) => if chain.from < test.vertex { test.west } else { test.east }
+      :chain(test) => if chain.level > test.level { test.above } else { test.below }
     }
   }
 }
 
-// Compares a segment with one that spans its start. If they start together, their slopes decide.
-fn runs_above(segment: Segment, other: Segment) -> Bool {
-  other.side_of(if segment.from == other.from { segment.to } else { segment.from }) == :above
-}
-
 // Cuts a trapezoid in two, by the walls of a vertex that's inside it.
-fn Decomposition.add_walls(edit self, at: NodeId, vertex: Size) -> WallTest {
+fn Decomposition.add_walls(edit self, at: NodeId, vertex: u32) -> WallTest {
   whole = @trapezoid(at)
   west = @add_leaf(Trapezoid { ..whole, right: vertex })
   east = @add_leaf(Trapezoid { owner: whole.owner, left: vertex, right: whole.right })
-  test = WallTest { vertex, x: @plane.vertices[vertex].x, west, east }
+  test = WallTest { vertex, west, east }
   @nodes[at] = :wall(test)
   test
 }
 
-// Cuts each trapezoid on the path into an upper and a lower piece. The border also cuts short each
+// Cuts each trapezoid on the path into an upper and a lower piece. The chain also cuts short each
 // wall that it crosses, so on the side away from that wall's vertex, one piece runs on past it.
-fn Decomposition.cut_along(edit self, border: Border, path: [NodeId]) {
-  segment = @plane.segment(border)
-  first = @trapezoid(path[0])
-  var above = @add_leaf(Trapezoid { ..first, owner: border.above, has_lower_wall: false })
+fn Decomposition.cut_along(edit self, tile: Chains, number: u32) {
+  chain = tile.chains[number]
+  first = @trapezoid(@path[0])
+  var above = @add_leaf(Trapezoid { ..first, owner: chain.above, has_lower_wall: false })
   var below = @add_leaf(Trapezoid { ..first, has_upper_wall: false })
-  @nodes[path[0]] = :border(BorderTest { segment, below, above })
+  @nodes[@path[0]] = :chain(ChainTest { chain: number, level: chain.level, below, above })
 
-  for at in path[1..] {
+  for step in 1..@path.size {
+    at = @path[step]
     whole = @trapezoid(at)
-    vertex = whole.left else panic("a path enters each trapezoid through a wall")
-    if segment.side_of(@plane.vertices[vertex]) == :above {
-      @end_at(above, vertex)
-      above = @add_leaf(Trapezoid { ..whole, owner: border.above })
+    if tile.vertices[whole.left].level > chain.level {
+      @end_at(above, whole.left)
+      above = @add_leaf(Trapezoid { ..whole, owner: chain.above })
     } else {
-      @end_at(below, vertex)
+      @end_at(below, whole.left)
       below = @add_leaf(whole)
     }
 
-    @nodes[at] = :border(BorderTest { segment, below, above })
+    @nodes[at] = :chain(ChainTest { chain: number, level: chain.level, below, above })
   }
 
-  @end_at(above, border.to)
-  @end_at(below, border.to)
+  @end_at(above, chain.to)
+  @end_at(below, chain.to)
 }
 
 // Stores a trapezoid, and records it as what's east of the walls on its left side.
-fn Decomposition.add_leaf(edit self, trapezoid: Trapezoid) -> NodeId {
-  id = @nodes.size
+inline fn Decomposition.add_leaf(edit self, trapezoid: Trapezoid) -> NodeId {
+  id = u32(@nodes.size)
   @nodes.push(:leaf(trapezoid))
-  if trapezoid.left is some(vertex) {
-    var east = @east_of[vertex] else EastOfWalls { upper: id, lower: id }
-    if trapezoid.has_upper_wall { east.upper = id }
-    if trapezoid.has_lower_wall { east.lower = id }
-    @east_of[vertex] = east
-  }
-
+  var east = @east_of[trapezoid.left] else EastOfWalls { upper: id, lower: id }
+  if trapezoid.has_upper_wall { east.upper = id }
+  if trapezoid.has_lower_wall { east.lower = id }
+  @east_of[trapezoid.left] = east
   id
 }
 
-fn Decomposition.end_at(edit self, at: NodeId, vertex: Size) {
+fn Decomposition.end_at(edit self, at: NodeId, vertex: u32) {
   @nodes[at] = :leaf(Trapezoid { ..@trapezoid(at), right: vertex })
 }
 
@@ -158,35 +170,23 @@ fn Decomposition.trapezoid(self, at: NodeId) -> Trapezoid {
   trapezoid
 }
 
-// Keeps just what lookups need. It goes depth first, so that the tests on a lookup's way end up
-// close together in memory.
-fn Decomposition.to_search(self) -> Search {
-  var found = Search.new(@plane.polygon_count)
-  var links = List<Link?>.filled(@nodes.size, none), pending: List<NodeId> = [root]
-  while pending.last() is some(at) {
-    (line, below, above) = match @nodes[at] {
-      :wall(test) => (vertical(test.x), test.east, test.west)
-      :border(test) => (test.segment, test.below, test.above)
-      :leaf(trapezoid) => {
-        links[at] = trapezoid.owner.map(search.inside) else search.outside
-        _ = pending.pop()
-        continue
-      }
-    }
+// Keeps just what lookups need, going from the newest node back to the root.
+fn Decomposition.pack(edit self, tile: Chains, points: [Point], edit found: Search) -> Link {
+  @stored.clear()
+  for chain in tile.chains {
+    @stored.push(found.store_chain(points, chain.first, chain.last))
+  }
 
-    match (links[below], links[above]) {
-      (none, _) => pending.push(below)
-      (_, none) => pending.push(above)
-      (some(below_link), some(above_link)) => {
-        links[at] = found.add_test(line, below_link, above_link)
-        _ = pending.pop()
-      }
+  @links.grow_to(@nodes.size, search.outside)
+  for at, node in reverse @nodes {
+    @links[at] = match node {
+      :leaf(trapezoid) => search.owned_by(trapezoid.owner else tile.vertices[trapezoid.left].ground)
+      :wall(test) =>
+        found.add_wall_test(tile.vertices[test.vertex].x, @links[test.west], @links[test.east])
+      :chain(test) =>
+        found.add_chain_test(@stored[test.chain], @links[test.below], @links[test.above])
     }
   }
 
-  found.start_at(links[root] else panic("the root is finished last"))
-  found
+  @links[root]
 }
-
-// A nudged point is east of every wall with its own x, so a lookup doesn't need the vertex's y.
-fn vertical(x: i32) -> Segment { Segment { from: Point { x, y: 0 }, to: Point { x, y: 1 } } }

@@ -105,3 +105,11 @@ test "a hole has to be simple" {
     ..,
   }
 }
+
+test "a hole that only goes out along a bent line and back is refused" {
+  expect map_of([with_holes([points([(3, 7), (3, 5), (1, 5), (3, 5)])])]) fails Refusal {
+    fault: :not_simple,
+    polygons: [0],
+    ..,
+  }
+}

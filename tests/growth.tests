@@ -1,21 +1,39 @@
 // What the tests of costs share. They count steps and nodes, since times vary by machine.
 
+import pointmap { Point, Polygon }
 import random
 import /bench/layouts { Layout }
+import /src/chains { Chains }
+import /src/grid { Extent, Grid }
+import /src/patch { Patch, nobody }
 import /src/ring { Ring }
-import /src/subdivision { Subdivision }
-import /src/sweep
+import /src/runs { Run }
+import /src/tile_sweep { TileSweep }
 
 pub const shuffles = 4
 
-// Returns a layout's borders. They're in the sweep's order, which is a bad one to add them in.
-pub fn plane_of(layout: Layout, corners: Int, edit rng: random.Rng) -> Subdivision {
-  polygons = layout.polygons(corners, edit rng)
-  var rings = List<Ring>()
-  for position, polygon in polygons { rings.push(Ring.outline(position, polygon.outline)) }
-  plane = sweep.subdivide(polygons.size, rings, edit rng)
+pub fn outlines_of(polygons: [Polygon<Int>]) -> List<Ring> {
+  List.filled_by(polygons.size, position => Ring.outline(position, polygons[position].outline))
+}
 
-  // Cutting edges at the corners that touch them adds at most one border for each corner.
-  expect plane.borders.size <= 2 * rings.sum(ring => ring.corners.size)
-  plane
+// Puts all the outlines in one tile, and returns its chains and the points that they refer to.
+pub fn whole_tile(polygons: [Polygon<Int>], edit rng: random.Rng) -> (Chains, List<Point>) {
+  rings = outlines_of(polygons)
+  tiles = Grid.with_tiles(Extent.of(rings.flat_map(ring => ring.corners)), 1, 1)
+  var all = List<Run>(), sweep = TileSweep.new(), tile = Patch {}
+  for number, ring in rings { runs.cut(tiles, u32(number), ring.corners, edit all) }
+  tile.load(tiles.tile(0, 0), all, rings)
+  sweep.run(tile, nobody, patch.owners_of(rings), edit rng)
+  (sweep.found, tile.points)
+}
+
+// One tile is the worst case for a decomposition. The chains are in the sweep's order, which is a
+// bad one to add them in.
+pub fn tile_of(layout: Layout, corners: Int, edit rng: random.Rng) -> (Chains, List<Point>) {
+  polygons = layout.polygons(corners, edit rng)
+  (tile, points) = whole_tile(polygons, edit rng)
+
+  // Cutting edges at the corners that touch them adds at most one chain for each corner.
+  expect tile.chains.size <= 2 * polygons.sum(polygon => polygon.outline.size)
+  (tile, points)
 }

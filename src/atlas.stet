@@ -1,0 +1,109 @@
+// The whole map, as a grid of tiles that each have their own trapezoidal decomposition. A tile's is
+// small enough to build in the cache, and a lookup goes straight to it. Rows of tiles are grouped
+// into bands, which threads build separately.
+
+import parallel
+import random
+import ./batches
+import ./buckets { Buckets }
+import ./geometry { Point }
+import ./grid { Extent, Grid, cells_across, cells_up }
+import ./patch { Owner, Patch, nobody }
+import ./ring { Ring }
+import ./runs { Run }
+import ./search { Link, Search }
+import ./tile_sweep { Misfit, TileSweep }
+import ./trapezoids { Decomposition }
+
+// Fewer corners than this aren't worth a thread of their own.
+const least_batch = 2_000
+const max_bands = 64
+
+// `roots` is by tile, a row at a time.
+type Band { roots: List<Link>, search: Search }
+
+// A band has 2^band_shift rows.
+pub type Atlas { grid: Grid, band_shift: Int, bands: List<Band> }
+
+pub fn Atlas.new(rings: [Ring], edit rng: random.Rng) -> Atlas fails Misfit {
+  var extent = rings.first()?.extent else Extent.of([Point { x: 0, y: 0 }])
+  for ring in rings[min(1, rings.size)..] { extent.add(ring.extent) }
+  Atlas.on_grid(Grid.covering(extent), rings, edit rng)
+}
+
+// The grid has to cover the rings.
+pub fn Atlas.on_grid(take grid: Grid, rings: [Ring], edit rng: random.Rng) -> Atlas fails Misfit {
+  most_bands = (rings.sum(ring => ring.corners.size) / least_batch).clamp(1, max_bands)
+  band_shift = u64((grid.y.tiles() - 1) / most_bands).bit_width()
+  band_count = grid.y.tiles().ceil_div(1 << band_shift)
+
+  bounds = batches.bounds(rings, least_batch, ring => ring.corners.size)
+  runs_by_band = parallel.filled_by(bounds.size - 1, batch => {
+    var found = List<Run>()
+    for at in bounds[batch]..bounds[batch + 1] {
+      runs.cut(grid, u32(at), rings[at].corners, edit found)
+    }
+
+    Buckets<Run>.of([found[..]], band_count, run => Int(run.row) >> band_shift)
+  })
+
+  (owners, seed) = (patch.owners_of(rings), rng.next())
+  bands = parallel.filled_by(band_count, band => {
+    var builder = Builder { grid, rings, owners, rng: random.stream(seed, band) }
+    rows = (band << band_shift, min((band + 1) << band_shift, grid.y.tiles()))
+    builder.band(rows.0, rows.1, runs_by_band.map(batch => batch.at(band)))
+  })
+
+  Atlas { grid, band_shift, bands }
+}
+
+// What a thread needs to build a band.
+type Builder {
+  grid: read Grid,
+  rings: [Ring],
+  owners: [Owner],
+  rng: random.Rng,
+  patch: Patch = Patch {},
+  sweep: TileSweep = TileSweep.new(),
+  trapezoids: Decomposition = Decomposition.new(),
+}
+
+// Builds the rows from `first_row` up to `end_row`, given all the runs that are in them.
+fn Builder.band(edit self, first_row: Int, end_row: Int, all_runs: [[Run]]) -> Band fails Misfit {
+  columns = @grid.x.tiles()
+  by_tile = Buckets<Run>.of(
+    all_runs,
+    (end_row - first_row) * columns,
+    run => (run.row - first_row) * columns + run.column,
+  )
+
+  var band = Band { roots: [], search: Search.new() }
+  for row in first_row..end_row {
+    var ground = nobody
+    for column in 0..columns {
+      tile_runs = by_tile.at(band.roots.size)
+      if tile_runs.is_empty() {
+        band.roots.push(search.owned_by(ground))
+        continue
+      }
+
+      @patch.load(@grid.tile(column, row), tile_runs, @rings)
+      @sweep.run(@patch, ground, @owners, edit @rng)
+      band.roots.push(@trapezoids.build(@sweep.found, @patch.points, edit band.search, edit @rng))
+      ground = @patch.next_ground(ground, @owners)
+    }
+  }
+
+  band
+}
+
+// Returns the position of the polygon that owns a point.
+pub fn Atlas.find(self, point: Point) -> Size? {
+  if not (@grid.x.has(point.x) and @grid.y.has(point.y)) { return none }
+
+  (column, row) = (@grid.x.cell_of(point.x) / cells_across, @grid.y.cell_of(point.y) / cells_up)
+  band = @bands[row >> @band_shift]
+  root = band.roots[(row & ((1 << @band_shift) - 1)) * @grid.x.tiles() + column]
+  link = band.search.find(root, point)
+  if link == search.outside { none } else { -2 - Int(link) }
+}
