@@ -6,6 +6,7 @@ import parallel
 import random
 import ./batches
 import ./buckets { Buckets }
+import ./cells { Cells }
 import ./geometry { Point }
 import ./grid { Extent, Grid, cells_across, cells_up }
 import ./patch { Owner, Patch, nobody }
@@ -19,8 +20,9 @@ import ./trapezoids { Decomposition }
 const least_batch = 2_000
 const max_bands = 64
 
-// `roots` is by tile, a row at a time.
-type Band { roots: List<Link>, search: Search }
+// `tiles` has a number for each tile, a row at a time. If the tile has no edges, that's the link to
+// its owner, which is negative. Otherwise it's a position in `cells`, whose first is all zeros.
+type Band { tiles: List<i32>, cells: List<Cells>, search: Search }
 
 // A band has 2^band_shift rows.
 pub type Atlas { grid: Grid, band_shift: Int, bands: List<Band> }
@@ -77,19 +79,27 @@ fn Builder.band(edit self, first_row: Int, end_row: Int, all_runs: [[Run]]) -> B
     run => (run.row - first_row) * columns + run.column,
   )
 
-  var band = Band { roots: [], search: Search.new() }
+  var band = Band {
+    tiles: [],
+    cells: [Cells { rows: [0; cells_up], links: [0; 4] }],
+    search: Search.new(),
+  }
+
   for row in first_row..end_row {
     var ground = nobody
     for column in 0..columns {
-      tile_runs = by_tile.at(band.roots.size)
+      tile_runs = by_tile.at(band.tiles.size)
       if tile_runs.is_empty() {
-        band.roots.push(search.owned_by(ground))
+        band.tiles.push(search.owned_by(ground))
         continue
       }
 
       @patch.load(@grid.tile(column, row), tile_runs, @rings)
+      var cells = Cells.draw(@grid, column, row, @patch, ground, @owners)
       @sweep.run(@patch, ground, @owners, edit @rng)
-      band.roots.push(@trapezoids.build(@sweep.found, @patch.points, edit band.search, edit @rng))
+      cells.links[3] = @trapezoids.build(@sweep.found, @patch.points, edit band.search, edit @rng)
+      band.tiles.push(i32(band.cells.size))
+      band.cells.push(cells)
       ground = @patch.next_ground(ground, @owners)
     }
   }
@@ -101,9 +111,14 @@ fn Builder.band(edit self, first_row: Int, end_row: Int, all_runs: [[Run]]) -> B
 pub fn Atlas.find(self, point: Point) -> Size? {
   if not (@grid.x.has(point.x) and @grid.y.has(point.y)) { return none }
 
-  (column, row) = (@grid.x.cell_of(point.x) / cells_across, @grid.y.cell_of(point.y) / cells_up)
+  (across, up) = (@grid.x.cell_of(point.x), @grid.y.cell_of(point.y))
+  (column, row) = (across / cells_across, up / cells_up)
   band = @bands[row >> @band_shift]
-  root = band.roots[(row & ((1 << @band_shift) - 1)) * @grid.x.tiles() + column]
-  link = band.search.find(root, point)
+  tile = band.tiles[(row & ((1 << @band_shift) - 1)) * @grid.x.tiles() + column]
+
+  // One of these two is 0. A branch would be hard to predict, and would keep the processor from
+  // waiting for several lookups' memory at once.
+  first = min(tile, 0) | band.cells[max(tile, 0)].link_at(across % cells_across, up % cells_up)
+  link = band.search.find(first, point)
   if link == search.outside { none } else { -2 - Int(link) }
 }

@@ -76,16 +76,18 @@ fn Scale.new(low: i32, high: i32, tiles: Int, cells_per_tile: Int) -> Scale {
 
 pub fn Scale.tiles(self) -> Int { @starts.size - 1 }
 
-// Returns the position of a coordinate that's this far from the origin, in cells times 2^32.
-pub inline fn Scale.position(self, offset: u32) -> u64 { u64(offset) * u64(@factor) }
+pub inline fn Scale.has(self, coordinate: i32) -> Bool { @offset_of(coordinate) <= @last }
 
-pub inline fn Scale.has(self, coordinate: i32) -> Bool {
-  u32.wrap(coordinate) -% u32.wrap(@origin) <= @last
+// Returns how far a coordinate in the grid is from its origin, in cells times 2^32.
+pub inline fn Scale.position(self, coordinate: i32) -> u64 {
+  u64(@offset_of(coordinate)) * u64(@factor)
 }
 
-// The coordinate has to be in the grid.
-pub inline fn Scale.cell_of(self, coordinate: i32) -> Int {
-  Int(@position(u32.wrap(coordinate) -% u32.wrap(@origin)) >> 32)
+pub inline fn Scale.cell_of(self, coordinate: i32) -> Int { Int(@position(coordinate) >> 32) }
+
+// A coordinate before the origin wraps round to beyond the last, so one test rules out both.
+inline fn Scale.offset_of(self, coordinate: i32) -> u32 {
+  u32.wrap(coordinate) -% u32.wrap(@origin)
 }
 
 pub data Grid { x: Scale, y: Scale }

@@ -1,24 +1,11 @@
-import pointmap { Polygon }
-import /tests/crowded { random_layout, random_polygon }
-import /tests/growth { whole_tile }
+import /tests/crowded { random_layout, random_polygon, zoomed }
+import /tests/growth { rings_of, whole_tile }
 import /tests/shapes { at, box, numbered }
 import ./grid { Extent, Grid }
 import ./patch
 import ./ring { Given, Ring }
 import ./runs { Run }
 import ./sweep
-
-fn rings_of(polygons: [Polygon<Int>], zoom: i32) -> List<Ring>? {
-  var given = List<Given>()
-  for position, polygon in polygons {
-    for number, corners in [polygon.outline] + polygon.holes {
-      zoomed = corners.map(corner => Point { x: corner.x * zoom, y: corner.y * zoom })
-      given.push(Given { polygon: position, corners: zoomed, is_hole: number > 0 })
-    }
-  }
-
-  ring.tidy_all(given) catch _ { none }
-}
 
 fn fit_in_every_tile(rings: [Ring], tiles: Grid, edit rng: random.Rng) -> Bool {
   var all = List<Run>(), tile_sweep = TileSweep {}, tile = Patch {}
@@ -51,7 +38,8 @@ test "wherever the tiles' sides fall, the tiles refuse just what the plain sweep
   layout = random_layout(edit rng)
   for _ in 0..20 {
     zoom = rng.between(1, 7)
-    rings = rings_of(layout + [random_polygon(layout.size, edit rng)], i32(zoom)) else continue
+    polygons = layout + [random_polygon(layout.size, edit rng)]
+    rings = rings_of(polygons.map(polygon => zoomed(polygon, zoom))) catch _ { continue }
     extent = Extent.of([
       at(-rng.below(16), -rng.below(12)),
       at(18 * zoom + rng.below(16), 18 * zoom + rng.below(12)),

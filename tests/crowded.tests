@@ -60,3 +60,12 @@ pub fn stretched_polygon(polygon: Polygon<Int>) -> Polygon<Int> {
   holes = polygon.holes.map(hole => hole.map(stretched))
   Polygon { label: polygon.label, outline: polygon.outline.map(stretched), holes }
 }
+
+pub fn zoomed(polygon: Polygon<Int>, zoom: Int) -> Polygon<Int> {
+  holes = polygon.holes.map(hole => zoomed_ring(hole, zoom))
+  Polygon { label: polygon.label, outline: zoomed_ring(polygon.outline, zoom), holes }
+}
+
+fn zoomed_ring(corners: [Point], zoom: Int) -> List<Point> {
+  corners.map(corner => at(corner.x * zoom, corner.y * zoom))
+}

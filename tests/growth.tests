@@ -6,22 +6,30 @@ import /bench/layouts { Layout }
 import /src/chains { Chains }
 import /src/grid { Extent, Grid }
 import /src/patch { Patch, nobody }
-import /src/ring { Ring }
+import /src/ring { Given, Ring }
 import /src/runs { Run }
 import /src/tile_sweep { TileSweep }
 
 pub const shuffles = 4
 
-pub fn outlines_of(polygons: [Polygon<Int>]) -> List<Ring> {
-  List.filled_by(polygons.size, position => Ring.outline(position, polygons[position].outline))
+pub fn rings_of(polygons: [Polygon<Int>]) -> List<Ring> {
+  var given = List<Given>()
+  for position, polygon in polygons {
+    given.push(Given { polygon: position, corners: polygon.outline })
+    for corners in polygon.holes {
+      given.push(Given { polygon: position, corners, is_hole: true })
+    }
+  }
+
+  ring.tidy_all(given)
 }
 
-// Puts all the outlines in one tile, and returns its chains and the points that they refer to.
+// Puts all the polygons in one tile, and returns its chains and the points that they refer to.
 pub fn whole_tile(polygons: [Polygon<Int>], edit rng: random.Rng) -> (Chains, List<Point>) {
-  rings = outlines_of(polygons)
-  tiles = Grid.with_tiles(Extent.of(rings.flat_map(ring => ring.corners)), 1, 1)
+  rings = rings_of(polygons)
+  tiles = Grid.with_tiles(Extent.of(rings.flat_map(each_ring => each_ring.corners)), 1, 1)
   var all = List<Run>(), sweep = TileSweep.new(), tile = Patch {}
-  for number, ring in rings { runs.cut(tiles, u32(number), ring.corners, edit all) }
+  for number, each_ring in rings { runs.cut(tiles, u32(number), each_ring.corners, edit all) }
   tile.load(tiles.tile(0, 0), all, rings)
   sweep.run(tile, nobody, patch.owners_of(rings), edit rng)
   (sweep.found, tile.points)
