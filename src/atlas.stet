@@ -7,9 +7,10 @@ import random
 import ./batches
 import ./buckets { Buckets }
 import ./cells { Cells }
+import ./chains
 import ./geometry { Point }
 import ./grid { Extent, Grid, cells_across, cells_up }
-import ./patch { Owner, Patch, nobody }
+import ./patch { Owner, Patch, Path, nobody }
 import ./ring { Ring }
 import ./runs { Run }
 import ./search { Link, Search }
@@ -96,15 +97,47 @@ fn Builder.band(edit self, first_row: Int, end_row: Int, all_runs: [[Run]]) -> B
 
       @patch.load(@grid.tile(column, row), tile_runs, @rings)
       var cells = Cells.draw(@grid, column, row, @patch, ground, @owners)
-      @sweep.run(@patch, ground, @owners, edit @rng)
-      cells.links[3] = @trapezoids.build(@sweep.found, @patch.points, edit band.search, edit @rng)
+      next_ground = @patch.next_ground(ground, @owners)
+      cells.links[3] = @add_search(ground, edit band.search)
       band.tiles.push(i32(band.cells.size))
       band.cells.push(cells)
-      ground = @patch.next_ground(ground, @owners)
+      ground = next_ground
     }
   }
 
   band
+}
+
+// Checks the patch, adds the tests that search it, and returns their root.
+fn Builder.add_search(edit self, ground: Owner, edit found: Search) -> Link fails Misfit {
+  reversals = @patch.face_along_paths()
+  if reversals == 0 and @patch.paths is [path] and path.last - path.first <= chains.max_edges {
+    return add_lone_chain(@patch, path, ground, @owners, edit found)
+  }
+
+  @sweep.run(@patch, ground, @owners, edit @rng)
+  @trapezoids.build(@sweep.found, @patch, edit found, edit @rng)
+}
+
+// Most tiles have just one chain, which goes right across. It can't cross anything, and it leaves
+// two trapezoids. They need no walls, since its end edges' lines never come back into the tile.
+fn add_lone_chain(
+  tile: Patch,
+  path: Path,
+  ground: Owner,
+  owners: [Owner],
+  edit found: Search,
+) -> Link fails Misfit {
+  (first, last, below, above, gate) = if tile.points[path.first].rank()
+      < tile.points[path.last].rank() {
+    (path.first, path.last, owners[path.right], owners[path.left], path.entry)
+  } else {
+    (path.last, path.first, owners[path.left], owners[path.right], path.exit)
+  }
+
+  if ground != (if gate == :south { above } else { below }) { fail Misfit {} }
+  chain = found.store_chain(tile.points, first, last)
+  found.add_chain_test(chain, search.owned_by(below), search.owned_by(above), tile.is_transposed)
 }
 
 // Returns the position of the polygon that owns a point.

@@ -29,7 +29,8 @@ pub type Side = below | on | above
 pub fn turn(a: Point, b: Point, c: Point) -> i128 {
   claim result == shoelace(a.x, a.y, b.x, b.y, c.x, c.y)
 
-  i128(Int(b.x) - a.x) * (Int(c.y) - a.y) - i128(Int(b.y) - a.y) * (Int(c.x) - a.x)
+  (bx, by, cx, cy) = (Int(b.x) - a.x, Int(b.y) - a.y, Int(c.x) - a.x, Int(c.y) - a.y)
+  i128(bx) * i128(cy) - i128(by) * i128(cx)
 }
 
 // Says where a point is, compared with the line through the segment.
@@ -38,16 +39,18 @@ pub fn Segment.side_of(self, point: Point) -> Side {
   if area > 0 { :above } else if area < 0 { :below } else { :on }
 }
 
-// Says whether a point is above the segment's line after it's nudged: east by a tiny amount, and
-// north by 2^32 times less. No segment is that flat, so a nudged point is never on a line.
-pub fn Segment.is_under_nudged(self, point: Point) -> Bool {
+// Says whether a point is left of the line from one end to the other, after it's nudged: east by a
+// tiny amount, and north by 2^32 times less. No edge is that flat, so a nudged point is never on a
+// line. If all three points are transposed, so is the nudge.
+pub fn is_left_when_nudged(from: Point, to: Point, point: Point, is_transposed: Bool) -> Bool {
   claim every zoom: i128 {
-    if zoom >= 1 << 65 {
-      if result { nudged_area(self, point, zoom) > 0 } else { nudged_area(self, point, zoom) < 0 }
+    if zoom >= 1 << 65 and from < to {
+      area = nudged_area(from, to, point, is_transposed, zoom)
+      if result { area > 0 } else { area < 0 }
     }
   }
 
-  turn(@from, @to, point) + Int(@to.y <= @from.y) > 0
+  turn(from, to, point) + Int(if is_transposed { from.x < to.x } else { to.y <= from.y }) > 0
 }
 
 // Says whether two segments pass through each other, at one point that's not an end of either.
@@ -66,14 +69,14 @@ spec fn shoelace(ax: Int, ay: Int, bx: Int, by: Int, cx: Int, cy: Int) -> Int {
   (ax * by - bx * ay) + (bx * cy - cx * by) + (cx * ay - ax * cy)
 }
 
-// Magnifies the plane by `zoom`, and then really moves the point, by (2^32, 1).
-spec fn nudged_area(segment: Segment, point: Point, zoom: Int) -> Int {
+// Magnifies the plane by `zoom`, and then really moves the point, by (2^32, 1) or its transpose.
+spec fn nudged_area(from: Point, to: Point, point: Point, is_transposed: Bool, zoom: Int) -> Int {
   shoelace(
-    segment.from.x * zoom,
-    segment.from.y * zoom,
-    segment.to.x * zoom,
-    segment.to.y * zoom,
-    point.x * zoom + (1 << 32),
-    point.y * zoom + 1,
+    from.x * zoom,
+    from.y * zoom,
+    to.x * zoom,
+    to.y * zoom,
+    point.x * zoom + (if is_transposed { 1 } else { 1 << 32 }),
+    point.y * zoom + (if is_transposed { 1 << 32 } else { 1 }),
   )
 }

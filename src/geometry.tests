@@ -15,6 +15,15 @@ test "sides are exact across the whole range" {
   expect diagonal.side_of(at(low, high)) == :above and diagonal.side_of(at(high, low)) == :below
 }
 
+// Asks in both ways, which have to agree. Transposing swaps left and right.
+fn Segment.is_under_nudged(self, point: Point) -> Bool {
+  is_under = is_left_when_nudged(@from, @to, point, is_transposed: false)
+  (a, b) = (@from.transposed(), @to.transposed())
+  is_left = is_left_when_nudged(min(a, b), max(a, b), point.transposed(), is_transposed: true)
+  expect is_under == (is_left == (b < a))
+  is_under
+}
+
 test "a point on a line is nudged east, and then north" {
   origin = at(0, 0)
   expect segment(-1, 0, 1, 0).is_under_nudged(origin)

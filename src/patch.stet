@@ -19,6 +19,7 @@ pub data Patch {
   tile: Tile = Tile { west: 0, south: 0, east: 0, north: 0 },
   points: List<Point> = [],
   paths: List<Path> = [],
+  is_transposed: Bool = false,  // If so, its tile, points and gates all have x and y swapped.
 }
 
 // Returns the owner for each RingId.
@@ -26,22 +27,85 @@ pub fn owners_of(rings: [Ring]) -> List<Owner> {
   [nobody] + rings.map(ring => u32(ring.polygon + 1))
 }
 
-// Replaces what the patch holds, and keeps its memory.
+// Replaces what the patch holds, and keeps its memory. Where two neighbours have the same run, it
+// becomes one path.
 pub fn Patch.load(edit self, tile: Tile, runs: [Run], rings: [Ring]) {
-  @tile = tile
+  (@tile, @is_transposed) = (tile, false)
   @points.clear()
   @paths.clear()
   for run in runs {
     first = @points.size
     run.copy_corners(rings[run.ring].corners, edit @points)
-    @paths.push(Path {
+    path = Path {
       first,
       last: @points.size - 1,
       left: run.ring + 1,
       right: nobody,
       entry: run.entry,
       exit: run.exit,
-    })
+    }
+
+    if edit @paths.last_items(max_twin_distance)
+          .first_where(other => are_twins(@points, path, other))
+        is some(twin) {
+      twin.right = path.left
+      @points.truncate(first)
+    } else {
+      @paths.push(path)
+    }
+  }
+}
+
+// Joining twins only saves the sweep some work, so a crowded tile needn't compare all of its paths.
+const max_twin_distance = 8
+
+// Says whether two rings go along the same border, in opposite directions.
+inline fn are_twins(points: [Point], a: Path, b: Path) -> Bool {
+  if a.last - a.first != b.last - b.first or b.right != nobody or a.left == b.left { return false }
+  for step in 0..=a.last - a.first {
+    if points[a.first + step].rank() != points[b.last - step].rank() { return false }
+  }
+
+  true
+}
+
+// Reflects the patch in the line x = y, if its paths then turn back less often, and so make fewer
+// chains. Returns how many times they still do.
+pub fn Patch.face_along_paths(edit self) -> Int {
+  var in_x = 0, in_y = 0
+  for path in @paths {
+    corners = @points[path.first..=path.last]
+    in_x += count_reversals(corners, corner => corner.rank())
+    in_y += count_reversals(corners, corner => corner.transposed().rank())
+  }
+
+  if in_y < in_x { @transpose() }
+  min(in_x, in_y)
+}
+
+inline fn count_reversals(corners: [Point], rank_of: fn(Point) -> Int) -> Int {
+  var rank = rank_of(corners[1]), was_rising = rank_of(corners[0]) < rank, reversals = 0
+  for corner in corners[2..] {
+    is_rising = rank < rank_of(corner)
+    reversals += Int(is_rising != was_rising)
+    (rank, was_rising) = (rank_of(corner), is_rising)
+  }
+
+  reversals
+}
+
+fn Patch.transpose(edit self) {
+  @is_transposed = not @is_transposed
+  @tile = Tile { west: @tile.south, south: @tile.west, east: @tile.north, north: @tile.east }
+  for edit point in @points { point = point.transposed() }
+  for edit path in @paths {
+    path = Path {
+      ..path,
+      left: path.right,
+      right: path.left,
+      entry: path.entry.transposed(),
+      exit: path.exit.transposed(),
+    }
   }
 }
 

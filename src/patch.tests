@@ -19,3 +19,29 @@ test "a patch has each run's corners, and knows who owns its south-east corner" 
   patch.paths[0].exit = :east
   expect patch.next_ground(nobody, owners_of(rings)) == 7
 }
+
+fn at(x: i32, y: i32) -> Point { Point { x, y } }
+
+test "neighbours' runs along one border become one path, which is turned to go across" {
+  border = [at(20, 0), at(12, 26), at(25, 30), at(15, 40), at(20, 71)]
+  rings = [
+    Ring.outline(0, border.list() + [at(0, 71), at(0, 0)]),
+    Ring.outline(1, border.list() + [at(95, 71), at(95, 0)]),
+  ]
+  tiles = Grid.with_tiles(Extent.of([at(-32, 0), at(95, 95)]), 4, 4)
+  var all = List<Run>(), patch = Patch {}
+  for number, each_ring in rings { runs.cut(tiles, u32(number), each_ring.corners, edit all) }
+
+  // The first ring's west side is in this tile too, so it's left out.
+  patch.load(
+    tiles.tile(1, 1),
+    all.filter(run => run.column == 1 and run.row == 1 and run.size > 2),
+    rings,
+  )
+  expect patch.points == border
+  expect patch.paths == [Path { first: 0, last: 4, left: 1, right: 2, entry: :south, exit: :north }]
+
+  expect patch.face_along_paths() == 0 and patch.is_transposed
+  expect patch.points == border.map(corner => corner.transposed())
+  expect patch.paths == [Path { first: 0, last: 4, left: 2, right: 1, entry: :west, exit: :east }]
+}

@@ -86,6 +86,14 @@ pub table Gate.opposite(self) -> Gate {
   :neither => :neither
 }
 
+pub table Gate.transposed(self) -> Gate {
+  :west    => :south
+  :south   => :west
+  :east    => :north
+  :north   => :east
+  :neither => :neither
+}
+
 // Appends a run's corners to a list.
 pub fn Run.copy_corners(self, corners: [Point], edit out: List<Point>) {
   var at = Int(@first), remaining = Int(@size)

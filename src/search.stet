@@ -2,7 +2,7 @@
 // chain the nudged point is on. It knows nothing of trapezoids, and holds only what a lookup reads.
 // One Search holds the graphs of many tiles, each with its own root.
 
-import ./geometry { Point, Segment }
+import ./geometry { Point, is_left_when_nudged }
 import ./patch { Owner }
 
 // Where a lookup goes next. It's one number, and not a variant, so that a Test takes 16 bytes.
@@ -17,8 +17,8 @@ pub fn owned_by(owner: Owner) -> Link { -1 - i32(owner) }
 pub data StoredChain { first: i32, edges: u8 }
 
 // With no edges it's a wall, `at` is its x, and east of it counts as above. Otherwise `at` is where
-// a chain's points start.
-data Test { below: Link, above: Link, at: i32, edges: u8 }
+// a chain's points start. A transposed test, and its chain, have x and y swapped.
+data Test { below: Link, above: Link, at: i32, edges: u8, is_transposed: Bool }
 
 // Tests lead only to earlier tests, so add them from the last step to the first.
 pub type Search { tests: List<Test> = [], points: List<Point> = [] }
@@ -35,12 +35,24 @@ pub fn Search.store_chain(edit self, points: [Point], first: Int, last: Int) -> 
 }
 
 // Returns a link that leads to `below` or `above`, by the side of the chain that a point is on.
-pub fn Search.add_chain_test(edit self, chain: StoredChain, below: Link, above: Link) -> Link {
-  @add(Test { below, above, at: chain.first, edges: chain.edges })
+pub fn Search.add_chain_test(
+  edit self,
+  chain: StoredChain,
+  below: Link,
+  above: Link,
+  is_transposed: Bool,
+) -> Link {
+  @add(Test { below, above, at: chain.first, edges: chain.edges, is_transposed })
 }
 
-pub fn Search.add_wall_test(edit self, x: i32, west: Link, east: Link) -> Link {
-  @add(Test { below: west, above: east, at: x, edges: 0 })
+pub fn Search.add_wall_test(
+  edit self,
+  x: i32,
+  west: Link,
+  east: Link,
+  is_transposed: Bool,
+) -> Link {
+  @add(Test { below: west, above: east, at: x, edges: 0, is_transposed })
 }
 
 inline fn Search.add(edit self, test: Test) -> Link {
@@ -56,7 +68,9 @@ pub fn Search.find(self, root: Link, point: Point) -> Link {
   link
 }
 
-inline fn Search.step(self, test: Test, point: Point) -> Link {
+inline fn Search.step(self, test: Test, given: Point) -> Link {
+  point = if test.is_transposed { given.transposed() } else { given }
+
   // A nudged point is east of every wall with its own x.
   if test.edges == 0 {
     return if point.x < test.at { test.below } else { test.above }
@@ -65,7 +79,7 @@ inline fn Search.step(self, test: Test, point: Point) -> Link {
   // It's over or under the last edge that starts at its x or before.
   chain = @points[test.at..=Int(test.at) + test.edges]
   at = chain[1..test.edges].partition_point(corner => corner.x <= point.x)
-  if Segment { from: chain[at], to: chain[at + 1] }.is_under_nudged(point) {
+  if is_left_when_nudged(chain[at], chain[at + 1], point, test.is_transposed) {
     test.above
   } else {
     test.below

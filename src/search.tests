@@ -2,6 +2,7 @@ import random
 import /bench/layouts { Layout }
 import /tests/growth { shuffles, tile_of }
 import /tests/shapes { points }
+import ./patch { Patch }
 import ./trapezoids { Decomposition }
 
 test "with no tests, the root is the answer" (point: Point) {
@@ -10,9 +11,9 @@ test "with no tests, the root is the answer" (point: Point) {
 
 test "two tests divide the north into two quadrants" (point: Point) {
   var search = Search.new()
-  north = search.add_wall_test(0, west: owned_by(1), east: owned_by(2))
+  north = search.add_wall_test(0, west: owned_by(1), east: owned_by(2), is_transposed: false)
   equator = search.store_chain(points([(0, 0), (1, 0)]), 0, 1)
-  root = search.add_chain_test(equator, below: outside, above: north)
+  root = search.add_chain_test(equator, below: outside, above: north, is_transposed: false)
 
   expected: Owner = if point.y < 0 { 0 } else if point.x < 0 { 1 } else { 2 }
   expect search.find(root, point) == owned_by(expected)
@@ -21,7 +22,7 @@ test "two tests divide the north into two quadrants" (point: Point) {
 test "a chain's test uses the edge that the nudged point is over" {
   var search = Search.new()
   step = search.store_chain(points([(9, 5), (4, 5), (4, 0), (0, 0)]), 3, 0)
-  root = search.add_chain_test(step, below: owned_by(1), above: outside)
+  root = search.add_chain_test(step, below: owned_by(1), above: outside, is_transposed: false)
   for x in 0..9 {
     for y in -1..=6 {
       is_below = y < (if x < 4 { 0 } else { 5 })
@@ -32,7 +33,7 @@ test "a chain's test uses the edge that the nudged point is over" {
 
 test "a test that decides nothing isn't stored" {
   var search = Search.new()
-  expect search.add_wall_test(0, owned_by(1), owned_by(1)) == owned_by(1)
+  expect search.add_wall_test(0, owned_by(1), owned_by(1), is_transposed: false) == owned_by(1)
   expect search.tests.is_empty()
 }
 
@@ -49,7 +50,8 @@ fn Search.steps_to_find(self, root: Link, point: Point) -> Int {
 test "averaged over shuffles, storage is linear and a lookup is logarithmic" {
   var rng = random.new(1), map = Decomposition.new(), search = Search.new()
   (tile, corners) = tile_of(each(Layout.all), each(200, 2_000, 20_000), edit rng)
-  roots = List.filled_by(shuffles, _ => map.build(tile, corners, edit search, edit rng))
+  roots =
+    List.filled_by(shuffles, _ => map.build(tile, Patch { points: corners }, edit search, edit rng))
   size = tile.chains.size
   expect search.tests.size <= shuffles * 6 * size
 

@@ -1,30 +1,13 @@
 import /tests/crowded { random_layout, random_polygon, zoomed }
 import /tests/growth { rings_of, whole_tile }
 import /tests/shapes { at, box, numbered }
+import ./atlas { Atlas }
 import ./grid { Extent, Grid }
-import ./patch
 import ./ring { Given, Ring }
-import ./runs { Run }
 import ./sweep
 
 fn fit_in_every_tile(rings: [Ring], tiles: Grid, edit rng: random.Rng) -> Bool {
-  var all = List<Run>(), tile_sweep = TileSweep {}, tile = Patch {}
-  for number, each_ring in rings { runs.cut(tiles, u32(number), each_ring.corners, edit all) }
-
-  owners = patch.owners_of(rings)
-  for row in 0..tiles.y.tiles() {
-    var ground = nobody
-    for column in 0..tiles.x.tiles() {
-      tile.load(
-        tiles.tile(column, row),
-        all.filter(run => run.column == column and run.row == row),
-        rings,
-      )
-      tile_sweep.run(tile, ground, owners, edit rng) catch _ { return false }
-      ground = tile.next_ground(ground, owners)
-    }
-  }
-
+  _ = Atlas.on_grid(tiles, rings, edit rng) catch _ { return false }
   true
 }
 

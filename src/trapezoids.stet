@@ -9,8 +9,7 @@
 
 import random
 import ./chains { Chain, Chains }
-import ./geometry { Point }
-import ./patch { Owner }
+import ./patch { Owner, Patch }
 import ./search { Link, Search, StoredChain }
 
 // A position in Decomposition.nodes. A node's children always come after it.
@@ -53,12 +52,12 @@ pub fn Decomposition.new() -> Decomposition { Decomposition {} }
 pub fn Decomposition.build(
   edit self,
   tile: Chains,
-  points: [Point],
+  patch: Patch,
   edit found: Search,
   edit rng: random.Rng,
 ) -> Link {
   @decompose(tile, edit rng)
-  @pack(tile, points, edit found)
+  @pack(tile, patch, edit found)
 }
 
 fn Decomposition.decompose(edit self, tile: Chains, edit rng: random.Rng) {
@@ -171,20 +170,28 @@ fn Decomposition.trapezoid(self, at: NodeId) -> Trapezoid {
 }
 
 // Keeps just what lookups need, going from the newest node back to the root.
-fn Decomposition.pack(edit self, tile: Chains, points: [Point], edit found: Search) -> Link {
+fn Decomposition.pack(edit self, tile: Chains, patch: Patch, edit found: Search) -> Link {
   @stored.clear()
   for chain in tile.chains {
-    @stored.push(found.store_chain(points, chain.first, chain.last))
+    @stored.push(found.store_chain(patch.points, chain.first, chain.last))
   }
 
   @links.grow_to(@nodes.size, search.outside)
   for at, node in reverse @nodes {
     @links[at] = match node {
       :leaf(trapezoid) => search.owned_by(trapezoid.owner else tile.vertices[trapezoid.left].ground)
-      :wall(test) =>
-        found.add_wall_test(tile.vertices[test.vertex].x, @links[test.west], @links[test.east])
-      :chain(test) =>
-        found.add_chain_test(@stored[test.chain], @links[test.below], @links[test.above])
+      :wall(test) => found.add_wall_test(
+        tile.vertices[test.vertex].x,
+        @links[test.west],
+        @links[test.east],
+        patch.is_transposed,
+      )
+      :chain(test) => found.add_chain_test(
+        @stored[test.chain],
+        @links[test.below],
+        @links[test.above],
+        patch.is_transposed,
+      )
     }
   }
 

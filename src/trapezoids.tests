@@ -1,7 +1,7 @@
 import /bench/layouts { Layout }
 import /tests/growth { shuffles, tile_of }
 import ./chains { Vertex }
-import ./geometry { Segment }
+import ./geometry { Point, Segment }
 
 // Borders have their ends on a small grid, so that many are vertical, in line or joined. The grid
 // is spread out, so that there are points between them to look up.
@@ -83,7 +83,7 @@ test "a lookup finds the nearest border under the nudged point" (seed: u64) {
   segments = random_segments(edit rng)
   (tile, points) = as_tile(segments)
   var map = Decomposition.new(), found = Search.new()
-  start = map.build(tile, points, edit found, edit rng)
+  start = map.build(tile, Patch { points }, edit found, edit rng)
   for x in -1..grid_size * spacing {
     for y in -1..grid_size * spacing {
       point = Point { x: i32(x), y: i32(y) }
