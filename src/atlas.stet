@@ -21,12 +21,12 @@ import ./trapezoids { Decomposition }
 const least_batch = 2_000
 const max_bands = 64
 
-// `tiles` has a number for each tile, a row at a time. If the tile has no edges, that's the link to
-// its owner, which is negative. Otherwise it's a position in `cells`, whose first is all zeros.
-type Band { tiles: List<i32>, cells: List<Cells>, search: Search }
+// `tiles` has a position in `cells` for each tile, a row at a time. Those with no edges share their
+// owner's cells, which come first.
+pub type Atlas { grid: Grid, columns: u32, tiles: List<u32>, cells: List<Cells>, search: Search }
 
-// A band has 2^band_shift rows.
-pub type Atlas { grid: Grid, band_shift: Int, bands: List<Band> }
+// Here a tile with no edges has the link to its owner instead, which is negative.
+type Band { tiles: List<i32> = [], cells: List<Cells> = [], search: Search = Search.new() }
 
 pub fn Atlas.new(rings: [Ring], edit rng: random.Rng) -> Atlas fails Misfit {
   var extent = rings.first()?.extent else Extent.of([Point { x: 0, y: 0 }])
@@ -57,7 +57,31 @@ pub fn Atlas.on_grid(take grid: Grid, rings: [Ring], edit rng: random.Rng) -> At
     builder.band(rows.0, rows.1, runs_by_band.map(batch => batch.at(band)))
   })
 
-  Atlas { grid, band_shift, bands }
+  Atlas.join(grid, owners.max() else nobody, bands)
+}
+
+// One large list is quicker to look things up in than a list for each band.
+fn Atlas.join(take grid: Grid, last_owner: Owner, take bands: List<Band>) -> Atlas {
+  var tiles = List<u32>(), cells = List<Cells>()
+  var joined = Search.with_room_for(bands, band => band.search)
+  tiles.reserve_exact(bands.sum(band => band.tiles.size))
+  cells.reserve_exact(1 + last_owner + bands.sum(band => band.cells.size))
+
+  for owner in 0..=Int(last_owner) { cells.push(Cells.all(u32(owner))) }
+  for band in take bands {
+    first = cells.size
+    for tile in band.tiles {
+      tiles.push(u32(if tile < 0 { -1 - tile } else { first + tile }))
+    }
+
+    by = joined.append(band.search)
+    cells.extend(band.cells)
+    for edit each_tile in cells[first..] {
+      each_tile.links[3] = search.moved(each_tile.links[3], by)
+    }
+  }
+
+  Atlas { columns: u32(grid.x.tiles()), grid, tiles, cells, search: joined }
 }
 
 // What a thread needs to build a band.
@@ -80,12 +104,7 @@ fn Builder.band(edit self, first_row: Int, end_row: Int, all_runs: [[Run]]) -> B
     run => (run.row - first_row) * columns + run.column,
   )
 
-  var band = Band {
-    tiles: [],
-    cells: [Cells { rows: [0; cells_up], links: [0; 4] }],
-    search: Search.new(),
-  }
-
+  var band = Band {}
   for row in first_row..end_row {
     var ground = nobody
     for column in 0..columns {
@@ -144,14 +163,9 @@ fn add_lone_chain(
 pub fn Atlas.find(self, point: Point) -> Size? {
   if not (@grid.x.has(point.x) and @grid.y.has(point.y)) { return none }
 
-  (across, up) = (@grid.x.cell_of(point.x), @grid.y.cell_of(point.y))
-  (column, row) = (across / cells_across, up / cells_up)
-  band = @bands[row >> @band_shift]
-  tile = band.tiles[(row & ((1 << @band_shift) - 1)) * @grid.x.tiles() + column]
-
-  // One of these two is 0. A branch would be hard to predict, and would keep the processor from
-  // waiting for several lookups' memory at once.
-  first = min(tile, 0) | band.cells[max(tile, 0)].link_at(across % cells_across, up % cells_up)
-  link = band.search.find(first, point)
+  tile = u64(@grid.y.tile_of(point.y)) * @columns + @grid.x.tile_of(point.x)
+  (across, up) = (@grid.x.cell_of(point.x, cells_across), @grid.y.cell_of(point.y, cells_up))
+  var link = @cells[@tiles[tile]].link_at(across, up)
+  if link >= 0 { link = @search.find(link, point) }
   if link == search.outside { none } else { -2 - Int(link) }
 }

@@ -13,6 +13,11 @@ const mixed = 3
 // the tile's search.
 pub data Cells { rows: [u32; cells_up], links: [Link; 4] }
 
+// Returns the picture of a tile that has no edges.
+pub fn Cells.all(owner: Owner) -> Cells {
+  Cells { rows: [0; cells_up], links: [search.owned_by(owner); 4] }
+}
+
 pub inline fn Cells.link_at(self, column: Int, row: Int) -> Link {
   @links[Int((@rows[row] >> (2 * column)) & 3)]
 }
@@ -97,8 +102,8 @@ const one_cell = 1 << fraction
 
 inline fn place_of(grid: Grid, origin: Place, point: Point) -> Place {
   Place {
-    x: Int(grid.x.position(point.x) >> (32 - fraction)) - origin.x,
-    y: Int(grid.y.position(point.y) >> (32 - fraction)) - origin.y,
+    x: Int((grid.x.position(point.x) * cells_across) >> (32 - fraction)) - origin.x,
+    y: Int((grid.y.position(point.y) * cells_up) >> (32 - fraction)) - origin.y,
   }
 }
 

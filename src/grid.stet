@@ -53,10 +53,10 @@ pub fn Extent.add(edit self, other: Extent) {
   @corners += other.corners
 }
 
-// Numbers the cells along one axis. `factor` is the cells in a unit, times 2^32.
+// Numbers the tiles along one axis. `factor` is the tiles in a unit, times 2^32.
 pub type Scale {
-  pub readonly origin: i32,
-  pub readonly last: u32,  // How far the last coordinate is from the origin.
+  origin: i32,
+  last: u32,  // How far the last coordinate is from the origin.
   factor: u32,
   pub readonly starts: List<Int>,  // Each tile's first coordinate, and then the one after them all.
 }
@@ -64,11 +64,9 @@ pub type Scale {
 // Makes about this many tiles, or fewer if their cells would be under a unit wide.
 fn Scale.new(low: i32, high: i32, tiles: Int, cells_per_tile: Int) -> Scale {
   last = u32(Int(high) - low)
-  cells = min(tiles * cells_per_tile, last)
-  factor = max(1, (i128(cells) << 32) / (Int(last) + 1))
-  used = Int((factor * last) >> 32) / cells_per_tile + 1
-  starts = List.filled_by(used + 1, tile => {
-    Int(min(high + i128(1), low + ((i128(tile * cells_per_tile) << 32) + factor - 1) / factor))
+  factor = min((i128(tiles) << 32) / (Int(last) + 1), (1 << 32) / cells_per_tile)
+  starts = List.filled_by(Int((factor * last) >> 32) + 2, tile => {
+    Int(min(high + i128(1), low + ((i128(tile) << 32) + factor - 1) / factor))
   })
 
   Scale { origin: low, last, factor: u32(factor), starts }
@@ -78,12 +76,17 @@ pub fn Scale.tiles(self) -> Int { @starts.size - 1 }
 
 pub inline fn Scale.has(self, coordinate: i32) -> Bool { @offset_of(coordinate) <= @last }
 
-// Returns how far a coordinate in the grid is from its origin, in cells times 2^32.
+// Returns how far a coordinate in the grid is from its origin, in tiles times 2^32.
 pub inline fn Scale.position(self, coordinate: i32) -> u64 {
   u64(@offset_of(coordinate)) * u64(@factor)
 }
 
-pub inline fn Scale.cell_of(self, coordinate: i32) -> Int { Int(@position(coordinate) >> 32) }
+pub inline fn Scale.tile_of(self, coordinate: i32) -> u32 { u32(@position(coordinate) >> 32) }
+
+// Returns which of its tile's cells a coordinate is in.
+pub inline fn Scale.cell_of(self, coordinate: i32, cells_per_tile: u8) -> Int {
+  Int(((@position(coordinate) & 0xffff_ffff) * cells_per_tile) >> 32)
+}
 
 // A coordinate before the origin wraps round to beyond the last, so one test rules out both.
 inline fn Scale.offset_of(self, coordinate: i32) -> u32 {

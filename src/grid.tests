@@ -1,15 +1,20 @@
 import random
 import /bench/layouts { Layout }
 
-test "a coordinate's cell is in the tile that has it" (a: i32, b: i32, c: i32, tiles: u8) {
+test "a coordinate is in the last tile that starts at it or before" (
+  a: i32,
+  b: i32,
+  c: i32,
+  tiles: u8,
+) {
   [low, middle, high] = [a, b, c].sorted() else panic("there are three")
   scale = Scale.new(low, high, Int(tiles) + 1, cells_up)
   expect 1 <= scale.tiles() <= Int(tiles) + 1
   expect scale.starts[0] == low and scale.starts[scale.tiles()] == Int(high) + 1
-  expect scale.cell_of(middle) / cells_up == scale.starts.count(start => start <= middle) - 1
+  expect scale.tile_of(middle) == scale.starts.count(start => start <= middle) - 1
   for tile in 0..scale.tiles() {
-    expect scale.cell_of(i32(scale.starts[tile])) / cells_up == tile
-    expect scale.cell_of(i32(scale.starts[tile + 1] - 1)) / cells_up == tile
+    expect scale.tile_of(i32(scale.starts[tile])) == tile
+    expect scale.tile_of(i32(scale.starts[tile + 1] - 1)) == tile
   }
 }
 

@@ -1,7 +1,7 @@
 // Cuts rings into runs, each of which is one ring's way through one tile.
 
 import ./geometry { Point }
-import ./grid { Grid, Tile, cells_across, cells_up }
+import ./grid { Grid, Tile }
 
 // The side by which a run enters or leaves its tile. It's `neither` for a ring that's all inside.
 pub type Gate = west | south | east | north | neither
@@ -13,8 +13,8 @@ pub data Run { column: u32, row: u32, ring: u32, first: u32, size: u32, entry: G
 
 // Adds the runs of one ring, which has to be in the grid.
 pub fn cut(grid: Grid, ring: u32, corners: [Point], edit runs: List<Run>) {
-  var column = grid.x.cell_of(corners[0].x) / cells_across
-  var row = grid.y.cell_of(corners[0].y) / cells_up
+  var column = Int(grid.x.tile_of(corners[0].x))
+  var row = Int(grid.y.tile_of(corners[0].y))
   var tile = grid.tile(column, row), first = corners.size - 1, entry = Gate.neither
 
   // The walk starts partway through a run, so that one is finished when the walk comes back to it.

@@ -3,8 +3,8 @@ import ./grid { Extent }
 
 fn at(x: Int, y: Int) -> Point { Point { x: i32(x), y: i32(y) } }
 
-// Its tiles are 32 units wide and 24 high.
-fn small_grid() -> Grid { Grid.with_tiles(Extent.of([at(0, 0), at(127, 95)]), 4, 4) }
+// Its tiles are 32 units square.
+fn small_grid() -> Grid { Grid.with_tiles(Extent.of([at(0, 0), at(127, 127)]), 4, 4) }
 
 fn runs_of(corners: [Point]) -> List<Run> {
   var runs = List<Run>()
@@ -20,7 +20,7 @@ fn Run.corners_in(self, ring: [Point]) -> List<Point> {
 
 fn random_ring(seed: u64) -> List<Point> {
   var rng = random.new(seed)
-  List.filled_by(rng.between(3, 12), _ => at(rng.below(128), rng.below(96)))
+  List.filled_by(rng.between(3, 12), _ => at(rng.below(128), rng.below(128)))
 }
 
 test "a ring that stays in its tile is one run, with a corner repeated at each end" {
@@ -54,11 +54,11 @@ test "a ring goes through the same tiles in both directions" (seed: u64) {
 }
 
 test "an edge through the corner of four tiles passes north of it" {
-  expect small_grid().tile(1, 1) == Tile { west: 32, south: 24, east: 64, north: 48 }
+  expect small_grid().tile(1, 1) == Tile { west: 32, south: 32, east: 64, north: 64 }
 
-  rising = runs_of([at(31, 23), at(32, 24), at(31, 24)])
+  rising = runs_of([at(31, 31), at(32, 32), at(31, 32)])
   expect rising.map(run => (run.column, run.row)) == [(0, 0), (0, 1), (1, 1), (0, 1)]
 
-  falling = runs_of([at(31, 24), at(32, 23), at(32, 24)])
+  falling = runs_of([at(31, 32), at(32, 31), at(32, 32)])
   expect falling.map(run => (run.column, run.row)) == [(0, 1), (1, 1), (1, 0), (1, 1)]
 }

@@ -2,6 +2,7 @@
 // chain the nudged point is on. It knows nothing of trapezoids, and holds only what a lookup reads.
 // One Search holds the graphs of many tiles, each with its own root.
 
+import hint
 import ./geometry { Point, is_left_when_nudged }
 import ./patch { Owner }
 
@@ -61,8 +62,38 @@ inline fn Search.add(edit self, test: Test) -> Link {
   i32(@tests.size - 1)
 }
 
+// Returns a search with room for those that are about to be appended.
+pub fn Search.with_room_for<T: Any>(parts: [T], search_of: fn(T) -> read Search) -> Search {
+  var joined = Search {}
+  joined.tests.reserve_exact(parts.sum(part => search_of(part).tests.size))
+  joined.points.reserve_exact(parts.sum(part => search_of(part).points.size))
+  joined
+}
+
+// Adds another search's tests, and returns how far they've moved.
+pub fn Search.append(edit self, other: Search) -> i32 {
+  (tests, points) = (i32(@tests.size), i32(@points.size))
+  @points.extend(other.points)
+  for test in other.tests {
+    at = test.at + if test.edges == 0 { 0 } else { points }
+    @tests.push(Test {
+      ..test,
+      below: moved(test.below, tests),
+      above: moved(test.above, tests),
+      at,
+    })
+  }
+
+  tests
+}
+
+pub inline fn moved(link: Link, by: i32) -> Link {
+  link + if link < 0 { 0 } else { by }
+}
+
 // Follows the tests from a root, and returns the link to the point's owner.
 pub fn Search.find(self, root: Link, point: Point) -> Link {
+  hint.no_inline()
   var link = root
   while link >= 0 { link = @step(@tests[link], point) }
   link
@@ -76,12 +107,15 @@ inline fn Search.step(self, test: Test, given: Point) -> Link {
     return if point.x < test.at { test.below } else { test.above }
   }
 
-  // It's over or under the last edge that starts at its x or before.
-  chain = @points[test.at..=Int(test.at) + test.edges]
-  at = chain[1..test.edges].partition_point(corner => corner.x <= point.x)
-  if is_left_when_nudged(chain[at], chain[at + 1], point, test.is_transposed) {
-    test.above
-  } else {
-    test.below
+  // It's over or under the last edge that starts at its x or before. This search always takes the
+  // same steps, so that it has no branch to mispredict.
+  last = Int(test.at) + test.edges - 1
+  var at = Int(test.at)
+  for stride in [8, 4, 2, 1] {
+    probe = min(at + stride, last)
+    at += (probe - at) & -Int(@points[probe].x <= point.x)
   }
+
+  is_above = is_left_when_nudged(@points[at], @points[at + 1], point, test.is_transposed)
+  test.below ^ ((test.below ^ test.above) & -i32(is_above))
 }

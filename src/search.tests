@@ -61,3 +61,15 @@ test "averaged over shuffles, storage is linear and a lookup is logarithmic" {
     expect F64(steps) <= shuffles * 12.0 * F64(size).ln()
   }
 }
+
+test "a search that's appended to another gives the same answers" (point: Point) {
+  var search = Search.new()
+  east = search.add_wall_test(9, west: owned_by(1), east: owned_by(2), is_transposed: true)
+  slope = search.store_chain(points([(0, 0), (3, 5), (9, 7)]), 0, 2)
+  root = search.add_chain_test(slope, below: east, above: outside, is_transposed: false)
+
+  var joined = Search.new()
+  _ = joined.append(search)
+  moved_root = moved(root, joined.append(search))
+  expect joined.find(moved_root, point) == search.find(root, point)
+}
