@@ -9,7 +9,7 @@ pub const cells_across = 16
 pub const cells_up = 12
 
 // More tiles make lookups quicker, and the map larger and slower to build.
-const corners_per_tile = 12
+const corners_per_tile = 6
 
 // On each axis, edges cross the sides of tiles at most about this often for each corner. That keeps
 // storage linear, however long the edges are.

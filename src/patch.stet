@@ -3,7 +3,7 @@
 import ./geometry { Point }
 import ./grid { Tile }
 import ./ring { Ring }
-import ./runs { Gate, Run }
+import ./runs { Gate, Run, gate_of }
 
 // A ring's or a polygon's position plus one, so that 0 can stand for none.
 pub type RingId = u32
@@ -36,22 +36,17 @@ pub fn Patch.load(edit self, tile: Tile, runs: [Run], rings: [Ring]) {
   for run in runs {
     first = @points.size
     run.copy_corners(rings[run.ring].corners, edit @points)
-    path = Path {
-      first,
-      last: @points.size - 1,
-      left: run.ring + 1,
-      right: nobody,
-      entry: run.entry,
-      exit: run.exit,
-    }
-
+    last = @points.size - 1
+    ring = run.ring + 1
     if edit @paths.last_items(max_twin_distance)
-          .first_where(other => are_twins(@points, path, other))
+          .first_where(other => is_twin(@points, first, ring, other))
         is some(twin) {
-      twin.right = path.left
+      twin.right = ring
       @points.truncate(first)
     } else {
-      @paths.push(path)
+      entry = gate_of(tile, @points[first], @points[first + 1])
+      exit = gate_of(tile, @points[last], @points[last - 1])
+      @paths.push(Path { first, last, left: ring, right: nobody, entry, exit })
     }
   }
 }
@@ -59,11 +54,12 @@ pub fn Patch.load(edit self, tile: Tile, runs: [Run], rings: [Ring]) {
 // Joining twins only saves the sweep some work, so a crowded tile needn't compare all of its paths.
 const max_twin_distance = 8
 
-// Says whether two rings go along the same border, in opposite directions.
-inline fn are_twins(points: [Point], a: Path, b: Path) -> Bool {
-  if a.last - a.first != b.last - b.first or b.right != nobody or a.left == b.left { return false }
-  for step in 0..=a.last - a.first {
-    if points[a.first + step].rank() != points[b.last - step].rank() { return false }
+// Says whether the points from `first` on go back along a path of another ring.
+inline fn is_twin(points: [Point], first: Size, ring: RingId, path: Path) -> Bool {
+  if points.size - 1 - first != path.last - path.first { return false }
+  if path.right != nobody or path.left == ring { return false }
+  for step in 0..points.size - first {
+    if points[first + step].rank() != points[path.last - step].rank() { return false }
   }
 
   true

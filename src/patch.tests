@@ -10,7 +10,7 @@ test "a patch has each run's corners, and knows who owns its south-east corner" 
   runs.cut(tiles, 0, corners, edit all)
 
   // The triangle's tip pokes up into the north-west tile, and so leaves its corners to nobody.
-  patch.load(tiles.tile(0, 1), all.filter(run => run.row == 1), rings)
+  patch.load(tiles.tile(0, 1), all.filter(run => run.tile == 2), rings)
   expect patch.points == [corners[1], corners[2], corners[0]]
   expect patch.paths
     == [Path { first: 0, last: 2, left: 1, right: nobody, entry: :south, exit: :south }]
@@ -33,11 +33,7 @@ test "neighbours' runs along one border become one path, which is turned to go a
   for number, each_ring in rings { runs.cut(tiles, u32(number), each_ring.corners, edit all) }
 
   // The first ring's west side is in this tile too, so it's left out.
-  patch.load(
-    tiles.tile(1, 1),
-    all.filter(run => run.column == 1 and run.row == 1 and run.size > 2),
-    rings,
-  )
+  patch.load(tiles.tile(1, 1), all.filter(run => run.tile == 5 and run.size > 2), rings)
   expect patch.points == border
   expect patch.paths == [Path { first: 0, last: 4, left: 1, right: 2, entry: :south, exit: :north }]
 

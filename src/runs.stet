@@ -8,54 +8,41 @@ pub type Gate = west | south | east | north | neither
 
 // A run has `size` of its ring's corners, from the one at `first`, and may go round past the last.
 // Its first and last corners lie outside the tile, so an edge that only passes through is a run of
-// two. A ring that's all inside has those two again instead.
-pub data Run { column: u32, row: u32, ring: u32, first: u32, size: u32, entry: Gate, exit: Gate }
+// two. A ring that's all inside has those two again instead. Tiles are numbered a row at a time.
+pub data Run { tile: u32, ring: u32, first: u32, size: u32 }
 
 // Adds the runs of one ring, which has to be in the grid.
 pub fn cut(grid: Grid, ring: u32, corners: [Point], edit runs: List<Run>) {
-  var column = Int(grid.x.tile_of(corners[0].x))
-  var row = Int(grid.y.tile_of(corners[0].y))
-  var tile = grid.tile(column, row), first = corners.size - 1, entry = Gate.neither
+  var column = Int(grid.x.tile_of(corners[0].x)), row = Int(grid.y.tile_of(corners[0].y))
+  var tile = grid.tile(column, row), first = 0
 
   // The walk starts partway through a run, so that one is finished when the walk comes back to it.
   opening = runs.size
   for at in 1..=corners.size {
     to = corners[if at < corners.size { at } else { 0 }]
     while not tile.has(to) {
-      exit = exit_of(tile, corners[at - 1], to)
-      size = if entry == :neither { at } else { at + 1 - first }
-      runs.push(Run {
-        column: u32(column),
-        row: u32(row),
-        ring,
-        first: u32(first),
-        size: u32(size),
-        entry,
-        exit,
-      })
+      number = u32(row * grid.x.tiles() + column)
+      runs.push(Run { tile: number, ring, first: u32(first), size: u32(at + 1 - first) })
 
+      exit = exit_of(tile, corners[at - 1], to)
       column += Int(exit == :east) - Int(exit == :west)
       row += Int(exit == :north) - Int(exit == :south)
-      (tile, first, entry) = (grid.tile(column, row), at - 1, exit.opposite())
+      (tile, first) = (grid.tile(column, row), at - 1)
     }
   }
 
-  if entry == :neither {
-    size = u32(corners.size + 2)
-    runs.push(Run {
-      column: u32(column),
-      row: u32(row),
-      ring,
-      first: u32(first),
-      size,
-      entry,
-      exit: entry,
-    })
+  if runs.size == opening {
+    number = u32(row * grid.x.tiles() + column)
+    runs.push(Run { tile: number, ring, first: u32(corners.size - 1), size: u32(corners.size + 2) })
   } else {
-    edit run = runs[opening]
-    (run.first, run.entry) = (u32(first), entry)
-    run.size += u32(corners.size + 1 - first)
+    runs[opening].first = u32(first)
+    runs[opening].size += u32(corners.size - first)
   }
+}
+
+// Says by which side the edge at one end of a run crosses, given the corner at that end.
+pub inline fn gate_of(tile: Tile, end: Point, next: Point) -> Gate {
+  if tile.has(end) { :neither } else { exit_of(tile, next, end) }
 }
 
 // Says by which side an edge leaves a tile that it's in, on its way to a point outside.
@@ -78,20 +65,17 @@ inline fn exit_of(tile: Tile, from: Point, to: Point) -> Gate {
   if passes_north == is_northward { upright } else { sideways }
 }
 
-pub table Gate.opposite(self) -> Gate {
-  :west    => :east
-  :south   => :north
-  :east    => :west
-  :north   => :south
-  :neither => :neither
-}
-
 pub table Gate.transposed(self) -> Gate {
   :west    => :south
   :south   => :west
   :east    => :north
   :north   => :east
   :neither => :neither
+}
+
+pub inline fn Run.prefetch(self, corners: [Point]) {
+  corners.prefetch(@first)
+  corners.prefetch(Int(@first) + @size - 1)
 }
 
 // Appends a run's corners to a list.

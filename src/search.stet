@@ -62,12 +62,16 @@ inline fn Search.add(edit self, test: Test) -> Link {
   i32(@tests.size - 1)
 }
 
-// Returns a search with room for those that are about to be appended.
-pub fn Search.with_room_for<T: Any>(parts: [T], search_of: fn(T) -> read Search) -> Search {
-  var joined = Search {}
-  joined.tests.reserve_exact(parts.sum(part => search_of(part).tests.size))
-  joined.points.reserve_exact(parts.sum(part => search_of(part).points.size))
-  joined
+pub fn Search.with_room(tests: Size, points: Size) -> Search {
+  var search = Search {}
+  search.tests.reserve_exact(tests)
+  search.points.reserve_exact(points)
+  search
+}
+
+pub fn Search.clear(edit self) {
+  @tests.clear()
+  @points.clear()
 }
 
 // Adds another search's tests, and returns how far they've moved.
