@@ -97,9 +97,13 @@ fn Atlas.append(edit self, band: Band) {
     @tiles.push(u32(if tile < 0 { -1 - tile } else { first + tile }))
   }
 
+  points = @search.point_count()
   moved_by = @search.append(band.search)
   @cells.extend(band.cells)
-  for edit cells in @cells[first..] { cells.links[3] = search.moved(cells.links[3], moved_by) }
+  for edit cells in @cells[first..] {
+    cells.links[3] = search.moved(cells.links[3], moved_by)
+    cells.first_point += points
+  }
 }
 
 // Returns the position of the polygon that owns a point.
@@ -108,7 +112,12 @@ pub fn Atlas.find(self, point: Point) -> Size? {
 
   tile = u64(@grid.y.tile_of(point.y)) * @columns + @grid.x.tile_of(point.x)
   (across, up) = (@grid.x.cell_of(point.x, cells_across), @grid.y.cell_of(point.y, cells_up))
-  var link = @cells[@tiles[tile]].link_at(across, up)
-  if link >= 0 { link = @search.find(link, point) }
+  cells = @cells[@tiles[tile]]
+  var link = cells.link_at(across, up)
+  if link >= 0 {
+    @search.prefetch(link, cells.first_point)
+    link = @search.find(link, point)
+  }
+
   if link == search.outside { none } else { -2 - Int(link) }
 }

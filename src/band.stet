@@ -69,6 +69,7 @@ pub fn Band.build(
       @patch.load(plan.grid.tile(column, row), runs, plan.rings)
       var cells = Cells.draw(plan.grid, column, row, @patch, ground, plan.owners)
       next_ground = @patch.next_ground(ground, plan.owners)
+      cells.first_point = @search.point_count()
       cells.links[3] = @add_search(ground, plan.owners, edit rng)
       @tiles.push(i32(@cells.size))
       @cells.push(cells)

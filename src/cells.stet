@@ -10,8 +10,8 @@ import ./search { Link }
 const mixed = 3
 
 // Takes 64 bytes, which is one line of the cache. `links` is by code, so its last is the root of
-// the tile's search.
-pub data Cells { rows: [u32; cells_up], links: [Link; 4] }
+// the tile's search. `first_point` is where that search's points start.
+pub data Cells { rows: [u32; cells_up], links: [Link; 4], first_point: i32 = 0 }
 
 // Returns the picture of a tile that has no edges.
 pub fn Cells.all(owner: Owner) -> Cells {

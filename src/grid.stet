@@ -5,8 +5,9 @@
 
 import ./geometry { Point }
 
+// With these, a tile's cells fill one line of the cache.
 pub const cells_across = 16
-pub const cells_up = 12
+pub const cells_up = 11
 
 // More tiles make lookups quicker, and the map larger and slower to build.
 const corners_per_tile = 6

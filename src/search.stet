@@ -95,6 +95,14 @@ pub inline fn moved(link: Link, by: i32) -> Link {
   link + if link < 0 { 0 } else { by }
 }
 
+pub fn Search.point_count(self) -> i32 { i32(@points.size) }
+
+// Starts loading a tile's points and later tests, so that a lookup waits for memory once.
+pub inline fn Search.prefetch(self, root: Link, first_point: i32) {
+  for line in 0..3 { @points.prefetch(Int(first_point) + 8 * line) }
+  @tests.prefetch(Int(root) - 4)
+}
+
 // Follows the tests from a root, and returns the link to the point's owner.
 pub fn Search.find(self, root: Link, point: Point) -> Link {
   hint.no_inline()
