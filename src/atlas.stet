@@ -17,11 +17,11 @@ import ./search { Search }
 import ./tile_sweep { Misfit }
 
 // Fewer corners than this aren't worth a thread of their own.
-const least_batch = 2_000
+const least_batch = 1_000
 
 // Bands are built this many at a time, so that their memory is used again while it's in the cache.
-const bands_per_wave = 24
-const max_bands = 8 * bands_per_wave
+const bands_per_wave = 32
+const max_bands = 20 * bands_per_wave
 
 // `tiles` has a position in `cells` for each tile, a row at a time. Those with no edges share their
 // owner's cells, which come first.
@@ -55,24 +55,34 @@ pub fn Atlas.on_grid(grid: Grid, rings: [Ring], edit rng: random.Rng) -> Atlas f
   atlas.cells.reserve_exact(owners.size + min(run_count, columns * rows))
   for owner in 0..=Int(owners.max() else nobody) { atlas.cells.push(Cells.all(u32(owner))) }
 
-  var wave = List.filled_by(min(band_count, bands_per_wave), _ => Band.new())
+  // While other threads build one wave, this one appends the wave before.
+  var wave = List<Band>(), finished = List<Band>()
   for first in 0..band_count by bands_per_wave {
-    wave.truncate(band_count - first)
-    wave.parallel_each((at, edit band) => {
-      number = first + at
-      var shuffler = random.stream(seed, number)
-      own_runs = batches_of_runs.map(batch => batch.at(number))
-      band.build(
-        plan,
-        number * band_rows,
-        min((number + 1) * band_rows, rows),
-        own_runs,
-        edit shuffler,
-      )
-    })
+    size = min(bands_per_wave, band_count - first)
+    wave.truncate(size)
+    while wave.size < size { wave.push(Band.new()) }
+    _ = parallel.both_complete(
+      () => {
+        for band in finished { atlas.append(band) }
+      },
+      () => wave.parallel_each((at, edit band) => {
+        number = first + at
+        var shuffler = random.stream(seed, number)
+        own_runs = batches_of_runs.map(batch => batch.at(number))
+        band.build(
+          plan,
+          number * band_rows,
+          min((number + 1) * band_rows, rows),
+          own_runs,
+          edit shuffler,
+        )
+      }),
+    )
 
-    for band in wave { atlas.append(band) }
+    swap(edit wave, edit finished)
   }
+
+  for band in finished { atlas.append(band) }
 
   atlas
 }
