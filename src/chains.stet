@@ -4,7 +4,7 @@
 import ./patch { Owner }
 
 // Limits the time that a lookup spends searching one chain for its edge.
-pub const max_edges = 16
+pub const max_edges = 32
 
 // Runs between two vertices, along the patch's points from `first` to `last`, which may count down.
 // Of two chains that a vertical line meets, the upper has the greater `level`.

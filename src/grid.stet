@@ -9,8 +9,11 @@ import ./geometry { Point }
 pub const cells_across = 16
 pub const cells_up = 11
 
-// More tiles make lookups quicker, and the map larger and slower to build.
-const corners_per_tile = 6
+// More tiles mean that fewer lookups need a search. That's a clear gain while the map fits in the
+// cache, and beyond that it only makes the map larger.
+const corners_per_fine_tile = 3
+const max_fine_tiles = 50_000
+const corners_per_tile = 12
 
 // On each axis, edges cross the sides of tiles at most about this often for each corner. That keeps
 // storage linear, however long the edges are.
@@ -106,7 +109,8 @@ pub fn Grid.covering(extent: Extent) -> Grid {
   per_row = 1.0 + extent.travel_y / (F64(extent.high.y) - F64(extent.low.y) + 1.0)
   crossings = crossings_per_corner * F64(extent.corners)
 
-  tiles = max(1, extent.corners / corners_per_tile)
+  fine_tiles = (extent.corners / corners_per_fine_tile).clamp(1, max_fine_tiles)
+  tiles = max(fine_tiles, extent.corners / corners_per_tile)
   ideal_columns = (F64(tiles) * per_row / per_column).sqrt()
   columns = min(ideal_columns, crossings / per_column).to_int_clamped(1, tiles)
   rows = (crossings / per_row).to_int_clamped(1, tiles / columns)
