@@ -34,32 +34,38 @@ pub fn Patch.load(edit self, tile: Tile, runs: [Run], rings: [Ring]) {
   @points.clear()
   @paths.clear()
   for run in runs {
-    first = @points.size
-    run.copy_corners(rings[run.ring].corners, edit @points)
-    last = @points.size - 1
-    ring = run.ring + 1
+    (corners, ring) = (rings[run.ring].corners[..], run.ring + 1)
     if edit @paths.last_items(max_twin_distance)
-          .first_where(other => is_twin(@points, first, ring, other))
+          .first_where(path => is_twin(run, corners, path, @points))
         is some(twin) {
       twin.right = ring
-      @points.truncate(first)
-    } else {
-      entry = gate_of(tile, @points[first], @points[first + 1])
-      exit = gate_of(tile, @points[last], @points[last - 1])
-      @paths.push(Path { first, last, left: ring, right: nobody, entry, exit })
+      continue
     }
+
+    first = @points.size
+    run.copy_corners(corners, edit @points)
+    last = @points.size - 1
+    entry = gate_of(tile, @points[first], @points[first + 1])
+    exit = gate_of(tile, @points[last], @points[last - 1])
+    @paths.push(Path { first, last, left: ring, right: nobody, entry, exit })
   }
 }
 
 // Joining twins only saves the sweep some work, so a crowded tile needn't compare all of its paths.
 const max_twin_distance = 8
 
-// Says whether the points from `first` on go back along a path of another ring.
-inline fn is_twin(points: [Point], first: Size, ring: RingId, path: Path) -> Bool {
-  if points.size - 1 - first != path.last - path.first { return false }
-  if path.right != nobody or path.left == ring { return false }
-  for step in 0..points.size - first {
-    if points[first + step].rank() != points[path.last - step].rank() { return false }
+// Says whether a run goes back along a path of another ring.
+inline fn is_twin(run: Run, corners: [Point], path: Path, points: [Point]) -> Bool {
+  if (run.size != path.last - path.first + 1)
+      | (path.right != nobody)
+      | (path.left == run.ring + 1) {
+    return false
+  }
+
+  var at = Int(run.first)
+  for point in reverse points[path.first..=path.last] {
+    if point.rank() != corners[at].rank() { return false }
+    at = if at + 1 == corners.size { 0 } else { at + 1 }
   }
 
   true
@@ -70,24 +76,23 @@ inline fn is_twin(points: [Point], first: Size, ring: RingId, path: Path) -> Boo
 pub fn Patch.face_along_paths(edit self) -> Int {
   var in_x = 0, in_y = 0
   for path in @paths {
-    corners = @points[path.first..=path.last]
-    in_x += count_reversals(corners, corner => corner.rank())
-    in_y += count_reversals(corners, corner => corner.transposed().rank())
+    var (was_eastward, was_northward) = heading(@points[path.first], @points[path.first + 1])
+    for at in path.first + 1..path.last {
+      (is_eastward, is_northward) = heading(@points[at], @points[at + 1])
+      in_x += Int(is_eastward != was_eastward)
+      in_y += Int(is_northward != was_northward)
+      (was_eastward, was_northward) = (is_eastward, is_northward)
+    }
   }
 
   if in_y < in_x { @transpose() }
   min(in_x, in_y)
 }
 
-inline fn count_reversals(corners: [Point], rank_of: fn(Point) -> Int) -> Int {
-  var rank = rank_of(corners[1]), was_rising = rank_of(corners[0]) < rank, reversals = 0
-  for corner in corners[2..] {
-    is_rising = rank < rank_of(corner)
-    reversals += Int(is_rising != was_rising)
-    (rank, was_rising) = (rank_of(corner), is_rising)
-  }
-
-  reversals
+// Says whether an edge goes forward in the order of points, and whether it does once it's
+// transposed.
+inline fn heading(from: Point, to: Point) -> (Bool, Bool) {
+  (from.rank() < to.rank(), from.transposed().rank() < to.transposed().rank())
 }
 
 fn Patch.transpose(edit self) {
