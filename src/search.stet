@@ -123,9 +123,11 @@ inline fn Search.step(self, test: Test, given: Point) -> Link {
   // same steps, so that it has no branch to mispredict.
   last = Int(test.at) + test.edges - 1
   var at = Int(test.at)
-  for stride in [16, 8, 4, 2, 1] {
-    probe = min(at + stride, last)
-    at += (probe - at) & -Int(@points[probe].x <= point.x)
+  if test.edges > 1 {
+    for stride in [16, 8, 4, 2, 1] {
+      probe = min(at + stride, last)
+      at += (probe - at) & -Int(@points[probe].x <= point.x)
+    }
   }
 
   is_above = is_left_when_nudged(@points[at], @points[at + 1], point, test.is_transposed)
