@@ -7,6 +7,7 @@ pub module
 
 import random
 import ./src/atlas { Atlas }
+import ./src/build
 import ./src/geometry
 import ./src/refusal
 import ./src/ring { Given }
@@ -26,13 +27,14 @@ pub type Fault = refusal.Fault
 pub data Polygon<Label: Owned> { label: Label, outline: List<Point>, holes: List<List<Point>> = [] }
 
 pub type PointMap<Label: Owned> { labels: List<Label>, atlas: Atlas }
+  claim @labels.size == @atlas.search.polygon_count
 
 // Builds a map, in expected n log n time for n corners. Polygons may touch in any way, but mustn't
 // overlap. The random numbers affect only the map's speed and size, and never an answer or a
 // refusal.
 pub fn PointMap.new(take polygons: List<Polygon<Label>>, edit rng: random.Rng) -> PointMap<Label>
     fails Refusal {
-  tested claim if succeeds {
+  claim if succeeds {
     identical(result.labels, (old polygons).map(polygon => polygon.label))
   }
 
@@ -48,7 +50,7 @@ pub fn PointMap.new(take polygons: List<Polygon<Label>>, edit rng: random.Rng) -
   }
 
   rings = ring.tidy_all(given)
-  atlas = Atlas.new(rings, edit rng) catch _ {
+  atlas = build.atlas(labels.size, rings, edit rng) catch _ {
     sweep.check(rings, edit rng)
     panic("the plain sweep refuses whatever a tile does")
   }
@@ -59,7 +61,8 @@ pub fn PointMap.new(take polygons: List<Polygon<Label>>, edit rng: random.Rng) -
 // Returns the label of the polygon that contains a point, or none if no polygon does.
 pub fn PointMap.label_at(self, point: Point) -> read Label? {
   claim terminates
-  tested claim if @position_at(point) is some(position) {
+  claim never panics
+  claim if @position_at(point) is some(position) {
     identical(result, some(@labels[position]))
   } else {
     result is none
@@ -71,6 +74,7 @@ pub fn PointMap.label_at(self, point: Point) -> read Label? {
 // Like label_at, but returns the polygon's position in the list that the map was built from.
 pub fn PointMap.position_at(self, point: Point) -> Size? {
   claim terminates
+  claim never panics
 
   @atlas.find(point)
 }

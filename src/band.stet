@@ -4,12 +4,12 @@
 import random
 import ./buckets { Buckets }
 import ./cells { Cells }
-import ./chains
+import ./draft { Draft, owned_by }
 import ./grid { Grid }
 import ./patch { Owner, Patch, Path, nobody }
 import ./ring { Ring }
 import ./runs { Run }
-import ./search { Link, Search }
+import ./search { Link, max_edges }
 import ./tile_sweep { Misfit, TileSweep }
 import ./trapezoids { Decomposition }
 
@@ -21,7 +21,7 @@ pub type Band {
   // By tile, a position in `cells`. A tile with no edges has the link to its owner instead.
   pub readonly tiles: List<i32> = [],
   pub readonly cells: List<Cells> = [],
-  pub readonly search: Search = Search.new(),
+  pub readonly search: Draft = Draft.new(),
   by_tile: Buckets<Run> = Buckets.new(),
   patch: Patch = Patch {},
   sweep: TileSweep = TileSweep.new(),
@@ -54,7 +54,7 @@ pub fn Band.build(
     for column in 0..columns {
       runs = @by_tile.at(@tiles.size)
       if runs.is_empty() {
-        @tiles.push(search.owned_by(ground))
+        @tiles.push(owned_by(ground))
         continue
       }
 
@@ -82,7 +82,7 @@ pub fn Band.build(
 fn Band.add_search(edit self, ground: Owner, owners: [Owner], edit rng: random.Rng) -> Link
     fails Misfit {
   reversals = @patch.face_along_paths()
-  if reversals == 0 and @patch.paths is [path] and path.last - path.first <= chains.max_edges {
+  if reversals == 0 and @patch.paths is [path] and path.last - path.first <= max_edges {
     return add_lone_chain(@patch, path, ground, owners, edit @search)
   }
 
@@ -97,7 +97,7 @@ fn add_lone_chain(
   path: Path,
   ground: Owner,
   owners: [Owner],
-  edit found: Search,
+  edit found: Draft,
 ) -> Link fails Misfit {
   (first, last, below, above, gate) = if tile.points[path.first].rank()
       < tile.points[path.last].rank() {
@@ -108,5 +108,5 @@ fn add_lone_chain(
 
   if ground != (if gate == :south { above } else { below }) { fail Misfit {} }
   chain = found.store_chain(tile.points, first, last)
-  found.add_chain_test(chain, search.owned_by(below), search.owned_by(above), tile.is_transposed)
+  found.add_chain_test(chain, owned_by(below), owned_by(above), tile.is_transposed)
 }

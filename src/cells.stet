@@ -1,6 +1,7 @@
 // A picture of one tile, which answers most lookups without a search. A cell that no edge touches
 // has a single owner, and holds a two-bit code for it.
 
+import ./draft { owned_by }
 import ./geometry { Point }
 import ./grid { Grid, cells_across, cells_up }
 import ./patch { Owner, Patch, Path, nobody }
@@ -15,10 +16,12 @@ pub data Cells { rows: [u32; cells_up], links: [Link; 4], first_point: i32 = 0 }
 
 // Returns the picture of a tile that has no edges.
 pub fn Cells.all(owner: Owner) -> Cells {
-  Cells { rows: [0; cells_up], links: [search.owned_by(owner); 4] }
+  Cells { rows: [0; cells_up], links: [owned_by(owner); 4] }
 }
 
 pub inline fn Cells.link_at(self, column: Int, row: Int) -> Link {
+  require 0 <= column < cells_across, 0 <= row < cells_up
+
   @links[Int((@rows[row] >> (2 * column)) & 3)]
 }
 
@@ -60,12 +63,7 @@ pub simd fn Cells.draw(
   for k in 0..cells_up { rows[k] = codes[k] | touched[k] }
   Cells {
     rows,
-    links: [
-      search.owned_by(coded[0]),
-      search.owned_by(coded[1]),
-      search.owned_by(coded[2]),
-      search.outside,
-    ],
+    links: [owned_by(coded[0]), owned_by(coded[1]), owned_by(coded[2]), search.outside],
   }
 }
 

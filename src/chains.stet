@@ -3,9 +3,6 @@
 
 import ./patch { Owner }
 
-// Limits the time that a lookup spends searching one chain for its edge.
-pub const max_edges = 32
-
 // Runs between two vertices, along the patch's points from `first` to `last`, which may count down.
 // Of two chains that a vertical line meets, the upper has the greater `level`.
 pub data Chain { from: u32, to: u32, level: u32, above: Owner, first: u32, last: u32 }

@@ -48,6 +48,14 @@ pub fn is_left_when_nudged(from: Point, to: Point, point: Point, is_transposed: 
       area = nudged_area(from, to, point, is_transposed, zoom)
       if result { area > 0 } else { area < 0 }
     }
+  } by {
+    prove nudged_area(from, to, point, is_transposed, zoom)
+        == zoom * (zoom * turn(from, to, point) + push(from, to, is_transposed)) by {
+      cases is_transposed
+    }
+
+    prove -(1 << 65) < push(from, to, is_transposed) < 1 << 65
+    cases turn(from, to, point) == 0
   }
 
   turn(from, to, point) + Int(if is_transposed { from.x < to.x } else { to.y <= from.y }) > 0
@@ -79,4 +87,10 @@ spec fn nudged_area(from: Point, to: Point, point: Point, is_transposed: Bool, z
     point.x * zoom + (if is_transposed { 1 } else { 1 << 32 }),
     point.y * zoom + (if is_transposed { 1 << 32 } else { 1 }),
   )
+}
+
+// What the nudge adds to twice the area, before it's magnified.
+spec fn push(from: Point, to: Point, is_transposed: Bool) -> Int {
+  (dx, dy) = (to.x - from.x, to.y - from.y)
+  if is_transposed { dx * (1 << 32) - dy } else { dx - dy * (1 << 32) }
 }

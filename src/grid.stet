@@ -63,7 +63,7 @@ pub type Scale {
   last: u32,  // How far the last coordinate is from the origin.
   factor: u32,
   pub readonly starts: List<Int>,  // Each tile's first coordinate, and then the one after them all.
-}
+} where Int((u64(last) * factor) >> 32) == starts.size - 2
 
 // Makes about this many tiles, or fewer if their cells would be under a unit wide.
 fn Scale.new(low: i32, high: i32, tiles: Int, cells_per_tile: Int) -> Scale {
@@ -85,7 +85,11 @@ pub inline fn Scale.position(self, coordinate: i32) -> u64 {
   u64(@offset_of(coordinate)) * u64(@factor)
 }
 
-pub inline fn Scale.tile_of(self, coordinate: i32) -> u32 { u32(@position(coordinate) >> 32) }
+pub inline fn Scale.tile_of(self, coordinate: i32) -> u32 {
+  claim if @has(coordinate) { result < @tiles() }
+
+  u32(@position(coordinate) >> 32)
+}
 
 // Returns which of its tile's cells a coordinate is in.
 pub inline fn Scale.cell_of(self, coordinate: i32, cells_per_tile: u8) -> Int {

@@ -23,6 +23,8 @@ const least_batch = 50_000
 // Tidies the rings in their own memory. It fails with the first that has too few corners.
 pub fn tidy_all(take given: List<Given>) -> List<Ring> fails Refusal {
   bounds = batches.bounds(given, least_batch, ring => ring.corners.size)
+
+  // allow(slow-guard): there are only a few bounds to check.
   tidied = parallel.map_parts(edit given, bounds, (_, edit batch) => {
     var rings = List<Ring>()
     for edit ring in batch {

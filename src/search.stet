@@ -2,9 +2,10 @@
 // chain the nudged point is on. It knows nothing of trapezoids, and holds only what a lookup reads.
 // One Search holds the graphs of many tiles, each with its own root.
 
+must not panic
+
 import hint
 import ./geometry { Point, is_left_when_nudged }
-import ./patch { Owner }
 
 // Where a lookup goes next. It's one number, and not a variant, so that a Test takes 16 bytes.
 // From 0 up it's a test's position, -1 is outside every polygon, and from -2 down it's a polygon.
@@ -12,90 +13,26 @@ pub type Link = i32
 
 pub const outside: Link = -1
 
-pub fn owned_by(owner: Owner) -> Link { -1 - i32(owner) }
-
-// A chain whose points are stored from `first` on.
-pub data StoredChain { first: i32, edges: u8 }
+// A lookup finds its edge in a chain by halving it this many times.
+const halvings = 5
+pub const max_edges = 1 << halvings
 
 // With no edges it's a wall, `at` is its x, and east of it counts as above. Otherwise `at` is where
 // a chain's points start. A transposed test, and its chain, have x and y swapped.
-data Test { below: Link, above: Link, at: i32, edges: u8, is_transposed: Bool }
+pub data Test { below: Link, above: Link, at: i32, edges: u8, is_transposed: Bool }
 
-// Tests lead only to earlier tests, so add them from the last step to the first.
-pub type Search { tests: List<Test> = [], points: List<Point> = [] }
-
-pub fn Search.new() -> Search { Search {} }
-
-// Copies the points from `first` to `last`, which may count down. They have to go from west to
-// east.
-pub fn Search.store_chain(edit self, points: [Point], first: Int, last: Int) -> StoredChain {
-  start = @points.size
-  @points.extend(points[min(first, last)..=max(first, last)])
-  if last < first { @points[start..].reverse() }
-  StoredChain { first: i32(start), edges: u8((last - first).abs()) }
-}
-
-// Returns a link that leads to `below` or `above`, by the side of the chain that a point is on.
-pub fn Search.add_chain_test(
-  edit self,
-  chain: StoredChain,
-  below: Link,
-  above: Link,
-  is_transposed: Bool,
-) -> Link {
-  @add(Test { below, above, at: chain.first, edges: chain.edges, is_transposed })
-}
-
-pub fn Search.add_wall_test(
-  edit self,
-  x: i32,
-  west: Link,
-  east: Link,
-  is_transposed: Bool,
-) -> Link {
-  @add(Test { below: west, above: east, at: x, edges: 0, is_transposed })
-}
-
-inline fn Search.add(edit self, test: Test) -> Link {
-  if test.below == test.above { return test.below }
-  @tests.push(test)
-  i32(@tests.size - 1)
-}
-
-pub fn Search.with_room(tests: Size, points: Size) -> Search {
-  var search = Search {}
-  search.tests.reserve_exact(tests)
-  search.points.reserve_exact(points)
-  search
-}
-
-pub fn Search.clear(edit self) {
-  @tests.clear()
-  @points.clear()
-}
-
-// Adds another search's tests, and returns how far they've moved.
-pub fn Search.append(edit self, other: Search) -> i32 {
-  (tests, points) = (i32(@tests.size), i32(@points.size))
-  @points.extend(other.points)
-  for test in other.tests {
-    at = test.at + if test.edges == 0 { 0 } else { points }
-    @tests.push(Test {
-      ..test,
-      below: moved(test.below, tests),
-      above: moved(test.above, tests),
-      at,
-    })
+// Building has to meet these rules, which are checked once, so that every lookup ends well.
+pub data Search { polygon_count: Size, tests: List<Test>, points: List<Point> }
+  where every at, test in tests {
+    is_link(test.below, polygon_count, at)
+      and is_link(test.above, polygon_count, at)
+      and (test.edges == 0 or (test.edges <= max_edges and 0 <= test.at < points.size - test.edges))
   }
 
-  tests
+// Says whether a link leads outside, to a polygon that exists, or to a test before `end`.
+pub inline fn is_link(link: Link, polygon_count: Size, end: Size) -> Bool {
+  -2 - polygon_count < link < end
 }
-
-pub inline fn moved(link: Link, by: i32) -> Link {
-  link + if link < 0 { 0 } else { by }
-}
-
-pub fn Search.point_count(self) -> i32 { i32(@points.size) }
 
 // Starts loading a tile's points and later tests, so that a lookup waits for memory once.
 pub inline fn Search.prefetch(self, root: Link, first_point: i32) {
@@ -105,31 +42,50 @@ pub inline fn Search.prefetch(self, root: Link, first_point: i32) {
 
 // Follows the tests from a root, and returns the link to the point's owner.
 pub fn Search.find(self, root: Link, point: Point) -> Link {
+  proved require is_link(root, @polygon_count, @tests.size)
+  claim terminates
+  claim is_link(result, @polygon_count, 0)
+
   hint.no_inline()
   var link = root
-  while link >= 0 { link = @step(@tests[link], point) }
+  while link >= 0 {
+    decreases link
+
+    link = @tests[link].follow(@points, point)
+  }
+
   link
 }
 
-inline fn Search.step(self, test: Test, given: Point) -> Link {
-  point = if test.is_transposed { given.transposed() } else { given }
+inline fn Test.follow(self, points: [Point], given: Point) -> Link {
+  proved require @edges == 0 or 0 <= @at < points.size - @edges
+  claim result == @below or result == @above
+
+  point = if @is_transposed { given.transposed() } else { given }
 
   // A nudged point is east of every wall with its own x.
-  if test.edges == 0 {
-    return if point.x < test.at { test.below } else { test.above }
+  if @edges == 0 {
+    return if point.x < @at { @below } else { @above }
   }
 
-  // It's over or under the last edge that starts at its x or before. This search always takes the
-  // same steps, so that it has no branch to mispredict.
-  last = Int(test.at) + test.edges - 1
-  var at = Int(test.at)
-  if test.edges > 1 {
-    for stride in [16, 8, 4, 2, 1] {
-      probe = min(at + stride, last)
-      at += (probe - at) & -Int(@points[probe].x <= point.x)
+  // It's over or under the last edge that starts at its x or before. That search takes the same
+  // steps in short and long chains, so that it has no branch to mispredict.
+  var at = Int(@at)
+  last = Int(@at) + @edges - 1
+  if @edges > 1 {
+    for halving in reverse 0..halvings {
+      probe = min(at + (1 << halving), last)
+      at = choose(points[probe].x <= point.x, probe, at)
     }
   }
 
-  is_above = is_left_when_nudged(@points[at], @points[at + 1], point, test.is_transposed)
-  test.below ^ ((test.below ^ test.above) & -i32(is_above))
+  is_above = is_left_when_nudged(points[at], points[at + 1], point, @is_transposed)
+  i32(choose(is_above, @above, @below))
+}
+
+// Is an `if` that never becomes a branch.
+inline fn choose(is_first: Bool, first: Int, second: Int) -> Int {
+  claim result == (if is_first { first } else { second }) by bits
+
+  second ^ ((first ^ second) & -Int(is_first))
 }

@@ -6,11 +6,12 @@
 // fault. Naming one is the job of sweep.stet, which refuses exactly the same polygons.
 
 import random
-import ./chains { Chain, Chains, Vertex, max_edges }
+import ./chains { Chain, Chains, Vertex }
 import ./crossing { Crossing }
 import ./geometry { Point, Segment, turn }
 import ./patch { Owner, Patch, Path, RingId, nobody }
 import ./runs { Gate }
+import ./search { max_edges }
 import ./skip_list { SkipList, end }
 
 pub data Misfit {}

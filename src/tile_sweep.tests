@@ -1,13 +1,13 @@
 import /tests/crowded { random_layout, random_polygon, zoomed }
 import /tests/growth { rings_of, whole_tile }
 import /tests/shapes { at, box, numbered }
-import ./atlas { Atlas }
+import ./build
 import ./grid { Extent, Grid }
 import ./ring { Given, Ring }
 import ./sweep
 
 fn fit_in_every_tile(rings: [Ring], tiles: Grid, edit rng: random.Rng) -> Bool {
-  _ = Atlas.on_grid(tiles, rings, edit rng) catch _ { return false }
+  _ = build.atlas_on(tiles, rings.size, rings, edit rng) catch _ { return false }
   true
 }
 

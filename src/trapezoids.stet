@@ -9,8 +9,9 @@
 
 import random
 import ./chains { Chain, Chains }
+import ./draft { Draft, StoredChain, owned_by }
 import ./patch { Owner, Patch }
-import ./search { Link, Search, StoredChain }
+import ./search { Link }
 
 // A position in Decomposition.nodes. A node's children always come after it.
 type NodeId = u32
@@ -53,7 +54,7 @@ pub fn Decomposition.build(
   edit self,
   tile: Chains,
   patch: Patch,
-  edit found: Search,
+  edit found: Draft,
   edit rng: random.Rng,
 ) -> Link {
   @decompose(tile, edit rng)
@@ -170,7 +171,7 @@ fn Decomposition.trapezoid(self, at: NodeId) -> Trapezoid {
 }
 
 // Keeps just what lookups need, going from the newest node back to the root.
-fn Decomposition.pack(edit self, tile: Chains, patch: Patch, edit found: Search) -> Link {
+fn Decomposition.pack(edit self, tile: Chains, patch: Patch, edit found: Draft) -> Link {
   @stored.clear()
   for chain in tile.chains {
     @stored.push(found.store_chain(patch.points, chain.first, chain.last))
@@ -179,7 +180,7 @@ fn Decomposition.pack(edit self, tile: Chains, patch: Patch, edit found: Search)
   @links.grow_to(@nodes.size, search.outside)
   for at, node in reverse @nodes {
     @links[at] = match node {
-      :leaf(trapezoid) => search.owned_by(trapezoid.owner else tile.vertices[trapezoid.left].ground)
+      :leaf(trapezoid) => owned_by(trapezoid.owner else tile.vertices[trapezoid.left].ground)
       :wall(test) => found.add_wall_test(
         tile.vertices[test.vertex].x,
         @links[test.west],

@@ -82,12 +82,13 @@ test "a lookup finds the nearest border under the nudged point" (seed: u64) {
   var rng = random.new(seed)
   segments = random_segments(edit rng)
   (tile, points) = as_tile(segments)
-  var map = Decomposition.new(), found = Search.new()
-  start = map.build(tile, Patch { points }, edit found, edit rng)
+  var map = Decomposition.new(), draft_search = Draft.new()
+  start = map.build(tile, Patch { points }, edit draft_search, edit rng)
+  found = draft_search.finish(segments.size)
   for x in -1..grid_size * spacing {
     for y in -1..grid_size * spacing {
       point = Point { x: i32(x), y: i32(y) }
-      expect found.find(start, point) == search.owned_by(owner_by_looking_down(segments, point))
+      expect found.find(start, point) == owned_by(owner_by_looking_down(segments, point))
     }
   }
 }

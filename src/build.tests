@@ -4,8 +4,8 @@ import /tests/growth { rings_of }
 import /tests/model { extent }
 import /tests/shapes { at, high, low }
 
-fn expect_owner(atlas: Atlas, polygons: [Polygon<Int>], point: Point) {
-  expect (atlas.find(point) else -1) == (model.owner(polygons, point) else -1)
+fn expect_owner(map: Atlas, polygons: [Polygon<Int>], point: Point) {
+  expect (map.find(point) else -1) == (model.owner(polygons, point) else -1)
 }
 
 test "wherever the tiles' sides fall, every point has the model's owner" (seed: u64) {
@@ -15,9 +15,9 @@ test "wherever the tiles' sides fall, every point has the model's owner" (seed: 
   south_west = at(-rng.below(16), -rng.below(12))
   north_east = at(extent * zoom + rng.below(16), extent * zoom + rng.below(12))
   grid = Grid.with_tiles(Extent.of([south_west, north_east]), rng.between(1, 6), rng.between(1, 8))
-  atlas = Atlas.on_grid(grid, rings_of(polygons), edit rng)
+  map = atlas_on(grid, polygons.size, rings_of(polygons), edit rng)
   for x in -1..=extent * zoom {
-    for y in -1..=extent * zoom { expect_owner(atlas, polygons, at(x, y)) }
+    for y in -1..=extent * zoom { expect_owner(map, polygons, at(x, y)) }
   }
 }
 
@@ -29,12 +29,12 @@ test "so do points near borders that span the coordinate range and many tiles" (
     rng.between(1, 30),
     rng.between(1, 30),
   )
-  atlas = Atlas.on_grid(grid, rings_of(polygons), edit rng)
+  map = atlas_on(grid, polygons.size, rings_of(polygons), edit rng)
   for _ in 0..1000 {
     centre = stretched(at(rng.between(0, extent), rng.between(0, extent)))
     reach = 1 << rng.below(29)
     x = (centre.x + rng.between(-reach, reach)).clamp(low, high)
     y = (centre.y + rng.between(-reach, reach)).clamp(low, high)
-    expect_owner(atlas, polygons, at(x, y))
+    expect_owner(map, polygons, at(x, y))
   }
 }
