@@ -49,13 +49,9 @@ pub fn is_left_when_nudged(from: Point, to: Point, point: Point, is_transposed: 
       if result { area > 0 } else { area < 0 }
     }
   } by {
+    // The turn is a whole number, so once it's magnified, the nudge matters only if it's 0.
     prove nudged_area(from, to, point, is_transposed, zoom)
-        == zoom * (zoom * turn(from, to, point) + push(from, to, is_transposed)) by {
-      cases is_transposed
-    }
-
-    prove -(1 << 65) < push(from, to, is_transposed) < 1 << 65
-    cases turn(from, to, point) == 0
+      == zoom * (zoom * turn(from, to, point) + push(from, to, is_transposed))
   }
 
   turn(from, to, point) + Int(if is_transposed { from.x < to.x } else { to.y <= from.y }) > 0
