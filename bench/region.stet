@@ -64,6 +64,16 @@ pub fn Region.zones(self, edit rng: random.Rng, roughness: F64 = 1.5) -> List<Po
   })
 }
 
+// The same, but each is labelled with its position, as the tests' model wants.
+pub fn Region.numbered_zones(self, edit rng: random.Rng, roughness: F64) -> List<Polygon<Int>> {
+  zones = @zones(edit rng, roughness)
+  List.filled_by(zones.size, label => Polygon<Int> {
+    label,
+    outline: zones[label].outline,
+    holes: zones[label].holes,
+  })
+}
+
 // Four customers in five live round one of 200 towns, and the rest live anywhere.
 pub fn Region.customers(self, count: Int, edit rng: random.Rng) -> List<Point> {
   towns = List.filled_by(200, _ => (@width * rng.float(), @width * rng.float()))

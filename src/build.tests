@@ -1,8 +1,12 @@
 import pointmap { Polygon }
+import /bench/layouts { Layout }
+import /bench/region { Region, city }
 import /tests/crowded { random_layout, stretched, stretched_polygon, zoomed }
 import /tests/growth { rings_of }
 import /tests/model { extent }
 import /tests/shapes { at, high, low }
+import ./grid { cells_across, cells_up }
+import ./sweep
 
 fn expect_owner(map: Atlas, polygons: [Polygon<Int>], point: Point) {
   expect (map.find(point) else -1) == (model.owner(polygons, point) else -1)
@@ -37,4 +41,79 @@ test "so do points near borders that span the coordinate range and many tiles" (
     y = (centre.y + rng.between(-reach, reach)).clamp(low, high)
     expect_owner(map, polygons, at(x, y))
   }
+}
+
+// These zones are so small that rounding often puts their corners in line, or on other edges.
+fn tiny_zones(edit rng: random.Rng) -> List<Polygon<Int>> {
+  (across, edges) = (rng.between(1, 3), rng.between(3, 50))
+  width = F64(across * edges * rng.between(2, 12))
+  Region { origin: at(0, 0), width, across, corners: 4 * across * across * edges }.numbered_zones(
+    edit rng,
+    4.0 * rng.float(),
+  )
+}
+
+// Makes a slip that may or may not stop the zones from fitting.
+fn spoil(edit zones: List<Polygon<Int>>, edit rng: random.Rng) {
+  edit ring = zones[rng.below(zones.size)].outline
+  (one, other) = (rng.below(ring.size), rng.below(ring.size))
+  near = at(ring[one].x + rng.between(-4, 4), ring[one].y + rng.between(-4, 4))
+  speck =
+    [near, at(near.x + rng.between(1, 3), near.y), at(near.x, near.y + rng.between(1, 3))].list()
+  match rng.below(7) {
+    0 => ring[one] = near
+    1 => ring[one] = ring[other]
+    2 => ring.insert(one, near)
+    3 => ring.remove(one)
+    4 => zones[rng.below(zones.size)].holes.push(speck)
+    5 => zones.push(Polygon { label: zones.size, outline: speck })
+    else => zones[rng.below(zones.size)].holes.push(copy zones[rng.below(zones.size)].outline)
+  }
+}
+
+test "wiggly zones with a slip are refused like the plain sweep, or else answer like the model" (
+  seed: u64,
+) {
+  var rng = random.new(seed)
+  var zones = tiny_zones(edit rng)
+  if rng.chance(0.7) { spoil(edit zones, edit rng) }
+  rings = rings_of(zones) catch _ { return }
+  corners = rings.flat_map(ring => ring.corners)
+  grid = Grid.with_tiles(Extent.of(corners), rng.between(1, 16), rng.between(1, 16))
+  map = atlas_on(grid, zones.size, rings, edit rng) catch _ {
+    expect sweep.check(rings, edit rng) fails _
+    return
+  }
+
+  sweep.check(rings, edit rng)
+  for _ in 0..200 {
+    (corner, reach) = (corners[rng.below(corners.size)], 1 << rng.below(6))
+    expect_owner(
+      map,
+      zones,
+      at(corner.x + rng.between(-reach, reach), corner.y + rng.between(-reach, reach)),
+    )
+  }
+}
+
+test "storage is linear, even where long edges cross many tiles" {
+  var rng = random.new(1)
+  rings = rings_of(each(Layout.all).polygons(each(200, 2_000, 20_000), edit rng))
+  map = atlas(rings.size, rings, edit rng)
+  corners = rings.sum(ring => ring.corners.size)
+  expect map.tiles.size <= corners and map.cells.size <= corners
+  expect map.search.tests.size <= 6 * corners and map.search.points.size <= 4 * corners
+}
+
+test "a city's cells answer nine lookups in ten" {
+  var rng = random.new(1), searched = 0
+  rings = rings_of(city.numbered_zones(edit rng, 1.5))
+  map = atlas(rings.size, rings, edit rng)
+  for number in map.tiles {
+    for cell in 0..cells_across * cells_up {
+      searched += Int(map.cells[number].link_at(cell % cells_across, cell / cells_across) >= 0)
+    }
+  }
+
+  expect 10 * searched < map.tiles.size * cells_across * cells_up
 }

@@ -6,13 +6,7 @@ import ./shapes { at, map_of }
 
 test "a city of wiggly zones agrees with the model, beside its borders and at its customers" {
   var rng = random.new(1)
-  zones = city.zones(edit rng, each(0.4, 1.5, 5.0))
-  polygons = List.filled_by(zones.size, label => Polygon<Int> {
-    label,
-    outline: zones[label].outline,
-    holes: zones[label].holes,
-  })
-
+  polygons = city.numbered_zones(edit rng, each(0.4, 1.5, 5.0))
   map = map_of(polygons, rng.next())
   corners = rng.sample(polygons.flat_map(polygon => polygon.outline), 200)
   beside = corners.map(
