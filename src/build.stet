@@ -20,8 +20,8 @@ import ./tile_sweep { Misfit }
 const least_batch = 1_000
 
 // Bands are built this many at a time, so that their memory is used again while it's in the cache.
-const bands_per_wave = 32
-const max_bands = 20 * bands_per_wave
+const bands_per_wave = 24
+const max_bands = 640
 
 // The bands that have been built so far, in flat lists. Each owner's cells come first.
 type Joined { tiles: List<u32>, cells: List<Cells>, search: Draft }
