@@ -3,7 +3,7 @@
 
 import random
 import ./buckets { Buckets }
-import ./cells { Cells }
+import ./cells { Cells, mixed }
 import ./draft { Draft, owned_by }
 import ./grid { Grid }
 import ./patch { Owner, Patch, Path, nobody }
@@ -70,7 +70,7 @@ pub fn Band.build(
       var cells = Cells.draw(plan.grid, column, row, @patch, ground, plan.owners)
       next_ground = @patch.next_ground(ground, plan.owners)
       cells.first_point = @search.point_count()
-      cells.links[3] = @add_search(ground, plan.owners, edit rng)
+      cells.links[mixed] = @add_search(ground, plan.owners, edit rng)
       @tiles.push(i32(@cells.size))
       @cells.push(cells)
       ground = next_ground
@@ -99,13 +99,14 @@ fn add_lone_chain(
   owners: [Owner],
   edit found: Draft,
 ) -> Link fails Misfit {
-  (first, last, below, above, gate) = if tile.points[path.first].rank()
-      < tile.points[path.last].rank() {
+  is_eastward = tile.points[path.first] < tile.points[path.last]
+  (first, last, below, above, gate) = if is_eastward {
     (path.first, path.last, owners[path.right], owners[path.left], path.entry)
   } else {
     (path.last, path.first, owners[path.left], owners[path.right], path.exit)
   }
 
+  // The south-west corner is under the chain, unless that comes in through the south side.
   if ground != (if gate == :south { above } else { below }) { fail Misfit {} }
   chain = found.store_chain(tile.points, first, last)
   found.add_chain_test(chain, owned_by(below), owned_by(above), tile.is_transposed)

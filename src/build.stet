@@ -7,7 +7,7 @@ import ./atlas { Atlas }
 import ./band { Band, Plan }
 import ./batches
 import ./buckets { Buckets }
-import ./cells { Cells }
+import ./cells { Cells, mixed }
 import ./draft { Draft }
 import ./geometry { Point }
 import ./grid { Extent, Grid }
@@ -123,7 +123,7 @@ fn Joined.append_all(edit self, bands: [Band]) {
     moved_by = @search.append(band.search)
     @cells.extend(band.cells)
     for edit cells in @cells[first..] {
-      cells.links[3] = draft.moved(cells.links[3], moved_by)
+      cells.links[mixed] = draft.moved(cells.links[mixed], moved_by)
       cells.first_point += points
     }
   }

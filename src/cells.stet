@@ -8,7 +8,7 @@ import ./patch { Owner, Patch, Path, nobody }
 import ./search { Link }
 
 // The code of a cell that has to be searched, because an edge touches it or its owner has no code.
-const mixed = 3
+pub const mixed = 3
 
 // Takes 64 bytes, which is one line of the cache. `links` is by code, so its last is the root of
 // the tile's search. `first_point` is where that search's points start.

@@ -29,6 +29,7 @@ pub type Side = below | on | above
 pub fn turn(a: Point, b: Point, c: Point) -> i128 {
   claim result == shoelace(a.x, a.y, b.x, b.y, c.x, c.y)
 
+  // Taking the differences as Ints keeps each product to one instruction.
   (bx, by, cx, cy) = (Int(b.x) - a.x, Int(b.y) - a.y, Int(c.x) - a.x, Int(c.y) - a.y)
   i128(bx) * i128(cy) - i128(by) * i128(cx)
 }

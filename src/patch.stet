@@ -35,10 +35,9 @@ pub fn Patch.load(edit self, tile: Tile, runs: [Run], rings: [Ring]) {
   @paths.clear()
   for run in runs {
     (corners, ring) = (rings[run.ring].corners[..], run.ring + 1)
-    if edit @paths.last_items(max_twin_distance)
-          .first_where(path => is_twin(run, corners, path, @points))
-        is some(twin) {
-      twin.right = ring
+    recent = max(0, @paths.size - max_twin_distance)
+    if @paths[recent..].find_where(path => is_twin(run, corners, path, @points)) is some(at) {
+      @paths[recent + at].right = ring
       continue
     }
 
@@ -56,11 +55,8 @@ const max_twin_distance = 8
 
 // Says whether a run goes back along a path of another ring.
 inline fn is_twin(run: Run, corners: [Point], path: Path, points: [Point]) -> Bool {
-  if (run.size != path.last - path.first + 1)
-      | (path.right != nobody)
-      | (path.left == run.ring + 1) {
-    return false
-  }
+  is_free = (path.right == nobody) & (path.left != run.ring + 1)
+  if not is_free or run.size != path.last - path.first + 1 { return false }
 
   var at = Int(run.first)
   for point in reverse points[path.first..=path.last] {
