@@ -4,7 +4,6 @@
 
 must not panic
 
-import hint
 import ./geometry { Point, is_left_when_nudged }
 
 // Where a lookup goes next. It's one number, and not a variant, so that a Test takes 16 bytes.
@@ -40,13 +39,13 @@ pub inline fn Search.prefetch(self, root: Link, first_point: i32) {
   @tests.prefetch(Int(root) - 4)
 }
 
-// Follows the tests from a root, and returns the link to the point's owner.
-pub fn Search.find(self, root: Link, point: Point) -> Link {
+// Follows the tests from a root, and returns the link to the point's owner. Few lookups come here,
+// so it's `simd` to keep it from being inlined, where it would take the others' registers.
+pub simd fn Search.find(self, root: Link, point: Point) -> Link {
   proved require is_link(root, @polygon_count, @tests.size)
   claim terminates
   claim is_link(result, @polygon_count, 0)
 
-  hint.no_inline()
   var link = root
   while link >= 0 {
     decreases link
