@@ -2,6 +2,7 @@
 
 ## Open questions about the spec
 - "The builder decides whether to allow holes, or corners that touch the middle of another edge." This takes the builder to be the package's author, and not its caller. Both are allowed, and there's no option to turn them off.
+- The spec calls for "a trapezoidal decomposition", with random numbers "to shuffle the edges". This takes that to allow one for each tile of a grid, in which chains of edges are shuffled, and cells that answer without a search where no edge is near.
 
 ## Rules that must always hold
 1. A lookup gives the answer that I'd get by testing my polygons one by one, anywhere in the coordinate range.
@@ -20,3 +21,5 @@
 - An empty list of polygons makes a map that finds nothing.
 - Building takes the polygons. If labels can't be copied, a refusal drops them.
 - Nothing owns a point whose x or y is 2,147,483,647, since the nudge takes it past every polygon.
+- Building takes just one of my random numbers, unless it refuses the polygons.
+- A map's positions are stored in 32 bits. Building panics if they run out, which takes hundreds of millions of corners even in the worst layout.

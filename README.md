@@ -50,31 +50,44 @@ A `Refusal` has a `fault`, the positions of the `polygons` to blame, and a point
 | `:interiors_overlap` | Two | Some area is in both, as when one is inside the other. |
 
 ## Speed
-Averaged over shuffles, a map of n corners takes O(n log n) time to build and O(n) space, and a lookup takes O(log n) time. These are the ranges over the five layouts in bench/, on one core:
+Averaged over shuffles, a map of n corners takes O(n log n) time to build and O(n) space, and a lookup takes O(log n) time. Building uses all the cores that the program may, and lookups use the caller's.
+
+bench/day.stet is a delivery service's day, with zones that share long, wiggly borders. On four cores:
+
+| Map | Building | On one core | A lookup | The map's size |
+|-|-:|-:|-:|-:|
+| A city: 200 zones, 20,000 corners | 0.9 ms | 2 ms | 8 ns | under 1 MB |
+| A country: 3,000 zones, 2 million corners | 32 ms | 100 ms | 16 ns | 18 MB |
+
+These are the ranges over the five hard layouts in bench/main.stet. The slowest is a fan of thin triangles, which no grid can tell apart.
 
 | Corners | Building | A lookup | Peak memory |
 |-:|-:|-:|-:|
-| 1,000 | under 1 ms | 0.1 to 0.3 µs | under 10 MB |
-| 100,000 | 0.1 to 0.3 s | 0.3 to 0.6 µs | 70 MB |
-| 1,000,000 | 2 to 4 s | 0.5 to 1.5 µs | 550 MB |
-| 10,000,000 | 25 to 60 s | 0.8 to 2.4 µs | 4.7 GB |
+| 1,000 | under 1 ms | 15 to 100 ns | 10 MB |
+| 100,000 | 15 to 50 ms | 30 to 400 ns | 65 MB |
+| 1,000,000 | 0.03 to 0.9 s | 80 to 700 ns | 520 MB |
+| 10,000,000 | 0.4 to 14 s | 0.1 to 1.5 µs | 4.4 GB |
+
+A refusal takes longer than a map would, since a plain sweep on one core has to find the first fault.
 
 ## How it works
-1. A sweep refuses polygons that don't fit, and turns the edges into borders that meet only at their ends (src/sweep.stet).
-2. The borders are shuffled, and added one by one to a trapezoidal decomposition (src/trapezoids.stet).
-3. Its history is packed into a graph of "which side of this line?" tests, which lookups walk (src/search.stet).
+1. A grid of tiles is laid over the polygons, and their rings are cut into a run for each tile that they go through (src/grid.stet, src/runs.stet).
+2. A sweep of each tile checks that its rings fit, and joins their edges into chains that never turn back (src/tile_sweep.stet). If they don't fit, a sweep of the whole plane says who's to blame (src/sweep.stet).
+3. The chains are shuffled, and added one by one to the tile's trapezoidal decomposition (src/trapezoids.stet). Its history is a graph of "which side of this?" tests (src/search.stet). A tile that one chain goes right across needs just one test (src/band.stet).
+4. Each tile is also drawn as a small picture, whose cells name their owner unless an edge touches them (src/cells.stet).
+5. A lookup reads its cell, and walks the tile's graph if the cell doesn't have the answer (src/atlas.stet).
 
 ## What's proved, and what's tested
 Proved, for every input:
-- A lookup ends, and doesn't panic.
-- The test that a lookup makes at each step is exact over the whole range. It says which side of a line the point is really on after a small enough move in the direction (2^32, 1), and that move never leaves it on the line.
+- A lookup ends, and doesn't panic. That rests on a check of the map's links and indexes, which is made once, whenever a map is built.
+- The test of a point against an edge is exact over the whole range. It says which side of the edge's line the point is really on after a small enough move in the direction (2^32, 1), and that move never leaves it on the line. In a tile that's stored with x and y swapped, it does so for the direction (1, 2^32).
 - `label_at` returns the label that was given with the polygon that `position_at` names.
 
-The proofs about `PointMap` are checked with `Int` labels. Its code is the same for other types.
+The proofs about `PointMap` are checked with `Text` labels. Its code is the same for other types.
 
-That a lookup reaches the *right* polygon is only tested, and so is everything about refusals and costs:
-- Answers are compared with a model that tests the polygons one by one, under several shuffles: at every point of small crowded layouts, beside borders that span the whole range, and at samples of maps with up to a million corners.
-- On small random layouts, also when stretched over the whole range, polygons are refused exactly when the model says that they don't fit. Those that are named are at fault, and the shuffle doesn't change the refusal.
+That a lookup reaches the *right* polygon is only tested. That includes finding its tile, what its cell says, and which edges it's tested against. So is everything about refusals and costs:
+- Answers are compared with a model that tests the polygons one by one, under several shuffles and with the tiles' sides in many places: at every point of small crowded layouts, beside wiggly borders and borders that span the whole range, and at samples of maps with up to 2 million corners.
+- On small random layouts, also when stretched over the whole range, polygons are refused exactly when the model says that they don't fit. Those that are named are at fault, and the shuffle doesn't change the refusal. The tiles and the plain sweep refuse the same polygons.
 - Counts of nodes and steps stay within linear and logarithmic bounds, on layouts chosen to be hard.
 
 Building isn't proved to end or to be free of panics. Its indexes and arithmetic are checked as it runs.
