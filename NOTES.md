@@ -15,6 +15,7 @@
 
 ## Other rules that a user would notice
 - A refusal reports one fault. A ring with too few corners comes first, and otherwise it's the first that a sweep from west to east finds. So polygons that both cross and overlap may get either fault.
+- Edges that cross are refused even where no area is in both polygons, because holes take it out.
 - If a crossed edge is shared by two neighbours, only one of them is named.
 - A refusal's `near` is a crossing rounded to whole numbers, or a corner at which the fault shows. For a ring that crosses itself, that can be a corner of the part that's inside out. It's none only for an empty ring.
 - A corner in the middle of a straight side is allowed. A ring with no area, or with a spike or a slit of no width, touches itself and is refused.

@@ -74,8 +74,9 @@ fn Sweep.pass(edit self, corners: [Corner], edit rng: random.Rng) fails Refusal 
   var arriving = @line.split_off(strand => strand.segment.side_of(point) == :above)
   higher = arriving.split_off(strand => strand.segment.side_of(point) == :on)
 
-  var edges = edges_past(arriving, point)
-  for edge in edges { @meet(edge.ring, point) }
+  passing = edges_past(arriving, point)
+  var edges = copy passing
+  for edge in passing { @meet(edge.ring, point) }
   for corner in corners {
     @meet(corner.ring, point)
     polygon = @rings[corner.ring].polygon
@@ -89,6 +90,7 @@ fn Sweep.pass(edit self, corners: [Corner], edit rng: random.Rng) fails Refusal 
   edges.sort_with((a, b) => is_reached_first(point, a, b))
   var beneath = @line.last()
   check_owners(point, beneath?.floor?.polygon, edges)
+  check_in_line(point, passing)
   for strand in start_strands(point, edges) {
     check_apart(beneath, strand)
     @line.push(strand, edit rng)
@@ -142,6 +144,15 @@ fn check_owners(point: Point, lowest_owner: Size?, edges: [Edge]) fails Refusal 
       if owner != edge.polygon { fail refusal.not_simple(edge.polygon, point) }
       owner = none
     }
+  }
+}
+
+// Edges that pass through a vertex cross there, unless they're in line. They may never have been
+// adjacent, and the owners round the vertex can still be in order, if holes have corners there.
+fn check_in_line(point: Point, passing: [Edge]) fails Refusal {
+  first = passing.first() else return
+  if passing.first_where(edge => turn(point, first.end, edge.end) != 0) is some(other) {
+    fail refusal.between(first.polygon, other.polygon, :edges_cross, point)
   }
 }
 

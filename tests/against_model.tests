@@ -5,6 +5,7 @@ import pointmap { Point, Polygon, Refusal }
 import random
 import ./crowded { fits, random_layout, random_polygon, random_ring, stretched, stretched_polygon }
 import ./model { extent }
+import ./mosaic { random_mosaic }
 import ./shapes { at, box, high, low, map_of, numbered }
 
 fn refusal_of(polygons: [Polygon<Int>], seed: u64) -> Refusal? {
@@ -113,4 +114,16 @@ test "holes are accepted just when they're in place, and other polygons can use 
   }
 
   expect_owners(polygons, edit rng)
+}
+
+test "a mosaic, whose rings touch at many points, is refused just when it doesn't fit" (seed: u64) {
+  var rng = random.new(seed)
+  polygons = random_mosaic(edit rng)
+  outcome = refusal_of(polygons, rng.next())
+  expect (outcome is none) == model.all_fit(polygons)
+  if outcome is some(refusal) {
+    expect is_deserved(refusal, polygons)
+  } else {
+    expect_owners(polygons, edit rng)
+  }
 }

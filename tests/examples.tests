@@ -113,3 +113,24 @@ test "a hole that only goes out along a bent line and back is refused" {
     ..,
   }
 }
+
+// Holes take out all that the two outlines have in common, so no area is in both polygons.
+test "edges that cross are refused, even at a corner where nothing overlaps" (seed: u64) {
+  south = Polygon<Int> {
+    label: 0,
+    outline: box(0, -10, 20, 0),
+    holes: [points([(5, 0), (3, -6), (17, -6), (15, 0), (10, -2)])],
+  }
+
+  north = Polygon<Int> {
+    label: 1,
+    outline: box(5, -4, 15, 10),
+    holes: [points([(5, 0), (10, -2), (15, 0), (10, 3)])],
+  }
+
+  expect map_of([south, north], seed) fails Refusal {
+    fault: :edges_cross,
+    polygons: [0, 1],
+    near: some(Point { x: 5, y: 0 }),
+  }
+}

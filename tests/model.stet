@@ -3,9 +3,9 @@
 
 import pointmap { Point, Polygon }
 
-type Edge = (Point, Point)
+pub type Edge = (Point, Point)
 
-fn edges(corners: [Point]) -> List<Edge> {
+pub fn edges(corners: [Point]) -> List<Edge> {
   List.filled_by(corners.size, i => (corners[i], corners[(i + 1) % corners.size]))
 }
 
@@ -129,6 +129,14 @@ pub fn is_valid(polygon: Polygon<Int>) -> Bool {
 
 pub fn edges_cross(a: Polygon<Int>, b: Polygon<Int>) -> Bool {
   rings(a).any(ring => rings(b).any(other => rings_cross(ring, other)))
+}
+
+pub fn all_fit(polygons: [Polygon<Int>]) -> Bool {
+  for at, polygon in polygons {
+    if not is_valid(polygon) or polygons[..at].any(other => clash(other, polygon)) { return false }
+  }
+
+  true
 }
 
 pub fn clash(a: Polygon<Int>, b: Polygon<Int>) -> Bool {
