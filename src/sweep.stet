@@ -31,16 +31,17 @@ type Sweep {
 // The random numbers only keep the sweep line's tree balanced.
 pub fn check(rings: [Ring], edit rng: random.Rng) fails Refusal {
   sweep_rings(rings, edit rng) catch refused {
-    if refused.fault != :not_simple { fail refused }
+    if refused.fault == :edges_cross { fail refused }
 
-    // The sweep can't tell a ring's clash with itself from one with another ring of its polygon. If
-    // each of those rings passes on its own, it was the second.
+    // A ring that isn't simple can look like an overlap, since a hole that's inside out adds area.
     for suspect in rings {
-      if suspect.polygon != refused.polygons[0] { continue }
+      if not refused.polygons.has(suspect.polygon) { continue }
       sweep_rings([Ring.outline(suspect.polygon, suspect.corners)], edit rng)
     }
 
-    fail Refusal { ..refused, fault: :misplaced_hole }
+    // Each of those rings passes on its own, so a polygon that clashes with itself has a bad hole.
+    if refused.fault == :not_simple { fail Refusal { ..refused, fault: :misplaced_hole } }
+    fail refused
   }
 }
 

@@ -6,6 +6,7 @@ import random
 import ./crowded { fits, random_layout, random_polygon, random_ring, stretched, stretched_polygon }
 import ./model { extent }
 import ./mosaic { random_mosaic }
+import ./near
 import ./shapes { at, box, high, low, map_of, numbered }
 
 fn refusal_of(polygons: [Polygon<Int>], seed: u64) -> Refusal? {
@@ -14,6 +15,26 @@ fn refusal_of(polygons: [Polygon<Int>], seed: u64) -> Refusal? {
 }
 
 fn is_deserved(refusal: Refusal, polygons: [Polygon<Int>]) -> Bool {
+  blames_rightly(refusal, polygons)
+    and (near.is_a_crossing(refusal, polygons) or near.is_a_faulty_corner(refusal, polygons))
+}
+
+fn upside_down(point: Point) -> Point { at(point.x, extent - point.y) }
+
+// The refusal is of the polygons once they were stretched, which also turns them upside down.
+fn is_deserved_when_stretched(refusal: Refusal, polygons: [Polygon<Int>]) -> Bool {
+  corners = polygons.flat_map(polygon => model.rings(polygon).join([]))
+  corner = corners.first_where(corner => refusal.near == stretched(corner))
+  shrunk = Refusal { ..refusal, near: corner.map(upside_down) }
+  blames_rightly(refusal, polygons)
+    and (near.is_a_crossing(refusal, polygons.map(stretched_polygon))
+      or near.is_a_faulty_corner(
+        shrunk,
+        polygons.map(polygon => model.mapped(polygon, upside_down)),
+      ))
+}
+
+fn blames_rightly(refusal: Refusal, polygons: [Polygon<Int>]) -> Bool {
   blamed = refusal.polygons.map(position => polygons[position])
   match blamed {
     [one] => match refusal.fault {
@@ -69,12 +90,15 @@ test "one more polygon is refused just when it doesn't fit, and is to blame" (se
   for _ in 0..20 {
     added = random_polygon(layout.size, edit rng)
     polygons = layout + [added]
-    for given in [polygons, polygons.map(stretched_polygon)] {
-      outcome = refusal_of(given, rng.next())
-      expect (outcome is none) == fits(layout, added)
-      if outcome is some(refusal) {
-        expect is_deserved(refusal, polygons) and refusal.polygons.has(added.label)
-      }
+    small = refusal_of(polygons, rng.next())
+    large = refusal_of(polygons.map(stretched_polygon), rng.next())
+    expect (small is none) == fits(layout, added) and (large is none) == (small is none)
+    if small is some(refusal) {
+      expect is_deserved(refusal, polygons) and refusal.polygons.has(added.label)
+    }
+
+    if large is some(refusal) {
+      expect is_deserved_when_stretched(refusal, polygons) and refusal.polygons.has(added.label)
     }
   }
 }

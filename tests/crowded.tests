@@ -56,16 +56,8 @@ pub fn stretched(point: Point) -> Point {
   at(low + point.x * step, high - point.y * step)
 }
 
-pub fn stretched_polygon(polygon: Polygon<Int>) -> Polygon<Int> {
-  holes = polygon.holes.map(hole => hole.map(stretched))
-  Polygon { label: polygon.label, outline: polygon.outline.map(stretched), holes }
-}
+pub fn stretched_polygon(polygon: Polygon<Int>) -> Polygon<Int> { model.mapped(polygon, stretched) }
 
 pub fn zoomed(polygon: Polygon<Int>, zoom: Int) -> Polygon<Int> {
-  holes = polygon.holes.map(hole => zoomed_ring(hole, zoom))
-  Polygon { label: polygon.label, outline: zoomed_ring(polygon.outline, zoom), holes }
-}
-
-fn zoomed_ring(corners: [Point], zoom: Int) -> List<Point> {
-  corners.map(corner => at(corner.x * zoom, corner.y * zoom))
+  model.mapped(polygon, corner => at(corner.x * zoom, corner.y * zoom))
 }

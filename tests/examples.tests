@@ -134,3 +134,14 @@ test "edges that cross are refused, even at a corner where nothing overlaps" (se
     near: some(Point { x: 5, y: 0 }),
   }
 }
+
+test "a twisted hole is to blame, and not the polygon that its inside-out part lies in" {
+  twisted = points([(15, 15), (2, 18), (2, 16), (15, 15), (8, 10), (8, 12)])
+  lake = box(5, 5, 15, 15)
+  country = Polygon<Int> { label: 0, outline: box(0, 0, 20, 20), holes: [lake, twisted] }
+  expect map_of([country, Polygon { label: 1, outline: lake }]) fails Refusal {
+    fault: :not_simple,
+    polygons: [0],
+    ..,
+  }
+}

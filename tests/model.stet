@@ -11,7 +11,7 @@ pub fn edges(corners: [Point]) -> List<Edge> {
 
 // Counts the edges that a ray to the east meets. The ray starts just east of the point, and runs
 // just north of it.
-fn encloses(corners: [Point], point: Point) -> Bool {
+pub fn encloses(corners: [Point], point: Point) -> Bool {
   var is_inside = false
   for i, a in corners {
     b = corners[(i + 1) % corners.size]
@@ -59,7 +59,7 @@ fn side(edge: Edge, point: Point) -> Int {
   Int((a.x - point.x) * (b.y - point.y) - (a.y - point.y) * (b.x - point.x)).sign()
 }
 
-fn is_on(edge: Edge, point: Point) -> Bool {
+pub fn is_on(edge: Edge, point: Point) -> Bool {
   (a, b) = edge
   side(edge, point) == 0
     and (a.x - point.x) * (b.x - point.x) + (a.y - point.y) * (b.y - point.y) <= 0
@@ -74,7 +74,7 @@ fn rings_cross(a: [Point], b: [Point]) -> Bool {
   edges(a).any(edge => others.any(other => cross(edge, other)))
 }
 
-fn without_repeats(corners: [Point]) -> List<Point> {
+pub fn without_repeats(corners: [Point]) -> List<Point> {
   edges(corners).filter_map(((a, b)) => if a != b { a } else { none })
 }
 
@@ -87,7 +87,7 @@ fn is_simple(given: [Point]) -> Bool {
     and corners.all(corner => sides.count(edge => is_on(edge, corner)) == 2)
 }
 
-fn share_a_stretch(a: Edge, b: Edge) -> Bool {
+pub fn share_a_stretch(a: Edge, b: Edge) -> Bool {
   common = [a.0, a.1, b.0, b.1].filter(end => is_on(a, end) and is_on(b, end))
   common.any(end => end != common[0])
 }
@@ -97,7 +97,12 @@ fn touch_at_most_at_points(a: [Point], b: [Point]) -> Bool {
   not edges(a).any(edge => others.any(other => cross(edge, other) or share_a_stretch(edge, other)))
 }
 
-fn rings(polygon: Polygon<Int>) -> List<List<Point>> { [polygon.outline] + polygon.holes }
+pub fn rings(polygon: Polygon<Int>) -> List<List<Point>> { [polygon.outline] + polygon.holes }
+
+pub fn mapped(polygon: Polygon<Int>, move: fn(Point) -> Point) -> Polygon<Int> {
+  holes = polygon.holes.map(hole => hole.map(move))
+  Polygon { label: polygon.label, outline: polygon.outline.map(move), holes }
+}
 
 pub fn has_too_few_corners(polygon: Polygon<Int>) -> Bool {
   rings(polygon).any(ring => without_repeats(ring).size < 3)
