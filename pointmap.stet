@@ -38,6 +38,10 @@ pub fn PointMap.new(take polygons: List<Polygon<Label>>, edit rng: random.Rng) -
     identical(result.labels, (old polygons).map(polygon => polygon.label))
   }
 
+  // It makes no random numbers of its own, except that each band's are seeded from the caller's.
+  claim never uses random.new except [random.stream]
+  claim never uses random.stream except [build.build_bands]
+
   var labels = List<Label>(), given = List<Given>()
   for polygon in take polygons {
     Polygon { label, outline, holes } = take polygon

@@ -117,3 +117,24 @@ test "a city's cells answer nine lookups in ten" {
 
   expect 10 * searched < map.tiles.size * cells_across * cells_up
 }
+
+// Returns, for each row of tiles, which of its own chains or walls each tile tests first.
+fn first_tests(rings: [Ring], seed: u64) -> List<List<i32>> {
+  grid = Grid.with_tiles(Extent.of(rings.flat_map(ring => ring.corners)), 8, 8)
+  joined = build_bands(Plan { grid, rings, owners: patch.owners_of(rings) }, rings.size, seed)
+  tests = joined.search.finish(rings.size).tests
+  joined.tiles.chunks(8).map(row => row.map(tile => {
+    cells = joined.cells[tile]
+    test = tests[cells.links[mixed]]
+    test.at - if test.edges == 0 { 0 } else { cells.first_point }
+  }))
+}
+
+test "every bit of the seed changes the shuffle, in every band" {
+  var rng = random.new(1)
+  rings = rings_of(Layout.patchwork.polygons(4 * least_batch, edit rng))
+  usual = first_tests(rings, 0)
+  for bit in 0..64 {
+    for row, changed in first_tests(rings, u64(1) << bit) { expect changed != usual[row] }
+  }
+}

@@ -43,3 +43,14 @@ test "a search in a long list asks about few of its items" {
 
   expect questions <= 3 * 14 * size
 }
+
+test "the random numbers decide which items are skipped" {
+  [one, other] = [1, 2].map(seed => {
+    var rng = random.new(seed), list = SkipList {}
+    list.reset(100)
+    for _ in 0..100 { _ = list.insert(edit rng) }
+    list.towers
+  }) else panic("there are two")
+
+  expect one != other
+}
