@@ -1,0 +1,46 @@
+// Jobs whose work test/work.sh counts. Each job does all that the one before it does, apart from
+// `refuse`, so a difference between two counts is the work of one call of the package.
+
+import pointmap { Point, Polygon }
+import random
+import /bench/layouts { Layout }
+import /bench/region { Region, city }
+import ./shapes { at, map_of }
+
+pub type Job = make | build | look_up | refuse
+
+// With no layout, it makes a city's zones. Their number grows too, so that their borders don't.
+fn polygons_of(layout: Layout?, corners: Int, edit rng: random.Rng) -> List<Polygon<Int>> {
+  if layout is some(hard) { return hard.polygons(corners, edit rng) }
+  Region { ..city, across: (corners / 100).isqrt(), corners }.numbered_zones(edit rng, 1.5)
+}
+
+// Returns how many of its lookups found a polygon, or for `refuse`, how many polygons were blamed.
+pub fn Job.run(self, layout: Layout?, corners: Int) -> Int {
+  var rng = random.new(1)
+  var polygons = polygons_of(layout, corners, edit rng)
+  all_corners = polygons.flat_map(polygon => polygon.outline)
+
+  // Corners are the slowest points to look up, since their cells never have the answer.
+  points = rng.sample(all_corners, 1_000)
+  last = all_corners.max() else panic("there are corners")
+  match self {
+    :make => 0
+    :build | :look_up => {
+      map = map_of(polygons, rng.next())
+      if self == :build { 0 } else { points.count(point => map.position_at(point) is not none) }
+    }
+    :refuse => {
+      // The plain sweep has to pass every other corner before it comes to this flat ring.
+      flat = List.filled_by(3, step => at(last.x + 1 + step, last.y))
+      polygons.push(Polygon { label: polygons.size, outline: flat })
+      _ = map_of(polygons, rng.next()) catch refusal { return refusal.polygons.size }
+      panic("a flat ring is refused")
+    }
+  }
+}
+
+test "each job does its work" {
+  layout = each(some(Layout.fan), none)
+  expect Job.look_up.run(layout, 1_200) > 0 and Job.refuse.run(layout, 1_200) == 1
+}
