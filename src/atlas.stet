@@ -22,7 +22,17 @@ pub fn Atlas.find(self, point: Point) -> Size? {
   claim never panics
   claim if result is some(polygon) { polygon < @search.polygon_count }
 
-  if not (@grid.x.has(point.x) and @grid.y.has(point.y)) { return none }
+  // The answer is that of the tile whose sides are round the point, or none outside the grid.
+  claim @grid.has(point) or result is none
+  claim every row in 0..@grid.y.tiles() {
+    every column in 0..@grid.x.tiles() {
+      if @grid.tile(column, row).has(point) {
+        -2 - (result else -1) == @answer_in(@cells[@tiles[row * @columns + column]], point)
+      }
+    }
+  }
+
+  if not @grid.has(point) { return none }
 
   tile = u64(@grid.y.tile_of(point.y)) * @columns + @grid.x.tile_of(point.x)
   (across, up) = (@grid.x.cell_of(point.x, cells_across), @grid.y.cell_of(point.y, cells_up))
@@ -34,4 +44,9 @@ pub fn Atlas.find(self, point: Point) -> Size? {
   }
 
   if link == search.outside { none } else { -2 - Int(link) }
+}
+
+spec fn Atlas.answer_in(self, cells: Cells, point: Point) -> Int {
+  (across, up) = (@grid.x.cell_of(point.x, cells_across), @grid.y.cell_of(point.y, cells_up))
+  @search.find(cells.link_at(across, up), point)
 }

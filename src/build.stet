@@ -28,16 +28,26 @@ type Joined { tiles: List<u32>, cells: List<Cells>, search: Draft }
 
 pub fn atlas(polygon_count: Size, rings: [Ring], edit rng: random.Rng) -> Atlas fails Misfit {
   claim if succeeds { result.search.polygon_count == polygon_count }
+  claim if succeeds { covers(result.grid, rings) }
 
   var extent = rings.first()?.extent else Extent.of([Point { x: 0, y: 0 }])
   for ring in rings[min(1, rings.size)..] { extent.add(ring.extent) }
   atlas_on(Grid.covering(extent), polygon_count, rings, edit rng)
 }
 
+// Lookups find nothing outside the grid, so no corner may be there.
+pub spec fn covers(grid: Grid, rings: [Ring]) -> Bool {
+  every ring in rings {
+    every corner in ring.corners { grid.has(corner) }
+  }
+}
+
 // The grid has to cover the rings.
 pub fn atlas_on(grid: Grid, polygon_count: Size, rings: [Ring], edit rng: random.Rng) -> Atlas
     fails Misfit {
-  claim if succeeds { result.search.polygon_count == polygon_count }
+  claim if succeeds {
+    result.search.polygon_count == polygon_count and result.grid == grid
+  }
 
   plan = Plan { grid, rings, owners: patch.owners_of(rings) }
   Joined { tiles, cells, search } = build_bands(plan, polygon_count, rng.next())

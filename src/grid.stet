@@ -22,8 +22,13 @@ const crossings_per_corner = 0.75
 // The box round some rings, and how far their edges go along each axis in all.
 pub data Extent { low: Point, high: Point, travel_x: F64, travel_y: F64, corners: Size }
 
+pub spec fn Extent.has(self, point: Point) -> Bool {
+  @low.x <= point.x <= @high.x and @low.y <= point.y <= @high.y
+}
+
 pub simd fn Extent.of(corners: [Point]) -> Extent {
   require corners.size > 0
+  claim every corner in corners { result.has(corner) }
 
   (first, last) = (corners[0], corners[corners.size - 1])
   var low_x = first.x, low_y = first.y, high_x = first.x, high_y = first.y
@@ -50,6 +55,10 @@ pub simd fn Extent.of(corners: [Point]) -> Extent {
 inline fn distance(a: i32, b: i32) -> u64 { u32.wrap(max(a, b)) -% u32.wrap(min(a, b)) }
 
 pub fn Extent.add(edit self, other: Extent) {
+  claim every point: Point {
+    if (old self).has(point) or other.has(point) { @has(point) }
+  }
+
   @low = Point { x: min(@low.x, other.low.x), y: min(@low.y, other.low.y) }
   @high = Point { x: max(@high.x, other.high.x), y: max(@high.y, other.high.y) }
   @travel_x += other.travel_x
@@ -64,9 +73,20 @@ pub type Scale {
   factor: u32,
   pub readonly starts: List<Int>,  // Each tile's first coordinate, and then the one after them all.
 } where Int((u64(last) * factor) >> 32) == starts.size - 2
+  claim @origin + @last <= i32.max_value() and 1 <= @factor <= (1 << 32) / cells_up
+  claim @starts[0] == @origin and @starts[@starts.size - 1] == @origin + @last + 1
+  claim every tile in 0..@starts.size - 1 { is_start(@starts[tile] - @origin, @factor, tile) }
+
+// Says whether this is the least offset whose position is in the tile or beyond it.
+spec fn is_start(offset: Int, factor: Int, tile: Int) -> Bool {
+  (offset - 1) * factor < tile * (1 << 32) <= offset * factor
+}
 
 // Makes about this many tiles, or fewer if their cells would be under a unit wide.
 fn Scale.new(low: i32, high: i32, tiles: Int, cells_per_tile: Int) -> Scale {
+  require tiles >= 1, cells_per_tile >= cells_up
+  claim every coordinate: i32 { result.has(coordinate) == (low <= coordinate <= high) }
+
   last = u32(Int(high) - low)
   factor = min((i128(tiles) << 32) / (Int(last) + 1), (1 << 32) / cells_per_tile)
   starts = List.filled_by(Int((factor * last) >> 32) + 2, tile => {
@@ -78,7 +98,11 @@ fn Scale.new(low: i32, high: i32, tiles: Int, cells_per_tile: Int) -> Scale {
 
 pub fn Scale.tiles(self) -> Int { @starts.size - 1 }
 
-pub inline fn Scale.has(self, coordinate: i32) -> Bool { @offset_of(coordinate) <= @last }
+pub inline fn Scale.has(self, coordinate: i32) -> Bool {
+  claim result == (@starts[0] <= coordinate < @starts[@tiles()])
+
+  @offset_of(coordinate) <= @last
+}
 
 // Returns how far a coordinate in the grid is from its origin, in tiles times 2^32.
 pub inline fn Scale.position(self, coordinate: i32) -> u64 {
@@ -87,6 +111,11 @@ pub inline fn Scale.position(self, coordinate: i32) -> u64 {
 
 pub inline fn Scale.tile_of(self, coordinate: i32) -> u32 {
   claim if @has(coordinate) { result < @tiles() }
+
+  // It's the one tile whose sides, which building cuts the rings by, are round the coordinate.
+  claim every tile in 0..=@tiles() {
+    if @has(coordinate) { (@starts[tile] <= coordinate) == (tile <= result) }
+  }
 
   u32(@position(coordinate) >> 32)
 }
@@ -108,6 +137,8 @@ pub data Tile { west: Int, south: Int, east: Int, north: Int }
 
 // Shapes the tiles so that edges cross their sides as seldom as they can.
 pub fn Grid.covering(extent: Extent) -> Grid {
+  claim every point: Point { result.has(point) == extent.has(point) }
+
   // These are how many edges an average line between two columns, or two rows, would meet.
   per_column = 1.0 + extent.travel_x / (F64(extent.high.x) - F64(extent.low.x) + 1.0)
   per_row = 1.0 + extent.travel_y / (F64(extent.high.y) - F64(extent.low.y) + 1.0)
@@ -122,11 +153,15 @@ pub fn Grid.covering(extent: Extent) -> Grid {
 }
 
 pub fn Grid.with_tiles(extent: Extent, columns: Int, rows: Int) -> Grid {
+  claim every point: Point { result.has(point) == extent.has(point) }
+
   Grid {
     x: Scale.new(extent.low.x, extent.high.x, columns, cells_across),
     y: Scale.new(extent.low.y, extent.high.y, rows, cells_up),
   }
 }
+
+pub inline fn Grid.has(self, point: Point) -> Bool { @x.has(point.x) and @y.has(point.y) }
 
 pub inline fn Grid.tile(self, column: Int, row: Int) -> Tile {
   Tile {

@@ -13,6 +13,7 @@ pub type Ring {
   pub readonly corners: List<Point>,
   pub readonly extent: Extent,
 } where corners.size >= 3
+  claim every corner in @corners { @extent.has(corner) }
 
 // A ring as the caller gave it. Its corners can run either way round, and may repeat.
 pub data Given { polygon: Size, corners: List<Point>, is_hole: Bool = false }
