@@ -21,14 +21,14 @@ pub type Band {
   // By tile, a position in `cells`. A tile with no edges has the link to its owner instead.
   pub readonly tiles: List<i32> = [],
   pub readonly cells: List<Cells> = [],
-  pub readonly search: Draft = Draft.new(),
+  pub readonly search: Draft,
   by_tile: Buckets<Run> = Buckets.new(),
   patch: Patch = Patch {},
   sweep: TileSweep = TileSweep.new(),
   trapezoids: Decomposition = Decomposition.new(),
 }
 
-pub fn Band.new() -> Band { Band {} }
+pub fn Band.new(polygon_count: Size) -> Band { Band { search: Draft.new(polygon_count) } }
 
 // How many runs ahead their corners are fetched, since they're scattered over the caller's rings.
 const lookahead = 12
@@ -108,6 +108,8 @@ fn add_lone_chain(
 
   // The south-west corner is under the chain, unless that comes in through the south side.
   if ground != (if gate == :south { above } else { below }) { fail Misfit {} }
+
+  // allow(slow-guard): lookups rely on this check, which takes little of the building time.
   chain = found.store_chain(tile.points, first, last)
   found.add_chain_test(chain, owned_by(below), owned_by(above), tile.is_transposed)
 }

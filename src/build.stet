@@ -53,7 +53,7 @@ pub fn atlas_on(grid: Grid, polygon_count: Size, rings: [Ring], edit rng: random
   Joined { tiles, cells, search } = build_bands(plan, polygon_count, rng.next())
 
   // allow(slow-guard): lookups rely on this check, which takes little of the building time.
-  Atlas { grid, columns: u32(grid.x.tiles()), tiles, cells, search: search.finish(polygon_count) }
+  Atlas { grid, columns: u32(grid.x.tiles()), tiles, cells, search: search.finish() }
 }
 
 fn build_bands(plan: Plan, polygon_count: Size, seed: u64) -> Joined fails Misfit {
@@ -70,7 +70,7 @@ fn build_bands(plan: Plan, polygon_count: Size, seed: u64) -> Joined fails Misfi
   for first in 0..band_count by bands_per_wave {
     size = min(bands_per_wave, band_count - first)
     wave.truncate(size)
-    while wave.size < size { wave.push(Band.new()) }
+    while wave.size < size { wave.push(Band.new(polygon_count)) }
     _ = parallel.both_complete(
       () => joined.append_all(finished),
       () => wave.parallel_each((at, edit band) => {
@@ -113,7 +113,7 @@ fn Joined.new(polygon_count: Size, tiles: Int, corners: Int, run_count: Int) -> 
   var joined = Joined {
     tiles: [],
     cells: [],
-    search: Draft.with_room(run_count, corners + 2 * run_count),
+    search: Draft.with_room(polygon_count, run_count, corners + 2 * run_count),
   }
 
   joined.tiles.reserve_exact(tiles)

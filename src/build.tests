@@ -122,7 +122,7 @@ test "a city's cells answer nine lookups in ten" {
 fn first_tests(rings: [Ring], seed: u64) -> List<List<i32>> {
   grid = Grid.with_tiles(Extent.of(rings.flat_map(ring => ring.corners)), 8, 8)
   joined = build_bands(Plan { grid, rings, owners: patch.owners_of(rings) }, rings.size, seed)
-  tests = joined.search.finish(rings.size).tests
+  tests = joined.search.finish().tests
   joined.tiles.chunks(8).map(row => row.map(tile => {
     cells = joined.cells[tile]
     test = tests[cells.links[mixed]]

@@ -2,7 +2,7 @@
 
 import ./geometry { Point }
 import ./patch { Owner }
-import ./search { Link, Search, Test }
+import ./search { Link, Search, Test, is_chain, is_link, is_sound, max_edges }
 
 pub fn owned_by(owner: Owner) -> Link { -1 - i32(owner) }
 
@@ -10,13 +10,39 @@ pub fn owned_by(owner: Owner) -> Link { -1 - i32(owner) }
 pub data StoredChain { first: i32, edges: u8 }
 
 // Tests lead only to earlier tests, so add them from the last step to the first.
-pub type Draft { tests: List<Test> = [], points: List<Point> = [] }
+pub type Draft {
+  pub readonly polygon_count: Size,
+  pub readonly tests: List<Test> = [],
+  pub readonly points: List<Point> = [],
+}
+  claim is_sound(@polygon_count, @tests, @points)
 
-pub fn Draft.new() -> Draft { Draft {} }
+pub fn Draft.new(polygon_count: Size) -> Draft { Draft { polygon_count } }
 
-// Copies the points from `first` to `last`, which may count down. They have to go from west to
-// east.
+pub inline fn Draft.has(self, link: Link) -> Bool { is_link(link, @polygon_count, @tests.size) }
+
+pub spec fn Draft.has_chain(self, chain: StoredChain) -> Bool {
+  is_chain(@points, chain.first, chain.edges)
+}
+
+// Says whether the points from `first` to `last`, which may count down, make a chain.
+pub fn goes_east(points: [Point], first: Int, last: Int) -> Bool {
+  0 <= min(first, last)
+    and max(first, last) < points.size
+    and 1 <= (last - first).abs() <= max_edges
+    and (every at in first..last { points[at].rank() < points[at + 1].rank() })
+    and (every at in last..first { points[at + 1].rank() < points[at].rank() })
+}
+
+// Copies the points from `first` to `last`, in that order.
 pub fn Draft.store_chain(edit self, points: [Point], first: Int, last: Int) -> StoredChain {
+  require goes_east(points, first, last)
+  claim @has_chain(result) and (old @points).is_prefix_of(@points)
+  claim result.edges == (last - first).abs()
+  claim every step in 0..=result.edges {
+    @points[result.first + step] == points[if first < last { first + step } else { first - step }]
+  }
+
   start = @points.size
   @points.extend(points[min(first, last)..=max(first, last)])
   if last < first { @points[start..].reverse() }
@@ -31,6 +57,8 @@ pub fn Draft.add_chain_test(
   above: Link,
   is_transposed: Bool,
 ) -> Link {
+  proved require @has_chain(chain)
+
   @add(Test { below, above, at: chain.first, edges: chain.edges, is_transposed })
 }
 
@@ -39,13 +67,17 @@ pub fn Draft.add_wall_test(edit self, x: i32, west: Link, east: Link, is_transpo
 }
 
 inline fn Draft.add(edit self, test: Test) -> Link {
+  require @has(test.below), @has(test.above)
+  proved require test.edges == 0 or is_chain(@points, test.at, test.edges)
+  claim @has(result)
+
   if test.below == test.above { return test.below }
   @tests.push(test)
   i32(@tests.size - 1)
 }
 
-pub fn Draft.with_room(tests: Size, points: Size) -> Draft {
-  var draft = Draft {}
+pub fn Draft.with_room(polygon_count: Size, tests: Size, points: Size) -> Draft {
+  var draft = Draft { polygon_count }
   draft.tests.reserve_exact(tests)
   draft.points.reserve_exact(points)
   draft
@@ -58,6 +90,8 @@ pub fn Draft.clear(edit self) {
 
 // Adds another draft's tests, and returns how far they've moved.
 pub fn Draft.append(edit self, other: Draft) -> i32 {
+  require other.polygon_count == @polygon_count
+
   (tests, points) = (i32(@tests.size), i32(@points.size))
   @points.extend(other.points)
   for test in other.tests {
@@ -80,7 +114,4 @@ pub inline fn moved(link: Link, by: i32) -> Link {
 
 pub fn Draft.point_count(self) -> i32 { i32(@points.size) }
 
-pub fn Draft.finish(take self, polygon_count: Size) -> Search {
-  // allow(slow-guard): lookups rely on this check, which takes little of the building time.
-  Search { polygon_count, tests: take @tests, points: take @points }
-}
+pub fn Draft.finish(take self) -> Search { Search.of(@polygon_count, take @tests, take @points) }

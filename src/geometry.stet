@@ -75,7 +75,13 @@ spec fn shoelace(ax: Int, ay: Int, bx: Int, by: Int, cx: Int, cy: Int) -> Int {
 }
 
 // Magnifies the plane by `zoom`, and then really moves the point, by (2^32, 1) or its transpose.
-spec fn nudged_area(from: Point, to: Point, point: Point, is_transposed: Bool, zoom: Int) -> Int {
+pub spec fn nudged_area(
+  from: Point,
+  to: Point,
+  point: Point,
+  is_transposed: Bool,
+  zoom: Int,
+) -> Int {
   shoelace(
     from.x * zoom,
     from.y * zoom,

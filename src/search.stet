@@ -4,7 +4,7 @@
 
 must not panic
 
-import ./geometry { Point, is_left_when_nudged }
+import ./geometry { Point, is_left_when_nudged, nudged_area }
 
 // Where a lookup goes next. It's one number, and not a variant, so that a Test takes 16 bytes.
 // From 0 up it's a test's position, -1 is outside every polygon, and from -2 down it's a polygon.
@@ -20,13 +20,34 @@ pub const max_edges = 1 << halvings
 // a chain's points start. A transposed test, and its chain, have x and y swapped.
 pub data Test { below: Link, above: Link, at: i32, edges: u8, is_transposed: Bool }
 
-// Building has to meet these rules, which are checked once, so that every lookup ends well.
-pub data Search { polygon_count: Size, tests: List<Test>, points: List<Point> }
-  where every at, test in tests {
+pub type Search {
+  pub readonly polygon_count: Size,
+  pub readonly tests: List<Test>,
+  pub readonly points: List<Point>,
+}
+  claim is_sound(@polygon_count, @tests, @points)
+
+// Tests lead only to earlier tests and to polygons that exist, so every lookup ends well.
+pub spec fn is_sound(polygon_count: Size, tests: [Test], points: [Point]) -> Bool {
+  every at, test in tests {
     is_link(test.below, polygon_count, at)
       and is_link(test.above, polygon_count, at)
-      and (test.edges == 0 or (test.edges <= max_edges and 0 <= test.at < points.size - test.edges))
+      and (test.edges == 0 or is_chain(points, test.at, test.edges))
   }
+}
+
+// A chain is short enough to search, and each of its points comes after the one before it.
+pub spec fn is_chain(points: [Point], first: Int, edges: Int) -> Bool {
+  1 <= edges <= max_edges
+    and 0 <= first < points.size - edges
+    and every at in first..first + edges { points[at] < points[at + 1] }
+}
+
+pub fn Search.of(polygon_count: Size, take tests: List<Test>, take points: List<Point>) -> Search {
+  proved require is_sound(polygon_count, tests, points)
+
+  Search { polygon_count, tests, points }
+}
 
 // Says whether a link leads outside, to a polygon that exists, or to a test before `end`.
 pub inline fn is_link(link: Link, polygon_count: Size, end: Size) -> Bool {
@@ -45,9 +66,11 @@ pub simd fn Search.find(self, root: Link, point: Point) -> Link {
   proved require is_link(root, @polygon_count, @tests.size)
   claim terminates
   claim is_link(result, @polygon_count, 0)
+  claim result == @end_of_walk(root, point)
 
   var link = root
   while link >= 0 {
+    invariant @end_of_walk(link, point) == @end_of_walk(root, point)
     decreases link
 
     link = @tests[link].follow(@points, point)
@@ -56,9 +79,40 @@ pub simd fn Search.find(self, root: Link, point: Point) -> Link {
   link
 }
 
+pub spec fn Search.end_of_walk(self, link: Link, point: Point) -> Link {
+  decreases max(link + 1, 0)
+
+  if not 0 <= link < @tests.size { return link }
+  @end_of_walk(@tests[link].follow(@points, point), point)
+}
+
+// Says whether a point that's nudged east is over or under the edge that starts at `at`. The end
+// edges of the chain go on for ever.
+spec fn Test.spans(self, points: [Point], at: Int, x: Int) -> Bool {
+  (at == @at or points[at].x <= x) and (at == @at + @edges - 1 or x < points[at + 1].x)
+}
+
 inline fn Test.follow(self, points: [Point], given: Point) -> Link {
-  proved require @edges == 0 or 0 <= @at < points.size - @edges
+  proved require @edges == 0 or is_chain(points, @at, @edges)
   claim result == @below or result == @above
+
+  // A wall tells the points west of it from the rest.
+  spec x = if @is_transposed { given.y } else { given.x }
+  claim if @edges == 0 {
+    result == if x < @at { @below } else { @above }
+  }
+
+  // A chain says which side the point is really on, once it's nudged, of the edge that it's over.
+  claim @edges == 0 or any at in @at..@at + @edges { @spans(points, at, x) }
+  claim every at in @at..@at + @edges {
+    every zoom: i128 {
+      if @spans(points, at, x) and zoom >= 1 << 65 {
+        seen = if @is_transposed { Point { x: given.y, y: given.x } } else { given }
+        area = nudged_area(points[at], points[at + 1], seen, @is_transposed, zoom)
+        (area > 0 and result == @above) or (area < 0 and result == @below)
+      }
+    }
+  }
 
   point = if @is_transposed { given.transposed() } else { given }
 
@@ -69,10 +123,14 @@ inline fn Test.follow(self, points: [Point], given: Point) -> Link {
 
   // It's over or under the last edge that starts at its x or before. That search takes the same
   // steps in short and long chains, so that it has no branch to mispredict.
+  proof chain_goes_east(points, @at, @edges)
   var at = Int(@at)
   last = Int(@at) + @edges - 1
   if @edges > 1 {
     for halving in reverse 0..halvings {
+      invariant @at <= at <= last and (at == @at or points[at].x <= point.x)
+      invariant every later in at + (1 << halving)..=last { point.x < points[later].x }
+
       probe = min(at + (1 << halving), last)
       at = choose(points[probe].x <= point.x, probe, at)
     }
@@ -80,6 +138,13 @@ inline fn Test.follow(self, points: [Point], given: Point) -> Link {
 
   is_above = is_left_when_nudged(points[at], points[at + 1], point, @is_transposed)
   i32(choose(is_above, @above, @below))
+}
+
+proof fn chain_goes_east(points: [Point], first: Int, edges: Int) {
+  require is_chain(points, first, edges)
+  claim every later in first..=first + edges {
+    every at in first..=later { points[at].x <= points[later].x }
+  }
 }
 
 // Is an `if` that never becomes a branch.

@@ -174,6 +174,7 @@ fn Decomposition.trapezoid(self, at: NodeId) -> Trapezoid {
 fn Decomposition.pack(edit self, tile: Chains, patch: Patch, edit found: Draft) -> Link {
   @stored.clear()
   for chain in tile.chains {
+    // allow(slow-guard): lookups rely on this check, which takes little of the building time.
     @stored.push(found.store_chain(patch.points, chain.first, chain.last))
   }
 

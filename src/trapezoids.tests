@@ -82,9 +82,9 @@ test "a lookup finds the nearest border under the nudged point" (seed: u64) {
   var rng = random.new(seed)
   segments = random_segments(edit rng)
   (tile, points) = as_tile(segments)
-  var map = Decomposition.new(), draft_search = Draft.new()
+  var map = Decomposition.new(), draft_search = Draft.new(segments.size)
   start = map.build(tile, Patch { points }, edit draft_search, edit rng)
-  found = draft_search.finish(segments.size)
+  found = draft_search.finish()
   for x in -1..grid_size * spacing {
     for y in -1..grid_size * spacing {
       point = Point { x: i32(x), y: i32(y) }
