@@ -15,7 +15,8 @@ import /tests/mosaic { random_mosaic }
 
 const worlds = 1_000_000
 
-// Mosaics take far longer to make and to build, so only one world in this many is one.
+// One world in this many is a mosaic. Those are slow, but have enough corners for the sweep line to
+// skip some, by its random numbers.
 const worlds_per_mosaic = 50
 
 // The polygons lie in the square from 0 to `width`, and the grid reaches a little beyond that.
@@ -26,7 +27,7 @@ fn at(x: Int, y: Int) -> Point { Point { x: i32(x), y: i32(y) } }
 fn World.draw(seed: Int) -> World {
   var rng = random.new(seed)
   (span, small) = if seed % worlds_per_mosaic == 0 {
-    (model.extent, mosaic_with_slip(edit rng))
+    (model.extent, random_mosaic(edit rng))
   } else {
     span = rng.between(2, 9)
     (span, scribble(span, edit rng))
@@ -57,21 +58,6 @@ fn scribble(span: Int, edit rng: random.Rng) -> List<Polygon<Int>> {
     } else {
       polygons.push(Polygon { label: polygons.size, outline: corners })
     }
-  }
-
-  polygons
-}
-
-// These have enough corners for the sweep line to skip some, by its random numbers.
-fn mosaic_with_slip(edit rng: random.Rng) -> List<Polygon<Int>> {
-  var polygons = random_mosaic(edit rng)
-  if not polygons.is_empty() and rng.chance(0.5) {
-    edit ring = polygons[rng.below(polygons.size)].outline
-    edit corner = ring[rng.below(ring.size)]
-    corner = at(
-      (corner.x + rng.between(-3, 3)).clamp(0, model.extent),
-      (corner.y + rng.between(-3, 3)).clamp(0, model.extent),
-    )
   }
 
   polygons

@@ -1,10 +1,10 @@
 // Makes polygons by colouring the triangles of a small grid, and tracing round each colour. Their
-// rings touch at many points, which those that are drawn one by one seldom do. No area has two
-// colours, but the rings may still cross where they touch, so only the model knows if they fit.
+// rings touch at many points, which those that are drawn one by one seldom do. The rings may cross
+// where they touch, and a corner may have slipped, so only the model knows whether they fit.
 
 import pointmap { Point, Polygon }
 import random
-import ./model { Edge, spacing }
+import ./model { Edge, extent, spacing }
 
 pub fn random_mosaic(edit rng: random.Rng) -> List<Polygon<Int>> {
   var borders = List.filled(rng.between(2, 3), List<Edge>())
@@ -18,7 +18,20 @@ pub fn random_mosaic(edit rng: random.Rng) -> List<Polygon<Int>> {
   // The third colour, if there is one, is empty ground.
   var polygons = List<Polygon<Int>>()
   for border in borders[..2] { add_polygons(trace(copy border, edit rng), edit polygons) }
+  if not polygons.is_empty() and rng.chance(0.4) {
+    slip(edit polygons[rng.below(polygons.size)].outline, edit rng)
+  }
+
   polygons
+}
+
+// Moves a corner to a point of the grid that's next to it.
+fn slip(edit ring: [Point], edit rng: random.Rng) {
+  edit corner = ring[rng.below(ring.size)]
+  corner = at(
+    (corner.x / spacing + rng.between(-1, 1)).clamp(0, extent / spacing),
+    (corner.y / spacing + rng.between(-1, 1)).clamp(0, extent / spacing),
+  )
 }
 
 // Each runs anticlockwise. The squares' diagonals alternate, so that eight meet at some corners.
