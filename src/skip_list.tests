@@ -1,4 +1,4 @@
-fn SkipList.items(self) -> List<u32> {
+fn SkipList.walked(self) -> List<u32> {
   var items = List<u32>(), item = @after(end)
   while item != end {
     items.push(item)
@@ -23,7 +23,7 @@ test "edits at the cursor match those of a plain list" (expected: u16, seed: u64
     }
 
     for added in 0..rng.below(4) { model.insert(at + added, list.insert(edit rng)) }
-    expect list.items() == model
+    expect list.walked() == model
   }
 }
 
