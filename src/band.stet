@@ -42,6 +42,8 @@ pub fn Band.build(
   all_runs: [[Run]],
   edit rng: random.Rng,
 ) fails Misfit {
+  claim terminates
+
   columns = plan.grid.x.tiles()
   @by_tile.fill(all_runs, (end_row - first_row) * columns, run => run.tile - first_row * columns)
   @tiles.clear()

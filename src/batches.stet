@@ -6,6 +6,8 @@ const max_batches = 32
 // Returns where each batch starts, and then where the last one ends. They weigh about the same, and
 // each but the last weighs at least `least`, so that small jobs stay on one thread.
 pub fn bounds<T: Any>(items: [T], least: Int, weight_of: fn(T) -> Int) -> List<Int> {
+  claim terminates
+
   share = max(least, items.sum(item => weight_of(item)).ceil_div(max_batches))
   var starts: List<Int> = [0], weight = 0
   for at, item in items {

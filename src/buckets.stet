@@ -6,6 +6,8 @@ pub fn Buckets.new() -> Buckets<T> { Buckets { items: [], ends: [] } }
 
 // Replaces the items with those of `parts`. Each key has to be less than `count`.
 pub inline fn Buckets.fill(edit self, parts: [[T]], count: Size, key_of: fn(T) -> Int) {
+  claim terminates
+
   @ends.clear()
   @ends.grow_to(count + 2, 0)
   @items.clear()

@@ -110,6 +110,8 @@ fn cut_by_band(grid: Grid, rings: [Ring], tiles_per_band: u32, bands: Size) -> L
 
 // Makes room for about the most that's usually needed, so that the lists needn't move as they grow.
 fn Joined.new(polygon_count: Size, tiles: Int, corners: Int, run_count: Int) -> Joined {
+  claim terminates
+
   var joined = Joined {
     tiles: [],
     cells: [],
@@ -123,6 +125,8 @@ fn Joined.new(polygon_count: Size, tiles: Int, corners: Int, run_count: Int) -> 
 }
 
 fn Joined.append_all(edit self, bands: [Band]) {
+  claim terminates
+
   for band in bands {
     first = i32(@cells.size)
     for tile in band.tiles {

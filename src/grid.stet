@@ -75,6 +75,7 @@ pub type Scale {
 } where Int((u64(last) * factor) >> 32) == starts.size - 2
   claim @origin + @last <= i32.max_value() and 1 <= @factor <= (1 << 32) / cells_up
   claim @starts[0] == @origin and @starts[@starts.size - 1] == @origin + @last + 1
+  claim every start in @starts { @origin <= start <= @origin + @last + 1 }
   claim every tile in 0..@starts.size - 1 { is_start(@starts[tile] - @origin, @factor, tile) }
 
 // Says whether this is the least offset whose position is in the tile or beyond it.
@@ -120,6 +121,12 @@ pub inline fn Scale.tile_of(self, coordinate: i32) -> u32 {
   u32(@position(coordinate) >> 32)
 }
 
+// Returns how many tiles lie from this one to a coordinate's, or to just beyond the grid.
+pub spec fn Scale.distance(self, tile: Int, coordinate: i32) -> Int {
+  beyond = if coordinate < @starts[0] { -1 } else { @tiles() }
+  ((if @has(coordinate) { @tile_of(coordinate) } else { beyond }) - tile).abs()
+}
+
 // Returns which of its tile's cells a coordinate is in.
 pub inline fn Scale.cell_of(self, coordinate: i32, cells_per_tile: u8) -> Int {
   Int(((@position(coordinate) & 0xffff_ffff) * cells_per_tile) >> 32)
@@ -137,6 +144,7 @@ pub data Tile { west: Int, south: Int, east: Int, north: Int }
 
 // Shapes the tiles so that edges cross their sides as seldom as they can.
 pub fn Grid.covering(extent: Extent) -> Grid {
+  claim terminates
   claim every point: Point { result.has(point) == extent.has(point) }
 
   // These are how many edges an average line between two columns, or two rows, would meet.

@@ -46,6 +46,8 @@ pub fn Ring.outline(polygon: Size, take corners: List<Point>) -> Ring fails Refu
 
 // A hole runs clockwise, since its polygon is outside it.
 fn Ring.of(polygon: Size, take corners: List<Point>, is_hole: Bool) -> Ring fails Refusal {
+  claim terminates
+
   if has_repeats(corners) { corners.dedup() }
   if corners.size > 1 and corners.first() == corners.last() { _ = corners.pop() }
   if corners.size < 3 {

@@ -13,14 +13,21 @@ pub data Run { tile: u32, ring: u32, first: u32, size: u32 }
 
 // Adds the runs of one ring, which has to be in the grid.
 pub fn cut(grid: Grid, ring: u32, corners: [Point], edit runs: List<Run>) {
+  claim terminates
+
   var column = Int(grid.x.tile_of(corners[0].x)), row = Int(grid.y.tile_of(corners[0].y))
   var tile = grid.tile(column, row), first = 0
 
   // The walk starts partway through a run, so that one is finished when the walk comes back to it.
   opening = runs.size
   for at in 1..=corners.size {
+    invariant is_tile(grid, column, row, tile)
+
     to = corners[if at < corners.size { at } else { 0 }]
     while not tile.has(to) {
+      invariant is_tile(grid, column, row, tile)
+      decreases grid.x.distance(column, to.x) + grid.y.distance(row, to.y)
+
       number = u32(row * grid.x.tiles() + column)
       runs.push(Run { tile: number, ring, first: u32(first), size: u32(at + 1 - first) })
 
@@ -38,6 +45,10 @@ pub fn cut(grid: Grid, ring: u32, corners: [Point], edit runs: List<Run>) {
     runs[opening].first = u32(first)
     runs[opening].size += u32(corners.size - first)
   }
+}
+
+spec fn is_tile(grid: Grid, column: Int, row: Int, tile: Tile) -> Bool {
+  0 <= column < grid.x.tiles() and 0 <= row < grid.y.tiles() and tile == grid.tile(column, row)
 }
 
 // Says by which side the edge at one end of a run crosses, given the corner at that end.
@@ -80,8 +91,13 @@ pub inline fn Run.prefetch(self, corners: [Point]) {
 
 // Appends a run's corners to a list.
 pub fn Run.copy_corners(self, corners: [Point], edit out: List<Point>) {
+  require @first < corners.size
+  claim terminates
+
   var at = Int(@first), remaining = Int(@size)
   while remaining > 0 {
+    decreases remaining
+
     part = corners[at..min(at + remaining, corners.size)]
     out.extend(part)
     (at, remaining) = (0, remaining - part.size)

@@ -30,6 +30,8 @@ type Sweep {
 
 // The random numbers only keep the sweep line's tree balanced.
 pub fn check(rings: [Ring], edit rng: random.Rng) fails Refusal {
+  claim terminates
+
   sweep_rings(rings, edit rng) catch refused {
     if refused.fault == :edges_cross { fail refused }
 

@@ -49,6 +49,8 @@ pub fn TileSweep.new() -> TileSweep { TileSweep {} }
 // `ground` owns the tile's south-west corner. The random numbers only keep the line balanced.
 pub fn TileSweep.run(edit self, patch: Patch, ground: Owner, owners: [Owner], edit rng: random.Rng)
     fails Misfit {
+  claim terminates
+
   @start(patch, ground)
 
   var passed = 0
@@ -286,6 +288,8 @@ fn TileSweep.meet(
 inline fn TileSweep.end_strands_at(edit self, patch: Patch, point: Point) -> Int fails Misfit {
   var ended = 0
   while @line.after_cursor() != end {
+    decreases @line.items().size
+
     strand = @strands[@line.after_cursor()]
     side = strand.side_of(point)
     if side < 0 { break }
@@ -390,6 +394,8 @@ fn TileSweep.finish(edit self) fails Misfit {
   @add_vertex(0)
   @line.seek(_ => false)
   while @line.after_cursor() != end {
+    decreases @line.items().size
+
     item = @line.after_cursor()
     over = @line.after(item)
     if over != end and @strands[item].crosses(@strands[over]) { fail Misfit {} }

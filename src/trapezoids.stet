@@ -13,7 +13,7 @@ import ./draft { Draft, StoredChain, owned_by }
 import ./patch { Owner, Patch }
 import ./search { Link }
 
-// A position in Decomposition.nodes. A node's children always come after it.
+// A position in Decomposition.nodes.
 type NodeId = u32
 
 const root: NodeId = 0
@@ -45,6 +45,16 @@ pub type Decomposition {
   stored: List<StoredChain> = [],    // By chain.
   links: List<Link> = [],            // By node.
 }
+  // A node's children always come after it.
+  claim every at, node in @nodes { has_children_in(node, at + 1, @nodes.size) }
+
+spec fn has_children_in(node: Node, first: Int, end: Int) -> Bool {
+  match node {
+    :leaf(_) => true
+    :wall(test) => first <= test.west < end and first <= test.east < end
+    :chain(test) => first <= test.below < end and first <= test.above < end
+  }
+}
 
 pub fn Decomposition.new() -> Decomposition { Decomposition {} }
 
@@ -57,6 +67,8 @@ pub fn Decomposition.build(
   edit found: Draft,
   edit rng: random.Rng,
 ) -> Link {
+  claim terminates
+
   @decompose(tile, edit rng)
   @pack(tile, patch, edit found)
 }
@@ -89,15 +101,17 @@ fn Decomposition.add(edit self, tile: Chains, number: u32) {
 
 // Lists the trapezoids that a chain passes through, from west to east.
 fn Decomposition.trace_path(edit self, tile: Chains, chain: Chain) {
-  var at = @first_trapezoid(chain)
-  @path.clear()
-  loop {
-    @path.push(at)
-    vertex = @trapezoid(at).right
-    if vertex >= chain.to { return }
+  claim every at in @path { at < @nodes.size }
 
+  var at = @first_trapezoid(chain), vertex = @trapezoid(at).right
+  @path.clear()
+  @path.push(at)
+  while vertex < chain.to {
     east = @east_of[vertex] else panic("a trapezoid ends at a vertex that has walls")
     at = if tile.vertices[vertex].level > chain.level { east.lower } else { east.upper }
+    @path.push(at)
+    if @trapezoid(at).right <= vertex { panic("a trapezoid ends east of where it starts") }
+    vertex = @trapezoid(at).right
   }
 }
 
@@ -105,6 +119,8 @@ fn Decomposition.trace_path(edit self, tile: Chains, chain: Chain) {
 fn Decomposition.first_trapezoid(self, chain: Chain) -> NodeId {
   var at = root
   loop {
+    decreases @nodes.size - at
+
     at = match @nodes[at] {
       :leaf(_) => return at
       :wall(test) => if chain.from < test.vertex { test.west } else { test.east }
@@ -126,6 +142,8 @@ fn Decomposition.add_walls(edit self, at: NodeId, vertex: u32) -> WallTest {
 // Cuts each trapezoid on the path into an upper and a lower piece. The chain also cuts short each
 // wall that it crosses, so on the side away from that wall's vertex, one piece runs on past it.
 fn Decomposition.cut_along(edit self, tile: Chains, number: u32) {
+  proved require every at in @path { at < @nodes.size }
+
   chain = tile.chains[number]
   first = @trapezoid(@path[0])
   var above = @add_leaf(Trapezoid { ..first, owner: chain.above, has_lower_wall: false })
@@ -133,6 +151,10 @@ fn Decomposition.cut_along(edit self, tile: Chains, number: u32) {
   @nodes[@path[0]] = :chain(ChainTest { chain: number, level: chain.level, below, above })
 
   for step in 1..@path.size {
+    invariant every at, node in @nodes { has_children_in(node, at + 1, @nodes.size) }
+    invariant every at in @path { at < min(above, below) }
+    invariant max(above, below) < @nodes.size
+
     at = @path[step]
     whole = @trapezoid(at)
     if tile.vertices[whole.left].level > chain.level {
