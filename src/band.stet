@@ -4,7 +4,7 @@
 import random
 import ./buckets { Buckets }
 import ./cells { Cells, mixed }
-import ./draft { Draft, owned_by }
+import ./draft { Draft, goes_east, owned_by }
 import ./grid { Grid }
 import ./patch { Owner, Patch, Path, nobody }
 import ./ring { Ring }
@@ -83,6 +83,8 @@ pub fn Band.build(
 // Checks the patch, adds the tests that search it, and returns their root.
 fn Band.add_search(edit self, ground: Owner, owners: [Owner], edit rng: random.Rng) -> Link
     fails Misfit {
+  proved require @patch.has_real_edges()
+
   reversals = @patch.face_along_paths()
   if reversals == 0 and @patch.paths is [path] and path.last - path.first <= max_edges {
     return add_lone_chain(@patch, path, ground, owners, edit @search)
@@ -101,6 +103,9 @@ fn add_lone_chain(
   owners: [Owner],
   edit found: Draft,
 ) -> Link fails Misfit {
+  proved require goes_east(tile.points, path.first, path.last)
+    or goes_east(tile.points, path.last, path.first)
+
   is_eastward = tile.points[path.first] < tile.points[path.last]
   (first, last, below, above, gate) = if is_eastward {
     (path.first, path.last, owners[path.right], owners[path.left], path.entry)
@@ -110,8 +115,6 @@ fn add_lone_chain(
 
   // The south-west corner is under the chain, unless that comes in through the south side.
   if ground != (if gate == :south { above } else { below }) { fail Misfit {} }
-
-  // allow(slow-guard): lookups rely on this check, which takes little of the building time.
   chain = found.store_chain(tile.points, first, last)
-  found.add_chain_test(chain, owned_by(below), owned_by(above), tile.is_transposed)
+  found.add_chain_test(chain, found.link_to(below), found.link_to(above), tile.is_transposed)
 }

@@ -19,24 +19,33 @@ pub type Draft {
 
 pub fn Draft.new(polygon_count: Size) -> Draft { Draft { polygon_count } }
 
-pub inline fn Draft.has(self, link: Link) -> Bool { is_link(link, @polygon_count, @tests.size) }
+pub spec fn Draft.has(self, link: Link) -> Bool { is_link(link, @polygon_count, @tests.size) }
+
+// The owner is checked as this runs, since only the geometry says that a tile's ground is a
+// polygon.
+pub fn Draft.link_to(self, owner: Owner) -> Link {
+  require owner <= @polygon_count
+  claim @has(result) and result == owned_by(owner)
+
+  owned_by(owner)
+}
 
 pub spec fn Draft.has_chain(self, chain: StoredChain) -> Bool {
   is_chain(@points, chain.first, chain.edges)
 }
 
 // Says whether the points from `first` to `last`, which may count down, make a chain.
-pub fn goes_east(points: [Point], first: Int, last: Int) -> Bool {
+pub spec fn goes_east(points: [Point], first: Int, last: Int) -> Bool {
   0 <= min(first, last)
     and max(first, last) < points.size
     and 1 <= (last - first).abs() <= max_edges
-    and (every at in first..last { points[at].rank() < points[at + 1].rank() })
-    and (every at in last..first { points[at + 1].rank() < points[at].rank() })
+    and (every at in first..last { points[at] < points[at + 1] })
+    and (every at in last..first { points[at + 1] < points[at] })
 }
 
 // Copies the points from `first` to `last`, in that order.
 pub fn Draft.store_chain(edit self, points: [Point], first: Int, last: Int) -> StoredChain {
-  require goes_east(points, first, last)
+  proved require goes_east(points, first, last)
   claim @has_chain(result) and (old @points).is_prefix_of(@points)
   claim result.edges == (last - first).abs()
   claim every step in 0..=result.edges {
@@ -57,17 +66,21 @@ pub fn Draft.add_chain_test(
   above: Link,
   is_transposed: Bool,
 ) -> Link {
-  proved require @has_chain(chain)
+  proved require @has_chain(chain), @has(below), @has(above)
+  claim @has(result)
 
   @add(Test { below, above, at: chain.first, edges: chain.edges, is_transposed })
 }
 
 pub fn Draft.add_wall_test(edit self, x: i32, west: Link, east: Link, is_transposed: Bool) -> Link {
+  proved require @has(west), @has(east)
+  claim @has(result)
+
   @add(Test { below: west, above: east, at: x, edges: 0, is_transposed })
 }
 
 inline fn Draft.add(edit self, test: Test) -> Link {
-  require @has(test.below), @has(test.above)
+  proved require @has(test.below), @has(test.above)
   proved require test.edges == 0 or is_chain(@points, test.at, test.edges)
   claim @has(result)
 

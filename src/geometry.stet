@@ -21,6 +21,11 @@ pub fn Point.rank(self) -> Int {
 // Reflects a point in the line x = y.
 pub fn Point.transposed(self) -> Point { Point { x: @y, y: @x } }
 
+// No point is the same as the one before it.
+pub spec fn has_no_repeats(points: [Point]) -> Bool {
+  every at in 1..points.size { points[at - 1] != points[at] }
+}
+
 pub data Segment { from: Point, to: Point } where from < to
 
 pub type Side = below | on | above

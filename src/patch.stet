@@ -22,6 +22,14 @@ pub data Patch {
   is_transposed: Bool = false,  // If so, its tile, points and gates all have x and y swapped.
 }
 
+// Each path has at least one edge, and none whose ends are the same.
+pub spec fn Patch.has_real_edges(self) -> Bool {
+  every path in @paths {
+    path.first < path.last < @points.size
+      and every at in path.first..path.last { @points[at] != @points[at + 1] }
+  }
+}
+
 // Returns the owner for each RingId.
 pub fn owners_of(rings: [Ring]) -> List<Owner> {
   [nobody] + rings.map(ring => u32(ring.polygon + 1))
@@ -30,10 +38,14 @@ pub fn owners_of(rings: [Ring]) -> List<Owner> {
 // Replaces what the patch holds, and keeps its memory. Where two neighbours have the same run, it
 // becomes one path.
 pub fn Patch.load(edit self, tile: Tile, runs: [Run], rings: [Ring]) {
+  claim @has_real_edges()
+
   (@tile, @is_transposed) = (tile, false)
   @points.clear()
   @paths.clear()
   for run in runs {
+    invariant @has_real_edges()
+
     (corners, ring) = (rings[run.ring].corners[..], run.ring + 1)
     recent = max(0, @paths.size - max_twin_distance)
     if @paths[recent..].find_where(path => is_twin(run, corners, path, @points)) is some(at) {
@@ -70,10 +82,28 @@ inline fn is_twin(run: Run, corners: [Point], path: Path, points: [Point]) -> Bo
 // Reflects the patch in the line x = y, if its paths then turn back less often, and so make fewer
 // chains. Returns how many times they still do.
 pub fn Patch.face_along_paths(edit self) -> Int {
+  proved require @has_real_edges()
+  claim @has_real_edges()
+  claim if result == 0 {
+    every path in @paths { never_turns_back(@points, path.first, path.last, false) }
+  }
+
   var in_x = 0, in_y = 0
-  for path in @paths {
+  for done, path in @paths {
+    invariant in_x >= 0 and in_y >= 0
+    invariant every earlier in @paths[..done] {
+      (in_x > 0 or never_turns_back(@points, earlier.first, earlier.last, false))
+        and (in_y > 0 or never_turns_back(@points, earlier.first, earlier.last, true))
+    }
+
+    spec before = (in_x, in_y)
     var (was_eastward, was_northward) = heading(@points[path.first], @points[path.first + 1])
     for at in path.first + 1..path.last {
+      invariant in_x >= before.0 and in_y >= before.1
+      invariant (was_eastward, was_northward) == heading(@points[at - 1], @points[at])
+      invariant in_x > 0 or never_turns_back(@points, path.first, at, false)
+      invariant in_y > 0 or never_turns_back(@points, path.first, at, true)
+
       (is_eastward, is_northward) = heading(@points[at], @points[at + 1])
       in_x += Int(is_eastward != was_eastward)
       in_y += Int(is_northward != was_northward)
@@ -85,6 +115,18 @@ pub fn Patch.face_along_paths(edit self) -> Int {
   min(in_x, in_y)
 }
 
+// Says whether the edges all go forward in the order of points, or all go backward.
+pub spec fn never_turns_back(points: [Point], first: Int, last: Int, if_transposed: Bool) -> Bool {
+  0 <= first < last < points.size and every at in first..last {
+    goes_forward(points[at], points[at + 1], if_transposed)
+      == goes_forward(points[first], points[first + 1], if_transposed)
+  }
+}
+
+spec fn goes_forward(from: Point, to: Point, if_transposed: Bool) -> Bool {
+  if if_transposed { from.transposed() < to.transposed() } else { from < to }
+}
+
 // Says whether an edge goes forward in the order of points, and whether it does once it's
 // transposed.
 inline fn heading(from: Point, to: Point) -> (Bool, Bool) {
@@ -92,6 +134,11 @@ inline fn heading(from: Point, to: Point) -> (Bool, Bool) {
 }
 
 fn Patch.transpose(edit self) {
+  claim @points == (old @points).map(point => point.transposed()) and @paths.size == old @paths.size
+  claim every at, path in old @paths {
+    (@paths[at].first, @paths[at].last) == (path.first, path.last)
+  }
+
   @is_transposed = not @is_transposed
   @tile = Tile { west: @tile.south, south: @tile.west, east: @tile.north, north: @tile.east }
   for edit point in @points { point = point.transposed() }

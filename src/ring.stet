@@ -2,18 +2,18 @@
 
 import parallel
 import ./batches
-import ./geometry { Point, turn }
+import ./geometry { Point, has_no_repeats, turn }
 import ./grid { Extent }
 import ./refusal { Refusal }
 
-// No corner repeats the one before it. If the ring is simple, its polygon is to the left of each
-// edge.
+// If the ring is simple, its polygon is to the left of each edge.
 pub type Ring {
   pub readonly polygon: Size,
   pub readonly corners: List<Point>,
   pub readonly extent: Extent,
 } where corners.size >= 3
   claim every corner in @corners { @extent.has(corner) }
+  claim has_no_repeats(@corners) and @corners[0] != @corners[@corners.size - 1]
 
 // A ring as the caller gave it. Its corners can run either way round, and may repeat.
 pub data Given { polygon: Size, corners: List<Point>, is_hole: Bool = false }
@@ -59,8 +59,15 @@ fn Ring.of(polygon: Size, take corners: List<Point>, is_hole: Bool) -> Ring fail
 }
 
 simd fn has_repeats(corners: [Point]) -> Bool {
+  claim result or has_no_repeats(corners)
+
   var repeats: u64 = 0
-  for at in 1..corners.size { repeats |= u64(corners[at - 1].rank() == corners[at].rank()) }
+  for at in 1..corners.size {
+    invariant repeats != 0 or has_no_repeats(corners[..min(at, corners.size)])
+
+    repeats |= u64(corners[at - 1].rank() == corners[at].rank())
+  }
+
   repeats != 0
 }
 

@@ -1,6 +1,6 @@
 // Cuts rings into runs, each of which is one ring's way through one tile.
 
-import ./geometry { Point }
+import ./geometry { Point, has_no_repeats }
 import ./grid { Grid, Tile }
 
 // The side by which a run enters or leaves its tile. It's `neither` for a ring that's all inside.
@@ -92,10 +92,17 @@ pub inline fn Run.prefetch(self, corners: [Point]) {
 // Appends a run's corners to a list.
 pub fn Run.copy_corners(self, corners: [Point], edit out: List<Point>) {
   require @first < corners.size
+  proved require has_no_repeats(corners) and corners[0] != corners[corners.size - 1]
+  spec start = old out.size
   claim terminates
+  claim (old out).is_prefix_of(out) and has_no_repeats(out[start..])
 
   var at = Int(@first), remaining = Int(@size)
   while remaining > 0 {
+    invariant 0 <= at < corners.size
+      and (old out).is_prefix_of(out)
+      and has_no_repeats(out[start..])
+    invariant out.size == start or remaining == 0 or (at == 0 and out.last() == corners.last())
     decreases remaining
 
     part = corners[at..min(at + remaining, corners.size)]

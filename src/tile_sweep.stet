@@ -5,9 +5,12 @@
 // and edges that are in order at every stop can't cross in between. It only says whether there's a
 // fault. Naming one is the job of sweep.stet, which refuses exactly the same polygons.
 
+part proofs/tile_sweep
+
 import random
 import ./chains { Chain, Chains, Vertex }
 import ./crossing { Crossing }
+import ./draft { goes_east }
 import ./geometry { Point, Segment, turn }
 import ./patch { Owner, Patch, Path, RingId, nobody }
 import ./runs { Gate }
@@ -49,38 +52,65 @@ pub fn TileSweep.new() -> TileSweep { TileSweep {} }
 // `ground` owns the tile's south-west corner. The random numbers only keep the line balanced.
 pub fn TileSweep.run(edit self, patch: Patch, ground: Owner, owners: [Owner], edit rng: random.Rng)
     fails Misfit {
+  proved require patch.has_real_edges()
   claim terminates
+  claim if succeeds { @found.all_go_east(patch.points) }
 
   @start(patch, ground)
 
   var passed = 0
-  while passed < @western.size { passed += @enter_from_west(patch, passed, owners, edit rng) }
+  while passed < @western.size {
+    invariant @is_sound(patch.points)
+
+    passed += @enter_from_west(patch, passed, owners, edit rng)
+  }
 
   passed = 0
   var first = 0
   while first < @corners.size {
+    invariant @is_sound(patch.points)
+
     point = patch.points[@corners[first].at]
     while passed < @passages.size and @passages[passed].comes_before(point) {
+      invariant @is_sound(patch.points)
+
       passed += @cross_side(patch, passed, owners, edit rng)
     }
 
     var last = first + 1
-    while last < @corners.size and @corners[last].rank == @corners[first].rank { last += 1 }
+    while last < @corners.size and @corners[last].rank == @corners[first].rank {
+      invariant first < last <= @corners.size and @corners[last - 1].rank == @corners[first].rank
+
+      last += 1
+    }
+
     @line.seek(item => @strands[item].side_of(point) > 0)
     if not @carry_on(patch, first, last) { @meet(patch, first, last, owners, edit rng) }
     first = last
   }
 
-  while passed < @passages.size { passed += @cross_side(patch, passed, owners, edit rng) }
+  while passed < @passages.size {
+    invariant @is_sound(patch.points)
+
+    passed += @cross_side(patch, passed, owners, edit rng)
+  }
+
   @finish()
 }
 
 fn TileSweep.start(edit self, patch: Patch, ground: Owner) {
+  proved require patch.has_real_edges()
+  claim @is_sound(patch.points)
+
   @corners.clear()
   @western.clear()
   @passages.clear()
   for number, path in patch.paths {
+    invariant @has_sound_stops(patch.points)
+
     for at in path.first + 1..path.last {
+      invariant @has_sound_stops(patch.points)
+
       @corners.push(Corner { rank: patch.points[at].rank(), at: u32(at), path: u32(number) })
     }
 
@@ -154,6 +184,12 @@ inline fn Strand.side_of(self, point: Point) -> i128 { turn(@from, @to, point) }
 
 // Lists the edges that cross a side at the same place as the one at `first`.
 inline fn list_together(passages: [Passage], first: Int, edit edges: List<Edge>) fails Misfit {
+  claim if succeeds {
+    every edge in edges {
+      any passage in passages { edge == passage.edge }
+    }
+  }
+
   edges.clear()
   edges.push(passages[first].edge)
   for other in passages[first + 1..] {
@@ -174,6 +210,9 @@ fn TileSweep.enter_from_west(
   owners: [Owner],
   edit rng: random.Rng,
 ) -> Int fails Misfit {
+  proved require @is_sound(patch.points)
+  claim if succeeds { @is_sound(patch.points) and result >= 1 }
+
   list_together(@western, first, edit @leaving)
   @enter(patch, owners, edit rng)
   @leaving.size
@@ -186,6 +225,9 @@ fn TileSweep.cross_side(
   owners: [Owner],
   edit rng: random.Rng,
 ) -> Int fails Misfit {
+  proved require @is_sound(patch.points)
+  claim if succeeds { @is_sound(patch.points) and result >= 1 }
+
   Passage { place, gate, is_entry, .. } = @passages[first]
   list_together(@passages, first, edit @leaving)
   @add_vertex(place.rounded_up())
@@ -217,6 +259,9 @@ fn TileSweep.cross_side(
 
 // Starts a strand on a side of the tile. No corner is there, so edges that part there have crossed.
 fn TileSweep.enter(edit self, patch: Patch, owners: [Owner], edit rng: random.Rng) fails Misfit {
+  proved require @is_sound(patch.points), all_go_east(@leaving, patch.points)
+  claim if succeeds { @is_sound(patch.points) }
+
   edge = @leaving[0]
   from = patch.points[Int(edge.to) - edge.step]
   if @start_strands(patch, from, owners, edit rng) > 1 { fail Misfit {} }
@@ -224,15 +269,19 @@ fn TileSweep.enter(edit self, patch: Patch, owners: [Owner], edit rng: random.Rn
 
 // Most corners are only a bend in one chain. This deals with those, and returns false for others.
 inline fn TileSweep.carry_on(edit self, patch: Patch, first: Int, last: Int) -> Bool {
+  proved require @is_sound(patch.points)
+  proved require 0 <= first < last <= @corners.size, @corners[first].rank == @corners[last - 1].rank
+  claim @is_sound(patch.points)
+
   item = @line.after_cursor()
-  Strand { to: point, lower, upper, .. } = @strands[item]
+  Strand { lower, upper, .. } = @strands[item]
   (one, other) = (@corners[first].at, @corners[last - 1].at)
   are_its_own =
     (min(one, other), max(one, other)) == (min(lower.to, upper.to), max(lower.to, upper.to))
   if not are_its_own or last - first > 2 { return false }
 
   (next_lower, next_upper) = (Int(lower.to) + lower.step, Int(upper.to) + upper.step)
-  next = patch.points[next_lower]
+  (point, next) = (patch.points[one], patch.points[next_lower])
   if next.rank() < point.rank() or next != patch.points[next_upper] { return false }
   if (next_lower - @found.chains[item].first).abs() > max_edges { return false }
 
@@ -242,6 +291,7 @@ inline fn TileSweep.carry_on(edit self, patch: Patch, first: Int, last: Int) -> 
   edit strand = @strands[item]
   (strand.from, strand.to) = (point, next)
   (strand.lower.to, strand.upper.to) = (u32(next_lower), u32(next_upper))
+  @found.chains[item].last = u32(next_lower)
   true
 }
 
@@ -254,6 +304,9 @@ fn TileSweep.meet(
   owners: [Owner],
   edit rng: random.Rng,
 ) fails Misfit {
+  proved require @is_sound(patch.points)
+  claim if succeeds { @is_sound(patch.points) }
+
   point = patch.points[@corners[first].at]
   @add_vertex(point.x)
   @leaving.clear()
@@ -261,6 +314,8 @@ fn TileSweep.meet(
 
   var missing = -@end_strands_at(patch, point)
   for corner in @corners[first..last] {
+    invariant all_go_east(@leaving, patch.points)
+
     path = patch.paths[corner.path]
     @met.push(path.left)
     @met.push(path.right)
@@ -286,8 +341,14 @@ fn TileSweep.meet(
 
 // Returns how many of their edges end there. Those that go straight on are added to `leaving`.
 inline fn TileSweep.end_strands_at(edit self, patch: Patch, point: Point) -> Int fails Misfit {
+  proved require @is_sound(patch.points), @leaving.is_empty()
+  claim if succeeds {
+    @is_sound(patch.points) and all_go_east(@leaving, patch.points)
+  }
+
   var ended = 0
   while @line.after_cursor() != end {
+    invariant @is_sound(patch.points) and all_go_east(@leaving, patch.points)
     decreases @line.items().size
 
     strand = @strands[@line.after_cursor()]
@@ -297,6 +358,8 @@ inline fn TileSweep.end_strands_at(edit self, patch: Patch, point: Point) -> Int
     var has_crossed = side > 0
     is_another_going_on = not @leaving.is_empty()
     for edge in [strand.lower, strand.upper][..1 + Int(strand.lower != strand.upper)] {
+      invariant all_go_east(@leaving, patch.points)
+
       if patch.points[edge.to] == point {
         ended += 1
       } else {
@@ -335,9 +398,14 @@ fn TileSweep.start_strands(
   owners: [Owner],
   edit rng: random.Rng,
 ) -> Int fails Misfit {
+  proved require @is_sound(patch.points), all_go_east(@leaving, patch.points)
+  claim if succeeds { @is_sound(patch.points) }
+
   vertex = u32(@found.vertices.size - 1)
   var started = 0
   for edge in @leaving {
+    invariant @is_sound(patch.points)
+
     beneath = @line.before_cursor()
     if owners[edge.below] != @found.chains[beneath].above { fail Misfit {} }
 
@@ -362,7 +430,7 @@ fn TileSweep.start_strands(
       level: 0,
       above: owners[edge.above],
       first: u32(Int(edge.to) - edge.step),
-      last: 0,
+      last: edge.to,
     })
 
     started += 1
@@ -375,7 +443,7 @@ fn TileSweep.start_strands(
 fn TileSweep.end_strand(edit self) {
   (item, vertex) = (@line.after_cursor(), @found.vertices.size - 1)
   @line.remove()
-  (@found.chains[item].to, @found.chains[item].last) = (u32(vertex), @strands[item].lower.to)
+  @found.chains[item].to = u32(vertex)
   @found.vertices[vertex].level = item
 }
 

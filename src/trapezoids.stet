@@ -9,7 +9,7 @@
 
 import random
 import ./chains { Chain, Chains }
-import ./draft { Draft, StoredChain, owned_by }
+import ./draft { Draft, StoredChain }
 import ./patch { Owner, Patch }
 import ./search { Link }
 
@@ -67,6 +67,7 @@ pub fn Decomposition.build(
   edit found: Draft,
   edit rng: random.Rng,
 ) -> Link {
+  proved require tile.all_go_east(patch.points)
   claim terminates
 
   @decompose(tile, edit rng)
@@ -194,16 +195,22 @@ fn Decomposition.trapezoid(self, at: NodeId) -> Trapezoid {
 
 // Keeps just what lookups need, going from the newest node back to the root.
 fn Decomposition.pack(edit self, tile: Chains, patch: Patch, edit found: Draft) -> Link {
+  proved require tile.all_go_east(patch.points)
+
   @stored.clear()
   for chain in tile.chains {
-    // allow(slow-guard): lookups rely on this check, which takes little of the building time.
+    invariant every stored in @stored { found.has_chain(stored) }
+
     @stored.push(found.store_chain(patch.points, chain.first, chain.last))
   }
 
   @links.grow_to(@nodes.size, search.outside)
   for at, node in reverse @nodes {
+    invariant @links.size >= @nodes.size
+    invariant every done in at..@nodes.size { found.has(@links[done]) }
+
     @links[at] = match node {
-      :leaf(trapezoid) => owned_by(trapezoid.owner else tile.vertices[trapezoid.left].ground)
+      :leaf(trapezoid) => found.link_to(trapezoid.owner else tile.vertices[trapezoid.left].ground)
       :wall(test) => found.add_wall_test(
         tile.vertices[test.vertex].x,
         @links[test.west],

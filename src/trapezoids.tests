@@ -1,6 +1,7 @@
 import /bench/layouts { Layout }
 import /tests/growth { shuffles, tile_of }
 import ./chains { Vertex }
+import ./draft { owned_by }
 import ./geometry { Point, Segment }
 
 // Borders have their ends on a small grid, so that many are vertical, in line or joined. The grid
