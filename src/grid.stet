@@ -107,6 +107,8 @@ pub inline fn Scale.has(self, coordinate: i32) -> Bool {
 
 // Returns how far a coordinate in the grid is from its origin, in tiles times 2^32.
 pub inline fn Scale.position(self, coordinate: i32) -> u64 {
+  claim if @has(coordinate) { result == (coordinate - @starts[0]) * @factor }
+
   u64(@offset_of(coordinate)) * u64(@factor)
 }
 
@@ -129,6 +131,9 @@ pub spec fn Scale.distance(self, tile: Int, coordinate: i32) -> Int {
 
 // Returns which of its tile's cells a coordinate is in.
 pub inline fn Scale.cell_of(self, coordinate: i32, cells_per_tile: u8) -> Int {
+  claim @tile_of(coordinate) * cells_per_tile + result
+    == @position(coordinate) * cells_per_tile / (1 << 32)
+
   Int(((@position(coordinate) & 0xffff_ffff) * cells_per_tile) >> 32)
 }
 
