@@ -4,7 +4,7 @@ import /bench/region { Region, city }
 import /tests/crowded { random_layout, stretched, stretched_polygon, zoomed }
 import /tests/growth { rings_of }
 import /tests/model { extent }
-import /tests/shapes { at, high, low }
+import /tests/shapes { at, box, high, low, numbered }
 import ./grid { cells_across, cells_up }
 import ./sweep
 
@@ -116,6 +116,18 @@ test "a city's cells answer nine lookups in ten" {
   }
 
   expect 10 * searched < map.tiles.size * cells_across * cells_up
+}
+
+test "in a tile with three owners, only the cells that an edge touches are searched" {
+  var rng = random.new(1)
+  rings = rings_of(numbered([box(0, 0, 75, 109), box(75, 0, 159, 55)]))
+  map = atlas_on(Grid.with_tiles(Extent.of([at(0, 0), at(159, 109)]), 1, 1), 2, rings, edit rng)
+  for row in 1..cells_up - 1 {
+    for column in 1..cells_across - 1 {
+      is_searched = map.cells[map.tiles[0]].link_at(column, row) >= 0
+      expect is_searched == (column == 7 or (column > 7 and row == 5))
+    }
+  }
 }
 
 // Returns, for each row of tiles, which of its own chains or walls each tile tests first.

@@ -97,8 +97,19 @@ test "a tile refuses a third edge along a border" {
 }
 
 test "a tile refuses a ring that runs back along itself, right across the tile" {
-  slit = points([(-20, 10), (50, 10), (50, 50), (60, 10)])
+  // In the second, the two edges have the same ends, like twins.
+  slit = points([(-20, 10), (50, 10), (50, 50), (60, 50), (each(60, 50), 10)])
   expect sweep_one_tile(numbered([slit]), ground: 1) fails Misfit {}
+}
+
+test "a border has only one twin, so two polygons can't fill the same hole" {
+  lake = box(10, 10, 90, 90)
+  country = Polygon<Int> { label: 0, outline: box(0, 0, 99, 99), holes: [lake] }
+  polygons = [country, Polygon { label: 1, outline: lake }, Polygon { label: 2, outline: lake }]
+  tiles = Grid.with_tiles(Extent.of(country.outline), 3, 3)
+  var rng = random.new(1)
+  expect fit_in_every_tile(rings_of(polygons[..2]), tiles, edit rng)
+  expect not fit_in_every_tile(rings_of(polygons), tiles, edit rng)
 }
 
 test "a tile with a lone chain refuses it on the wrong ground" {

@@ -19,10 +19,16 @@ const worlds = 1_000_000
 // skip some, by its random numbers.
 const worlds_per_mosaic = 50
 
-// The polygons lie in the square from 0 to `width`, and the grid reaches a little beyond that.
-data World { polygons: List<Polygon<Int>>, width: Int, grid: Grid }
+// One in this many is spread over much of the coordinate range.
+const worlds_per_giant = 7
 
-fn at(x: Int, y: Int) -> Point { Point { x: i32(x), y: i32(y) } }
+data World { polygons: List<Polygon<Int>>, grid: Grid }
+
+// Keeps the point in the coordinate range.
+fn at(x: Int, y: Int) -> Point {
+  (low, high) = (Int(i32.min_value()), Int(i32.max_value()))
+  Point { x: i32(x.clamp(low, high)), y: i32(y.clamp(low, high)) }
+}
 
 fn World.draw(seed: Int) -> World {
   var rng = random.new(seed)
@@ -33,15 +39,37 @@ fn World.draw(seed: Int) -> World {
     (span, scribble(span, edit rng))
   }
 
-  zoom = rng.between(1, 13)
-  polygons =
-    small.map(polygon => model.mapped(polygon, point => at(point.x * zoom, point.y * zoom)))
-  width = span * zoom
+  // A giant's corners may be a unit out, so that its edges only just meet or miss.
+  is_giant = seed % worlds_per_giant == 0
+  [across, up] = [0, 1].map(_ => {
+    if is_giant {
+      max(1, ((1 << 32) / span) >> (rng.below(2) * rng.below(32)))
+    } else {
+      rng.between(1, 13)
+    }
+  }) else panic("there are two axes")
+
+  (origin, slip) = if is_giant { (Int(i32.min_value()), rng.below(2)) } else { (0, 0) }
+  polygons = small.map(
+    polygon => model.mapped(
+      polygon,
+      corner => at(
+        origin + corner.x * across + rng.between(0, slip),
+        origin + corner.y * up + rng.between(0, slip),
+      ),
+    )
+  )
+
   extent = Extent.of([
-    at(-rng.below(cells_across), -rng.below(cells_up)),
-    at(width + rng.below(cells_across), width + rng.below(cells_up)),
+    at(origin - rng.below(cells_across), origin - rng.below(cells_up)),
+    at(
+      origin + span * across + rng.between(1, cells_across),
+      origin + span * up + rng.between(1, cells_up),
+    ),
   ])
-  World { polygons, width, grid: Grid.with_tiles(extent, rng.between(1, 5), rng.between(1, 5)) }
+
+  most = if is_giant { 40 } else { 5 }
+  World { polygons, grid: Grid.with_tiles(extent, rng.between(1, most), rng.between(1, most)) }
 }
 
 // Returns up to three rings whose corners are anywhere from 0 to `span`.
@@ -89,9 +117,18 @@ fn fit(rings: [Ring], edit rng: random.Rng) -> Bool {
   true
 }
 
+// Tries points at all distances from the edges.
 fn World.is_answered_by(self, map: Atlas, edit rng: random.Rng) -> Bool {
+  edges = @polygons.flat_map(polygon => model.rings(polygon).flat_map(ring => model.edges(ring)))
   for _ in 0..100 {
-    point = at(rng.between(-1, @width), rng.between(-1, @width))
+    (from, to) = rng.choice(edges) else return true
+    (dx, dy) = (Int(to.x) - from.x, Int(to.y) - from.y)
+    (along, reach) = (rng.between(0, 12), 1 + (max(dx.abs(), dy.abs()) >> rng.below(32)))
+    point = at(
+      from.x + dx * along / 12 + rng.between(-reach, reach),
+      from.y + dy * along / 12 + rng.between(-reach, reach),
+    )
+
     if (map.find(point) else -1) != (model.owner(@polygons, point) else -1) { return false }
   }
 
