@@ -95,13 +95,11 @@ pub simd fn Cells.draw(
       )
     }
 
-    spec earlier = touched
     swap = 0x5555_5555 * (code_of(coded, owners[path.left]) ^ code_of(coded, owners[path.right]))
     var from = place_of(grid, origin, patch.points[path.first])
     if path.entry == :west { swap_rows_over(from, swap, edit codes) }
 
     for at in path.first..path.last - Int(path.exit == :neither) {
-      invariant from.is_place_of(grid, origin, patch.points[at]) and has_marks_of(touched, earlier)
       invariant marks_edges(touched, grid, origin, patch.points, path.first, at)
 
       to = place_of(grid, origin, patch.points[at + 1])
@@ -122,7 +120,6 @@ pub simd fn Cells.draw(
     }
 
     rows[k] = codes[k] | touched[k]
-    proof mask_keeps_marks(touched[k], codes[k])
   }
 
   Cells {
@@ -258,7 +255,6 @@ inline fn draw_edge(from: Place, to: Place, swap: u32, edit codes: Bits, edit to
   stroke = Stroke.of(from, to)
   Stroke { south, north, .. } = stroke
   for k in 0..16 {
-    invariant has_marks_of(touched, old touched)
     invariant every row in 0..k {
       every column in 0..cells_across {
         if stroke.covers(column, row) { is_marked(touched[row], column) }

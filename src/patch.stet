@@ -44,8 +44,6 @@ pub fn Patch.load(edit self, tile: Tile, runs: [Run], rings: [Ring]) {
   @points.clear()
   @paths.clear()
   for run in runs {
-    invariant @has_real_edges()
-
     (corners, ring) = (rings[run.ring].corners[..], run.ring + 1)
     recent = max(0, @paths.size - max_twin_distance)
     if @paths[recent..].find_where(path => is_twin(run, corners, path, @points)) is some(at) {
@@ -96,10 +94,8 @@ pub fn Patch.face_along_paths(edit self) -> Int {
         and (in_y > 0 or never_turns_back(@points, earlier.first, earlier.last, true))
     }
 
-    spec before = (in_x, in_y)
     var (was_eastward, was_northward) = heading(@points[path.first], @points[path.first + 1])
     for at in path.first + 1..path.last {
-      invariant in_x >= before.0 and in_y >= before.1
       invariant (was_eastward, was_northward) == heading(@points[at - 1], @points[at])
       invariant in_x > 0 or never_turns_back(@points, path.first, at, false)
       invariant in_y > 0 or never_turns_back(@points, path.first, at, true)

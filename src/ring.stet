@@ -62,11 +62,7 @@ simd fn has_repeats(corners: [Point]) -> Bool {
   claim result or has_no_repeats(corners)
 
   var repeats: u64 = 0
-  for at in 1..corners.size {
-    invariant repeats != 0 or has_no_repeats(corners[..min(at, corners.size)])
-
-    repeats |= u64(corners[at - 1].rank() == corners[at].rank())
-  }
+  for at in 1..corners.size { repeats |= u64(corners[at - 1].rank() == corners[at].rank()) }
 
   repeats != 0
 }

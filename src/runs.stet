@@ -99,9 +99,6 @@ pub fn Run.copy_corners(self, corners: [Point], edit out: List<Point>) {
 
   var at = Int(@first), remaining = Int(@size)
   while remaining > 0 {
-    invariant 0 <= at < corners.size
-      and (old out).is_prefix_of(out)
-      and has_no_repeats(out[start..])
     invariant out.size == start or remaining == 0 or (at == 0 and out.last() == corners.last())
     decreases remaining
 

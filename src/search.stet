@@ -70,6 +70,7 @@ pub simd fn Search.find(self, root: Link, point: Point) -> Link {
 
   var link = root
   while link >= 0 {
+    // What's left of the walk ends where all of it does.
     invariant @end_of_walk(link, point) == @end_of_walk(root, point)
     decreases link
 

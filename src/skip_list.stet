@@ -154,9 +154,6 @@ pub fn SkipList.insert(edit self, edit rng: random.Rng) -> u32 {
   @towers.push(Tower { first_link: u32(@links.size), height: u32(height) })
   for level in 0..height {
     invariant @links.size == was.links.size + level
-    invariant every other in 0..@levels {
-      @cursor[other] == if other < level { item } else { was.cursor[other] }
-    }
 
     invariant every done in 0..level {
       @links[was.links.size + done] == was.link_from(was.cursor[done], done)

@@ -59,41 +59,28 @@ pub fn TileSweep.run(edit self, patch: Patch, ground: Owner, owners: [Owner], ed
   @start(patch, ground)
 
   var passed = 0
-  while passed < @western.size {
-    invariant @is_sound(patch.points)
-
-    passed += @enter_from_west(patch, passed, owners, edit rng)
-  }
+  while passed < @western.size { passed += @enter_from_west(patch, passed, owners, edit rng) }
 
   passed = 0
   var first = 0
   while first < @corners.size {
+    // After each stop, every chain so far goes east, and ends with its strand's lower edge.
     invariant @is_sound(patch.points)
 
     point = patch.points[@corners[first].at]
     while passed < @passages.size and @passages[passed].comes_before(point) {
-      invariant @is_sound(patch.points)
-
       passed += @cross_side(patch, passed, owners, edit rng)
     }
 
     var last = first + 1
-    while last < @corners.size and @corners[last].rank == @corners[first].rank {
-      invariant first < last <= @corners.size and @corners[last - 1].rank == @corners[first].rank
-
-      last += 1
-    }
+    while last < @corners.size and @corners[last].rank == @corners[first].rank { last += 1 }
 
     @line.seek(item => @strands[item].side_of(point) > 0)
     if not @carry_on(patch, first, last) { @meet(patch, first, last, owners, edit rng) }
     first = last
   }
 
-  while passed < @passages.size {
-    invariant @is_sound(patch.points)
-
-    passed += @cross_side(patch, passed, owners, edit rng)
-  }
+  while passed < @passages.size { passed += @cross_side(patch, passed, owners, edit rng) }
 
   @finish()
 }
@@ -109,8 +96,6 @@ fn TileSweep.start(edit self, patch: Patch, ground: Owner) {
     invariant @has_sound_stops(patch.points)
 
     for at in path.first + 1..path.last {
-      invariant @has_sound_stops(patch.points)
-
       @corners.push(Corner { rank: patch.points[at].rank(), at: u32(at), path: u32(number) })
     }
 
@@ -358,8 +343,6 @@ inline fn TileSweep.end_strands_at(edit self, patch: Patch, point: Point) -> Int
     var has_crossed = side > 0
     is_another_going_on = not @leaving.is_empty()
     for edge in [strand.lower, strand.upper][..1 + Int(strand.lower != strand.upper)] {
-      invariant all_go_east(@leaving, patch.points)
-
       if patch.points[edge.to] == point {
         ended += 1
       } else {

@@ -152,7 +152,6 @@ fn Decomposition.cut_along(edit self, tile: Chains, number: u32) {
   @nodes[@path[0]] = :chain(ChainTest { chain: number, level: chain.level, below, above })
 
   for step in 1..@path.size {
-    invariant every at, node in @nodes { has_children_in(node, at + 1, @nodes.size) }
     invariant every at in @path { at < min(above, below) }
     invariant max(above, below) < @nodes.size
 
@@ -206,7 +205,6 @@ fn Decomposition.pack(edit self, tile: Chains, patch: Patch, edit found: Draft) 
 
   @links.grow_to(@nodes.size, search.outside)
   for at, node in reverse @nodes {
-    invariant @links.size >= @nodes.size
     invariant every done in at..@nodes.size { found.has(@links[done]) }
 
     @links[at] = match node {

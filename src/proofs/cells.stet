@@ -197,6 +197,8 @@ proof fn stays_near_line(
   exact = from.x * rise + (row * one_cell - from.y) * run
   prove (exact - at_row * rise).abs() <= (margin / 2 + 2 * cells_up) * rise
   prove x * rise == exact * whole + up * run
+
+  // Within a row, the edge moves by one step, and by its slope for the rounding.
   prove (min(run, 0) * one_cell - max_slope * rise) * whole <= up * run
   prove up * run <= (max(run, 0) * one_cell + max_slope * rise) * whole
   (low, high) = (at_row + min(line.step, 0) - margin + 1, at_row + max(line.step, 0) + margin - 1)
@@ -213,12 +215,6 @@ proof fn mask_marks(bits: u32, first: i32, last: i32) {
     (u32.max_value() <<% Int((2 * first) & 31)) & (u32.max_value() >> Int((30 - 2 * last) & 31))
   claim every column in 0..16 {
     if is_marked(bits, column) or first <= column <= last { is_marked(bits | mask, column) }
-  } by bits
-}
-
-proof fn mask_keeps_marks(bits: u32, others: u32) {
-  claim every column in 0..16 {
-    if is_marked(bits, column) { is_marked(others | bits, column) }
   } by bits
 }
 
