@@ -78,16 +78,33 @@ A refusal takes longer than a map would, since a plain sweep on one core has to 
 5. A lookup reads its cell, and walks the tile's graph if the cell doesn't have the answer (src/atlas.stet).
 
 ## What's proved, and what's tested
-Proved, for every input:
-- A lookup ends, and doesn't panic. That rests on a check of the map's links and indexes, which is made once, whenever a map is built.
-- The test of a point against an edge is exact over the whole range. It says which side of the edge's line the point is really on after a small enough move in the direction (2^32, 1), and that move never leaves it on the line. In a tile that's stored with x and y swapped, it does so for the direction (1, 2^32).
+### Proved, for every input
+Of a lookup:
+- It ends, and doesn't panic.
+- The grid covers every corner. A lookup outside it finds nothing, and any other reads the tile whose sides are round its point.
+- A cell is left to the search if it's touched by any edge that its tile was given, whatever the rounding.
+- The search follows its tile's tests to their end. Each tests the point against a wall, or against the edge of a chain that it's over or under. Every stored chain goes from west to east, and every link and index in a search is in range.
+- The test against an edge is exact over the whole range. It says which side of the edge's line the point is really on after a small enough move in the direction (2^32, 1), and that move never leaves it on the line. In a tile that's stored with x and y swapped, it does so for the direction (1, 2^32).
 - `label_at` returns the label that was given with the polygon that `position_at` names.
+
+Of building:
+- Each stage ends, though that may be by a panic: tidying a ring, laying the grid, cutting a ring into runs, building a band of tiles, joining the bands, and the plain sweep. The loops that hand those to threads aren't covered, since Stet would need a proof that the stages never panic.
+- A tile's sweep line acts like a plain list, whatever its random numbers. An edit changes just the item at the cursor, and a search stops between an item that passes its test and one that doesn't. The plain sweep's line loses nothing when it's cut or joined.
+- It makes no random generator of its own, except one for each band. That those are seeded from the caller's is only tested.
 
 The proofs about `PointMap` are checked with `Text` labels. Its code is the same for other types.
 
-That a lookup reaches the *right* polygon is only tested. That includes finding its tile, what its cell says, and which edges it's tested against. So is everything about refusals and costs:
-- Answers are compared with a model that tests the polygons one by one, under several shuffles and with the tiles' sides in many places: at every point of small crowded layouts, beside wiggly borders and borders that span the whole range, and at samples of maps with up to 2 million corners.
-- On small random layouts, also when stretched over the whole range, polygons are refused exactly when the model says that they don't fit. Those that are named are at fault, and the shuffle doesn't change the refusal. The tiles and the plain sweep refuse the same polygons.
-- Counts of nodes and steps stay within linear and logarithmic bounds, on layouts chosen to be hard.
+### Checked as it runs
+Building isn't proved to be free of panics. It panics, and doesn't hang or return a broken map, if one of these checks fails:
+- Each owner that's stored is a polygon that exists, and each tile leads to cells and a search that exist. The proof that a lookup never panics rests on these.
+- A chain moves east through the trapezoids. The proof that building a band ends rests on this.
+- If a tile refuses the polygons, the plain sweep does too.
+- Its other indexes and arithmetic are in range.
 
-Building isn't proved to end or to be free of panics. Its indexes and arithmetic are checked as it runs.
+### Only tested
+The proofs don't add up to a lookup reaching the *right* polygon. It's only tested that each tile is given all of its edges, that the sweep puts its chains in order and the trapezoids lead to the right owner, that each tile's cells and search are stored in its place, and that a cell which no edge touches names the right owner. So is everything about refusals and costs:
+- Answers are compared with a model that tests the polygons one by one, under several shuffles and with the tiles' sides in many places: at every point of small crowded layouts, beside wiggly borders and borders that span the whole range, and at samples of maps with up to 2 million corners.
+- On small random layouts, polygons are refused exactly when the model says that they don't fit. Those layouts include some that are stretched over the whole range, and mosaics whose rings touch at many points. The polygons that are named are at fault, the fault shows at `near`, and the shuffle doesn't change the refusal.
+- The tiles and the plain sweep refuse the same polygons, in a million tiny layouts (test/small_worlds.stet). A tile's checks that seldom decide the matter also have an example each.
+- Every bit of the seed changes the shuffle in every band.
+- The work of the real code grows as it should, from 4,000 corners to 64,000, on layouts chosen to be hard (test/work.sh). That counts building, refusing and lookups, with both sweeps, and building's memory. In a single tile, counts of nodes and steps also stay within fixed linear and logarithmic bounds.

@@ -227,6 +227,8 @@ inline fn Stroke.of(from: Place, to: Place) -> Stroke {
   (run, rise) = (if from.y < to.y { to.x - from.x } else { from.x - to.x }, (to.y - from.y).abs())
   if run.abs() < max_slope * rise {
     line = Line.through(from, run, rise)
+
+    // A line that goes through the tile passes this test, which keeps a stroke in 32 bits.
     if line.at_row_0.abs() <= 1 << 29 {
       stroke.step = i32(line.step)
       stroke.start = i32(line.at_row_0) + min(stroke.step, 0) - margin
