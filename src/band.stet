@@ -43,6 +43,7 @@ pub fn Band.build(
   edit rng: random.Rng,
 ) fails Misfit {
   claim terminates
+  claim never uses random.stream  // All of its random numbers come from `rng`.
 
   columns = plan.grid.x.tiles()
   @by_tile.fill(all_runs, (end_row - first_row) * columns, run => run.tile - first_row * columns)
