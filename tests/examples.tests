@@ -145,3 +145,23 @@ test "a twisted hole is to blame, and not the polygon that its inside-out part l
     ..,
   }
 }
+
+test "a polygon that crosses itself is to blame, and not a neighbour that shares the crossed edge" {
+  up = each(1, -1)
+  twisted = points([(0, 0), (10, 0), (8, 4 * up), (0, -4 * up)])
+  expect map_of(numbered([twisted, box(0, 0, 10, 10 * up)])) fails Refusal {
+    fault: :not_simple,
+    polygons: [0],
+    near: some(Point { x: 4, y: 0 }),
+  }
+}
+
+test "so is a polygon whose hole pokes through an edge that a neighbour shares" {
+  (tip, neighbour) = each((12, box(0, 9, 9, 18)), (-3, box(0, -9, 9, 0)))
+  country = with_holes([points([(2, 5), (8, 5), (5, tip)])])
+  expect map_of([country, Polygon { label: 1, outline: neighbour }]) fails Refusal {
+    fault: :misplaced_hole,
+    polygons: [0],
+    ..,
+  }
+}
