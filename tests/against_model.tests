@@ -34,6 +34,7 @@ fn is_deserved_when_stretched(refusal: Refusal, polygons: [Polygon<Int>]) -> Boo
       ))
 }
 
+// A polygon that's broken in itself is blamed alone, since no change to another would mend it.
 fn blames_rightly(refusal: Refusal, polygons: [Polygon<Int>]) -> Bool {
   blamed = refusal.polygons.map(position => polygons[position])
   match blamed {
@@ -43,7 +44,7 @@ fn blames_rightly(refusal: Refusal, polygons: [Polygon<Int>]) -> Bool {
       :misplaced_hole => model.has_simple_rings(one) and model.has_misplaced_hole(one)
       else => false
     }
-    [a, b] if a.label < b.label => match refusal.fault {
+    [a, b] if a.label < b.label and blamed.all(model.is_valid) => match refusal.fault {
       :edges_cross => model.edges_cross(a, b)
       :interiors_overlap => model.clash(a, b)
       else => false
