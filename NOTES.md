@@ -14,7 +14,7 @@
 7. Averaged over shuffles, lookups take logarithmic time, storage is linear and building takes n log n, whatever the shapes and their order.
 
 ## Other rules that a user would notice
-- A refusal reports one fault. A ring with too few corners comes first, and otherwise it's the first that a sweep from west to east finds. So polygons that both cross and overlap may get either fault. But an overlap or a misplaced hole is only reported of polygons whose rings are all simple. If one isn't, that's reported instead.
+- A refusal reports one fault. A ring with too few corners comes first, and otherwise it's the first that a sweep from west to east finds. So polygons that both cross and overlap may get either fault. But if a polygon in that fault is broken in itself, that's reported instead, wherever it is: a ring that isn't simple, or else a misplaced hole.
 - Edges that cross are refused even where no area is in both polygons, because holes take it out.
 - If a crossed edge is shared by two neighbours, only one of them is named.
 - A refusal's `near` is a crossing rounded to whole numbers, or a corner at which the fault shows. For a ring that crosses itself, that can be a corner of the part that's inside out. It's none only for an empty ring.

@@ -39,7 +39,7 @@ demo/main.stet is a longer example, with a hole and a refusal.
 - **Neighbours** may share corners, edges or parts of edges, and a corner may touch the middle of an edge.
 - **The random numbers** affect only speed and size. If strangers supply the polygons, use a seed that they can't guess, since an input that's made for a known shuffle can take quadratic time and space.
 
-A `Refusal` has a `fault`, the positions of the `polygons` to blame, and a point `near` which the fault shows. It prints as "polygons 3 and 4 overlap near (34, 8)".
+A `Refusal` has a `fault`, the positions of the `polygons` to blame, and a point `near` which the fault shows. It prints as "polygons 3 and 4 overlap near (34, 8)". Two polygons are only named together if each would be accepted alone.
 
 | Fault | Polygons named | Meaning |
 |-|-|-|

@@ -33,18 +33,26 @@ pub fn check(rings: [Ring], edit rng: random.Rng) fails Refusal {
   claim terminates
 
   sweep_rings(rings, edit rng) catch refused {
-    if refused.fault == :edges_cross { fail refused }
-
-    // A ring that isn't simple can look like an overlap, since a hole that's inside out adds area.
-    for suspect in rings {
-      if not refused.polygons.has(suspect.polygon) { continue }
-      sweep_rings([Ring.outline(suspect.polygon, suspect.corners)], edit rng)
+    // A broken polygon can seem to clash with a sound neighbour, as when it crosses an edge that
+    // they share, or has a hole that's inside out.
+    for suspect in refused.polygons {
+      check_alone(rings.filter(each_ring => each_ring.polygon == suspect), edit rng)
     }
 
-    // Each of those rings passes on its own, so a polygon that clashes with itself has a bad hole.
-    if refused.fault == :not_simple { fail Refusal { ..refused, fault: :misplaced_hole } }
     fail refused
   }
+}
+
+// Checks the rings of one polygon, as if there were no others.
+fn check_alone(rings: [Ring], edit rng: random.Rng) fails Refusal {
+  for one in rings {
+    sweep_rings([Ring.outline(one.polygon, one.corners)], edit rng)
+  }
+
+  if rings.size == 1 { return }
+
+  // Each ring is simple, so if they clash, a hole is in the wrong place.
+  sweep_rings(rings, edit rng) catch refused { fail Refusal { ..refused, fault: :misplaced_hole } }
 }
 
 fn sweep_rings(rings: [Ring], edit rng: random.Rng) fails Refusal {
