@@ -79,6 +79,7 @@ pub fn PointMap.label_at(self, point: Point) -> read Label? {
 pub fn PointMap.position_at(self, point: Point) -> Size? {
   claim terminates
   claim never panics
+  claim result == @atlas.find(point)
 
   @atlas.find(point)
 }
