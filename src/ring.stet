@@ -48,6 +48,13 @@ pub fn Ring.outline(polygon: Size, take corners: List<Point>) -> Ring fails Refu
 fn Ring.of(polygon: Size, take corners: List<Point>, is_hole: Bool) -> Ring fails Refusal {
   claim terminates
 
+  // Tidying neither loses a corner nor makes one up.
+  claim if succeeds {
+    result.polygon == polygon
+      and (every corner in old corners { result.corners.has(corner) })
+      and every corner in result.corners { (old corners).has(corner) }
+  }
+
   if has_repeats(corners) { corners.dedup() }
   if corners.size > 1 and corners.first() == corners.last() { _ = corners.pop() }
   if corners.size < 3 {
