@@ -182,6 +182,7 @@ inline fn list_together(passages: [Passage], first: Int, edit edges: List<Edge>)
       break
     }
 
+    // An edge that comes in where another goes out has crossed it.
     if other.is_entry != passages[first].is_entry { fail Misfit {} }
     edges.push(other.edge)
   }
