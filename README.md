@@ -68,6 +68,8 @@ These are the ranges over the five hard layouts in bench/main.stet. The slowest 
 | 1,000,000 | 0.03 to 0.9 s | 80 to 700 ns | 520 MB |
 | 10,000,000 | 0.4 to 14 s | 0.1 to 1.5 µs | 4.4 GB |
 
+Those aren't the worst cases. A star of a million corners, with long thin spikes, takes about 4.5 s and 800 MB to build, and 4 µs to look up a corner.
+
 A refusal takes longer than a map would, since a plain sweep on one core has to find the first fault.
 
 ## How it works
@@ -81,11 +83,11 @@ A refusal takes longer than a map would, since a plain sweep on one core has to 
 ### Proved, for every input
 Of a lookup:
 - It ends, and doesn't panic.
-- The grid covers every corner. A lookup outside it finds nothing, and any other reads the tile whose sides are round its point.
-- A cell is left to the search if it's touched by any edge that its tile was given, whatever the rounding.
+- Tidying a ring neither loses a corner nor makes one up, and the grid covers every corner of the tidied rings. A lookup outside it finds nothing, and any other reads the tile whose sides are round its point.
+- A cell is marked for the search if it's touched by any edge that's drawn in its tile, whatever the rounding.
 - The search follows its tile's tests to their end. Each tests the point against a wall, or against the edge of a chain that it's over or under. Every stored chain goes from west to east, and every link and index in a search is in range.
 - The test against an edge is exact over the whole range. It says which side of the edge's line the point is really on after a small enough move in the direction (2^32, 1), and that move never leaves it on the line. In a tile that's stored with x and y swapped, it does so for the direction (1, 2^32).
-- `label_at` returns the label that was given with the polygon that `position_at` names.
+- `position_at` returns the answer of that cell or search, and `label_at` returns the label that was given with that polygon.
 
 Of building:
 - Each stage ends, though that may be by a panic: tidying a ring, laying the grid, cutting a ring into runs, building a band of tiles, joining the bands, and the plain sweep. The loops that hand those to threads aren't covered, since Stet would need a proof that the stages never panic.
@@ -102,9 +104,9 @@ Building isn't proved to be free of panics. It panics, and doesn't hang or retur
 - Its other indexes and arithmetic are in range.
 
 ### Only tested
-The proofs don't add up to a lookup reaching the *right* polygon. It's only tested that each tile is given all of its edges, that the sweep puts its chains in order and the trapezoids lead to the right owner, that each tile's cells and search are stored in its place, and that a cell which no edge touches names the right owner. So is everything about refusals and costs:
+The proofs don't add up to a lookup reaching the *right* polygon. It's only tested that every ring is passed on, in order and with its polygon's position, that each tile is given all of its edges and draws them, that the sweep puts its chains in order and the trapezoids lead to the right owner, that each tile's cells and search are stored in its place, and that a cell which no edge touches names the right owner. So is everything about costs and refusals, even that polygons which fit are accepted:
 - Answers are compared with a model that tests the polygons one by one, under several shuffles and with the tiles' sides in many places: at every point of small crowded layouts, beside wiggly borders and borders that span the whole range, and at samples of maps with up to 2 million corners.
-- On small random layouts, polygons are refused exactly when the model says that they don't fit. Those layouts include some that are stretched over the whole range, and mosaics whose rings touch at many points. The polygons that are named are at fault, the fault shows at `near`, and the shuffle doesn't change the refusal.
+- On small random layouts, polygons are refused exactly when the model says that they don't fit. Those layouts include some that are stretched over the whole range, and mosaics whose rings touch at many points. The polygons that are named are at fault, two are only named if each is sound alone, the fault shows at `near`, and the shuffle doesn't change the refusal.
 - The tiles and the plain sweep refuse the same polygons, in a million tiny layouts (test/small_worlds.stet). A tile's checks that seldom decide the matter also have an example each.
 - Every bit of the seed changes the shuffle in every band.
 - The work of the real code grows as it should, from 4,000 corners to 64,000, on layouts chosen to be hard (test/work.sh). That counts building, refusing and lookups, with both sweeps, and building's memory. In a single tile, counts of nodes and steps also stay within fixed linear and logarithmic bounds.
