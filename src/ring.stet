@@ -23,21 +23,34 @@ const least_batch = 50_000
 
 // Tidies the rings in their own memory. It fails with the first that has too few corners.
 pub fn tidy_all(take given: List<Given>) -> List<Ring> fails Refusal {
+  (rings, refusals) = tidy_each(given)
+  if refusals.first() is some(refused) { fail refused }
+  rings
+}
+
+// Returns the rings that have enough corners, and a refusal for each of the others, both in order.
+pub fn tidy_each(take given: List<Given>) -> (List<Ring>, List<Refusal>) {
   bounds = batches.bounds(given, least_batch, ring => ring.corners.size)
 
   // allow(slow-guard): there are only a few bounds to check.
   tidied = parallel.map_parts(edit given, bounds, (_, edit batch) => {
-    var rings = List<Ring>()
+    var rings = List<Ring>(), refusals = List<Refusal>()
     for edit ring in batch {
-      rings.push(Ring.of(ring.polygon, ring.corners.take(), ring.is_hole))
+      rings.push(Ring.of(ring.polygon, ring.corners.take(), ring.is_hole)) catch refused {
+        refusals.push(refused)
+      }
     }
 
-    rings
+    (rings, refusals)
   })
 
-  var rings = List<Ring>()
-  for batch in take tidied { rings.append(batch) }
-  rings
+  var rings = List<Ring>(), refusals = List<Refusal>()
+  for (tidy, refused) in take tidied {
+    rings.append(tidy)
+    refusals.append(refused)
+  }
+
+  (rings, refusals)
 }
 
 pub fn Ring.outline(polygon: Size, take corners: List<Point>) -> Ring fails Refusal {
