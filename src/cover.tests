@@ -1,0 +1,13 @@
+test "a cover has the polygons whose edges were crossed an odd number of times" (steps: List<u8>) {
+  spread = each(1, 1 << 24)
+  var cover = Cover.bare, expected = List<Size>()
+  for step in steps {
+    polygon = Int(step % 16) * spread
+    cover = cover.across(polygon)
+    if expected.find(polygon) is some(at) { expected.remove(at) } else { expected.push(polygon) }
+    expect cover.polygons().sorted() == expected.sorted()
+  }
+
+  for polygon in expected { cover = cover.across(polygon) }
+  expect cover is :bare
+}
