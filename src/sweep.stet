@@ -8,6 +8,7 @@
 
 import random
 import ./geometry { Point, Segment, turn }
+import ./intersection
 import ./refusal { Refusal }
 import ./ring { Ring }
 import ./sequence { Sequence }
@@ -194,7 +195,7 @@ fn check_apart(lower: Strand?, upper: Strand?) fails Refusal {
       a.polygon(),
       b.polygon(),
       :edges_cross,
-      near_crossing(a.segment, b.segment),
+      intersection.near(a.segment, b.segment),
     )
   }
 }
@@ -202,14 +203,4 @@ fn check_apart(lower: Strand?, upper: Strand?) fails Refusal {
 // Returns a polygon that has an edge along this strand.
 fn Strand.polygon(self) -> Size {
   (@floor else @ceiling else panic("a strand has an edge")).polygon
-}
-
-// Returns the point where two segments cross, rounded towards the start of the first.
-fn near_crossing(a: Segment, b: Segment) -> Point {
-  part = turn(b.from, b.to, a.from)
-  whole = part - turn(b.from, b.to, a.to)
-  Point {
-    x: i32(a.from.x + (i128(a.to.x) - a.from.x) * part / whole),
-    y: i32(a.from.y + (i128(a.to.y) - a.from.y) * part / whole),
-  }
 }
