@@ -1,0 +1,136 @@
+// A sweep line whose edges may cross and coincide, and which knows who covers each gap between them
+// (Bentley and Ottmann). It stops only at corners. The crossings between two stops are swapped in
+// any order, as in a bubble sort, so no two of their fractions ever have to be compared.
+//
+// Edges that coincide are ordered as if each polygon had shrunk very slightly, and a later one by
+// more. So neighbours have a gap between them, and a polygon's copy lies inside it.
+
+import random
+import ./cover { Cover }
+import ./geometry { Point, Segment, turn }
+import ./intersection
+import ./skip_list { SkipList, end }
+
+// Going up across an edge, we enter its polygon if it's a floor, and otherwise leave it.
+pub data Edge { segment: Segment, polygon: Size, is_floor: Bool }
+
+pub data Strand { edge: Edge, above: Cover }
+
+// A place on the line. `due` is the floor of the point where its strand will cross the next one up.
+data Slot { strand: Strand? = none, under: u32 = end, due: Point? = none }
+
+// This is out of date if its slot is no longer due there.
+data Swap { due: Point, slot: u32 }
+
+// The line's items are positions in `slots`, from the lowest up. The slot at `end` has no strand.
+pub type Weave { line: SkipList, slots: List<Slot> = [Slot {}], swaps: Heap<Swap> = Heap() }
+
+// The strands at one stop, from the lowest up. An edge that passes through is in both lists.
+pub data Junction { arriving: List<Strand>, leaving: List<Strand> }
+
+pub fn Weave.new(edge_count: Size) -> Weave {
+  var line = SkipList.new()
+  line.reset(edge_count)
+  Weave { line }
+}
+
+// Returns two edges that cross before the next stop, and swaps them. The one that was lower is
+// first. It returns none once the line is ready to pass that stop.
+pub fn Weave.next_crossing(edit self, stop: Point) -> (Edge, Edge)? {
+  while @swaps.peek() is some(next) and next.due < stop {
+    Swap { due, slot } = next
+    @swaps.pop(is_sooner)
+    if @slots[slot].due != due { continue }
+
+    (under, over) = (@slots[slot].under, @line.after(slot))
+    (lower, upper) = (@strand(slot).edge, @strand(over).edge)
+    _ = @lay_over(under, [upper, lower])
+    return (lower, upper)
+  }
+
+  none
+}
+
+fn is_sooner(a: Swap, b: Swap) -> Bool { a.due < b.due }
+
+// Moves the line past a stop, given the edges that start there. The random numbers only keep the
+// line balanced.
+pub fn Weave.pass(
+  edit self,
+  stop: Point,
+  take edges: List<Edge>,
+  edit rng: random.Rng,
+) -> Junction {
+  @line.seek(slot => strand_in(@slots[slot]).edge.segment.side_of(stop) == :above)
+  under = @line.before_cursor()
+
+  var arriving = List<Strand>(), next = @line.after_cursor()
+  while next != end and @strand(next).edge.segment.side_of(stop) == :on {
+    strand = @strand(next)
+    if strand.edge.segment.to != stop { edges.push(strand.edge) }
+    arriving.push(strand)
+    next = @line.after(next)
+  }
+
+  // The slots are used again, so that the line only changes by the difference.
+  for _ in edges.size..arriving.size {
+    @slots[@line.after_cursor()] = Slot {}
+    @line.remove()
+  }
+
+  for _ in arriving.size..edges.size {
+    _ = @line.insert(edit rng)
+    @slots.push(Slot {})
+  }
+
+  edges.sort_with((a, b) => leaves_lower(stop, a, b))
+  Junction { arriving, leaving: @lay_over(under, edges) }
+}
+
+fn leaves_lower(stop: Point, a: Edge, b: Edge) -> Bool {
+  area = turn(stop, a.segment.to, b.segment.to)
+  area > 0 or (area == 0 and a.lift() < b.lift())
+}
+
+// Says how far an edge moves up when its polygon shrinks.
+fn Edge.lift(self) -> Int {
+  if @is_floor { 1 + @polygon } else { -1 - @polygon }
+}
+
+// Puts edges that won't cross each other in the slots over one, and returns their strands.
+fn Weave.lay_over(edit self, base: u32, edges: [Edge]) -> List<Strand> {
+  var under = base, strands = List<Strand>()
+  var above = @slots[base].strand?.above else Cover.bare
+  for edge in edges {
+    slot = @line.after(under)
+    above = above.across(edge.polygon)
+    strands.push(Strand { edge, above })
+    @slots[slot] = Slot { strand: Strand { edge, above }, under }
+    under = slot
+  }
+
+  @slots[@line.after(under)].under = under
+  @watch(base)
+  if under != base { @watch(under) }
+  strands
+}
+
+// Plans a swap, if a slot's strand has yet to cross the one over it.
+fn Weave.watch(edit self, slot: u32) {
+  @slots[slot].due = none
+  over = @line.after(slot)
+  if slot == end or over == end { return }
+
+  (lower, upper) = (@strand(slot).edge.segment, @strand(over).edge.segment)
+  if upper.side_of(lower.to) == :above and lower.crosses(upper) {
+    due = intersection.floor(lower, upper)
+    @slots[slot].due = due
+    @swaps.push(Swap { due, slot }, is_sooner)
+  }
+}
+
+fn Weave.strand(self, slot: u32) -> read Strand { strand_in(@slots[slot]) }
+
+fn strand_in(slot: Slot) -> read Strand {
+  slot.strand else panic("a slot on the line has a strand")
+}
