@@ -13,7 +13,7 @@ import ./refusal { Refusal }
 import ./ring { Ring }
 import ./sequence { Sequence }
 
-data Corner { at: Point, previous: Point, next: Point, ring: Size }
+pub data Corner { at: Point, previous: Point, next: Point, ring: Size }
 
 // The part of a ring's edge that's still ahead of the sweep line. Going up across it, we enter its
 // polygon if it's a floor, and otherwise leave it.
@@ -67,7 +67,7 @@ fn sweep_rings(rings: [Ring], edit rng: random.Rng) fails Refusal {
   for corners in all_corners.chunks_by(corner => corner.at) { sweep.pass(corners, edit rng) }
 }
 
-fn sorted_corners(rings: [Ring]) -> List<Corner> {
+pub fn sorted_corners(rings: [Ring]) -> List<Corner> {
   var corners = List<Corner>()
   for number, each_ring in rings {
     for index, at in each_ring.corners {

@@ -1,7 +1,7 @@
 // A slow, plain version of the rules, which tests the polygons one by one. It calls nothing in the
 // package.
 
-import pointmap { Point, Polygon }
+import pointmap { Fault, Point, Polygon }
 
 pub type Edge = (Point, Point)
 
@@ -146,4 +146,9 @@ pub fn all_fit(polygons: [Polygon<Int>]) -> Bool {
 
 pub fn clash(a: Polygon<Int>, b: Polygon<Int>) -> Bool {
   edges_cross(a, b) or somewhere(point => contains(a, point) and contains(b, point))
+}
+
+// What a report says of two sound polygons.
+pub fn fault_between(a: Polygon<Int>, b: Polygon<Int>) -> Fault? {
+  if edges_cross(a, b) { :edges_cross } else if clash(a, b) { :interiors_overlap } else { none }
 }

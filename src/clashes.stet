@@ -1,0 +1,116 @@
+// Finds every pair of sound polygons that clash, in one sweep. It never looks at a pair that only
+// touch or lie close.
+//
+// The sweep line acts as if each polygon had shrunk a little. If two then overlap, either their
+// borders cross, in the middle of two edges or at a corner, or a piece of one is inside the other.
+
+import random
+import ./geometry { Point, Segment }
+import ./intersection
+import ./refusal { Fault, Refusal }
+import ./ring { Ring }
+import ./sweep { Corner }
+import ./weave { Edge, Junction, Strand, Weave }
+
+data Clash { fault: Fault, near: Point }
+
+// What's known of a polygon at the latest stop that it has been at. If `may_start_piece`, that's
+// its first corner, or two of its rings touch there, and so may cut a piece off. Every piece has
+// such a stop on its outer border.
+data Visit { stop: Point? = none, may_start_piece: Bool = false, is_open: Bool = false }
+
+// `visits` is by polygon.
+type Survey { visits: List<Visit>, clashes: Map<(Size, Size), Clash> = Map() }
+
+// Returns an entry for each pair, in no special order. The random numbers only affect speed.
+pub fn find(polygon_count: Size, rings: [Ring], edit rng: random.Rng) -> List<Refusal> {
+  all_corners = sweep.sorted_corners(rings)
+  var line = Weave.new(all_corners.size)
+  var survey = Survey { visits: List.filled(polygon_count, Visit {}) }
+  for corners in all_corners.chunks_by(corner => corner.at) {
+    stop = corners[0].at
+    while line.next_crossing(stop) is some((lower, upper)) { survey.note_crossing(lower, upper) }
+    for corner in corners { survey.visit(rings[corner.ring].polygon, stop) }
+    survey.inspect(stop, line.pass(stop, edges_from(corners, rings), edit rng))
+  }
+
+  survey.clashes.map(((a, b), clash) => refusal.between(a, b, clash.fault, clash.near))
+}
+
+// Returns the edges that start at some corners.
+fn edges_from(corners: [Corner], rings: [Ring]) -> List<Edge> {
+  var edges = List<Edge>()
+  for corner in corners {
+    (from, polygon) = (corner.at, rings[corner.ring].polygon)
+    for (to, is_floor) in [(corner.previous, false), (corner.next, true)] {
+      if from < to {
+        edges.push(Edge { segment: Segment { from, to }, polygon, is_floor })
+      }
+    }
+  }
+
+  edges
+}
+
+// Records that one of a polygon's rings goes through a stop.
+fn Survey.visit(edit self, polygon: Size, stop: Point) {
+  last = @visits[polygon].stop
+  @visits[polygon] = Visit { stop, may_start_piece: last is none or last == stop }
+}
+
+fn Survey.inspect(edit self, stop: Point, take junction: Junction) {
+  passing = junction.arriving.map(strand => strand.edge).filter(edge => edge.segment.to != stop)
+  for edge in passing { @visit(edge.polygon, stop) }
+  @find_crossed_edges(passing)
+
+  var spokes = take junction.arriving
+  spokes.reverse()
+  spokes.append(take junction.leaving)
+  @find_overlaps(stop, spokes)
+}
+
+// Edges that pass through a stop cross there, unless they're in line. Those in line are together.
+fn Survey.find_crossed_edges(edit self, passing: [Edge]) {
+  var first_in_line = 0
+  for at, edge in passing {
+    if passing[first_in_line].segment.side_of(edge.segment.to) != :on { first_in_line = at }
+    for lower in passing[..first_in_line] { @note_crossing(lower, edge) }
+  }
+}
+
+// Goes once round the strands at a stop. Borders that only touch there nest like brackets.
+fn Survey.find_overlaps(edit self, stop: Point, spokes: [Strand]) {
+  var open = List<Size>()
+  for spoke in spokes {
+    polygon = spoke.edge.polygon
+    if @visits[polygon].may_start_piece {
+      // This finds all that the brackets would, but is too slow for every corner of a deep pile.
+      for other in spoke.above.polygons() {
+        if other != polygon { @note_overlap(polygon, other, stop) }
+      }
+    } else if @visits[polygon].is_open {
+      at = open.find_last_where(other => other == polygon) else panic("it was opened at this stop")
+      for other in open[at + 1..] { @note_overlap(polygon, other, stop) }
+      open.remove(at)
+    } else {
+      @visits[polygon].is_open = true
+      open.push(polygon)
+    }
+  }
+}
+
+// A pair keeps its first crossing, or if it has none, its first overlap.
+fn Survey.note_crossing(edit self, lower: Edge, upper: Edge) {
+  pair = pair_of(lower.polygon, upper.polygon)
+  if @clashes.get(pair)?.fault == :edges_cross { return }
+  @clashes[pair] = Clash {
+    fault: :edges_cross,
+    near: intersection.near(lower.segment, upper.segment),
+  }
+}
+
+fn Survey.note_overlap(edit self, a: Size, b: Size, near: Point) {
+  _ = @clashes.get_or_insert(pair_of(a, b), Clash { fault: :interiors_overlap, near })
+}
+
+fn pair_of(a: Size, b: Size) -> (Size, Size) { (min(a, b), max(a, b)) }

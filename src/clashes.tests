@@ -1,0 +1,54 @@
+import pointmap { Polygon }
+import /tests/crowded { random_polygon }
+import /tests/growth { rings_of }
+import /tests/model
+import /tests/shapes { at, box, numbered, points }
+
+fn clashes_of(polygons: [Polygon<Int>]) -> List<Refusal> {
+  var rng = random.new(1)
+  find(polygons.size, rings_of(polygons), edit rng).sorted_by(clash => clash.polygons)
+}
+
+fn faults_either_way(a: Polygon<Int>, b: Polygon<Int>) -> List<Fault> {
+  expect model.is_valid(a) and model.is_valid(b)
+  faults = clashes_of([a, b]).map(clash => clash.fault)
+  expect faults == clashes_of([b, a]).map(clash => clash.fault)
+  faults
+}
+
+fn solid(outline: [Point]) -> Polygon<Int> { Polygon { label: 0, outline } }
+
+test "borders that cross only at corners are an overlap" {
+  dart = solid(points([(0, 12), (6, 9), (9, 3), (12, 9), (18, 12)]))
+  expect faults_either_way(solid(box(3, 0, 15, 9)), dart) == [:interiors_overlap]
+}
+
+test "a polygon overlaps a piece of another that a hole cuts off" {
+  diamond = points([(0, 6), (6, 0), (12, 6), (6, 12)])
+  frame = Polygon<Int> { label: 0, outline: box(0, 0, 12, 12), holes: [diamond] }
+  expect faults_either_way(frame, solid(diamond)) == []
+
+  far = each(12, 18)
+  corner = solid(points([(12, 6), (far, far), (6, 12)]))
+  expect faults_either_way(frame, corner) == [:interiors_overlap]
+}
+
+test "a crossing outranks an overlap that shows before it" {
+  expect clashes_of(numbered([box(0, 0, 10, 10), box(2, 2, 12, 4)]))
+    == [Refusal { fault: :edges_cross, polygons: [0, 1], near: at(10, 2) }]
+}
+
+test "the pairs and their faults are the model's" (seed: u64) {
+  var rng = random.new(seed)
+  polygons = List.filled_by(20, label => random_polygon(label, edit rng)).filter(model.is_valid)
+  var expected = List<(List<Size>, Fault)>()
+  for a in 0..polygons.size {
+    for b in a + 1..polygons.size {
+      if model.fault_between(polygons[a], polygons[b]) is some(fault) {
+        expected.push(([a, b], fault))
+      }
+    }
+  }
+
+  expect clashes_of(polygons).map(clash => (clash.polygons, clash.fault)) == expected
+}
