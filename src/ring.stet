@@ -78,6 +78,8 @@ fn Ring.of(polygon: Size, take corners: List<Point>, is_hole: Bool) -> Ring fail
   Ring { polygon, extent: Extent.of(corners), corners }
 }
 
+pub fn Ring.renumber(edit self, polygon: Size) { @polygon = polygon }
+
 simd fn has_repeats(corners: [Point]) -> Bool {
   claim result or has_no_repeats(corners)
 

@@ -1,0 +1,72 @@
+// A map of polygons that may clash. It has an atlas for each layer of polygons that fit together,
+// so no edge is ever cut at a crossing, and the geometry stays exact.
+
+import random
+import ./atlas { Atlas }
+import ./build
+import ./colouring
+import ./geometry { Point }
+import ./refusal { Refusal }
+import ./ring { Ring }
+
+// The base knows polygons by their positions. If they all fit, it's the only layer.
+pub data Layers { base: Atlas, overlays: List<Overlay> = [] }
+  where every overlay in overlays {
+    every position in overlay.positions { position < base.search.polygon_count }
+  }
+
+// An atlas takes room for each polygon that it could name, so an overlay's numbers just its own.
+pub data Overlay { atlas: Atlas, positions: List<Size> }
+  where positions.size == atlas.search.polygon_count
+
+// The rings have to be those of sound polygons, and `clashes` has to name every pair that clash.
+pub fn Layers.of(
+  polygon_count: Size,
+  take rings: List<Ring>,
+  clashes: [Refusal],
+  edit rng: random.Rng,
+) -> Layers {
+  var rivals = List.filled(polygon_count, List<Size>())
+  for clash in clashes { rivals[clash.polygons[1]].push(clash.polygons[0]) }
+  layer_of = colouring.layers_for(rivals)
+
+  var lowest = List<Ring>(), groups = List.filled(layer_of.max() else 0, Group {})
+  for one in take rings {
+    layer = layer_of[one.polygon]
+    if layer == 0 { lowest.push(one) } else { groups[layer - 1].add(one) }
+  }
+
+  var overlays = List<Overlay>()
+  for group in take groups {
+    found = atlas_of(group.positions.size, group.rings, edit rng)
+    overlays.push(Overlay { atlas: found, positions: group.positions })
+  }
+
+  Layers { base: atlas_of(polygon_count, lowest, edit rng), overlays }
+}
+
+// An overlay's polygons, before it's built.
+data Group { rings: List<Ring> = [], positions: List<Size> = [] }
+
+// A polygon's rings have to come together.
+fn Group.add(edit self, take one: Ring) {
+  if @positions.last() != one.polygon { @positions.push(one.polygon) }
+  one.renumber(@positions.size - 1)
+  @rings.push(one)
+}
+
+fn atlas_of(polygon_count: Size, rings: [Ring], edit rng: random.Rng) -> Atlas {
+  build.atlas(polygon_count, rings, edit rng) catch _ { panic("polygons that don't clash fit") }
+}
+
+// Returns the position of the earliest polygon that contains a point.
+pub fn Layers.find(self, point: Point) -> Size? {
+  var earliest = @base.find(point)
+  for overlay in @overlays {
+    if overlay.find(point) is some(position) { earliest = min(position, earliest else position) }
+  }
+
+  earliest
+}
+
+fn Overlay.find(self, point: Point) -> Size? { @positions[try @atlas.find(point)] }
