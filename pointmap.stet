@@ -6,9 +6,10 @@
 pub module
 
 import random
-import ./src/atlas { Atlas }
 import ./src/build
+import ./src/forgiving
 import ./src/geometry
+import ./src/layers { Layers }
 import ./src/refusal
 import ./src/ring { Given }
 import ./src/sweep
@@ -26,8 +27,8 @@ pub type Fault = refusal.Fault
 // points, but not along an edge. Other polygons can lie in a hole.
 pub data Polygon<Label: Owned> { label: Label, outline: List<Point>, holes: List<List<Point>> = [] }
 
-pub type PointMap<Label: Owned> { labels: List<Label>, atlas: Atlas }
-  claim @labels.size == @atlas.search.polygon_count
+pub type PointMap<Label: Owned> { labels: List<Label>, layers: Layers }
+  claim @labels.size == @layers.base.search.polygon_count
 
 // Builds a map, in expected n log n time for n corners. Polygons may touch in any way, but mustn't
 // overlap. The random numbers affect only the map's speed and size, and never an answer or a
@@ -42,6 +43,32 @@ pub fn PointMap.new(take polygons: List<Polygon<Label>>, edit rng: random.Rng) -
   claim never uses random.new except [random.stream]
   claim never uses random.stream except [build.build_bands]
 
+  (labels, given) = take_apart(polygons)
+  rings = ring.tidy_all(given)
+  atlas = build.atlas(labels.size, rings, edit rng) catch _ {
+    sweep.check(rings, edit rng)
+    panic("the plain sweep refuses whatever a tile does")
+  }
+
+  PointMap { labels, layers: Layers { base: atlas } }
+}
+
+// Builds a map from any polygons, and returns it with a report of all their faults. A point's owner
+// is the earliest polygon that contains it, apart from those that `new` would refuse alone.
+//
+// The report has that refusal for each of those, and an entry for each pair of the others that
+// `new` would refuse together. It's sorted by their positions. The random numbers never affect an
+// answer or the report.
+pub fn PointMap.new_forgiving(
+  take polygons: List<Polygon<Label>>,
+  edit rng: random.Rng,
+) -> (PointMap<Label>, List<Refusal>) {
+  (labels, given) = take_apart(polygons)
+  (found, report) = forgiving.map_and_report(labels.size, given, edit rng)
+  (PointMap { labels, layers: found }, report)
+}
+
+fn take_apart<Label: Owned>(take polygons: List<Polygon<Label>>) -> (List<Label>, List<Given>) {
   var labels = List<Label>(), given = List<Given>()
   for polygon in take polygons {
     Polygon { label, outline, holes } = take polygon
@@ -53,16 +80,10 @@ pub fn PointMap.new(take polygons: List<Polygon<Label>>, edit rng: random.Rng) -
     labels.push(label)
   }
 
-  rings = ring.tidy_all(given)
-  atlas = build.atlas(labels.size, rings, edit rng) catch _ {
-    sweep.check(rings, edit rng)
-    panic("the plain sweep refuses whatever a tile does")
-  }
-
-  PointMap { labels, atlas }
+  (labels, given)
 }
 
-// Returns the label of the polygon that contains a point, or none if no polygon does.
+// Returns the label of the polygon that owns a point, or none if no polygon does.
 pub fn PointMap.label_at(self, point: Point) -> read Label? {
   claim terminates
   claim never panics
@@ -79,7 +100,7 @@ pub fn PointMap.label_at(self, point: Point) -> read Label? {
 pub fn PointMap.position_at(self, point: Point) -> Size? {
   claim terminates
   claim never panics
-  claim result == @atlas.find(point)
+  claim result == @layers.find(point)
 
-  @atlas.find(point)
+  @layers.find(point)
 }

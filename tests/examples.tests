@@ -77,6 +77,14 @@ test "a label needn't be copied, compared or printed" {
   expect map.label_at(at(1, 1))?.number == 7
 }
 
+test "nor need a forgiving map's" {
+  var rng = random.new(1)
+  deeds =
+    List.filled_by(2, n => Polygon { label: Deed { number: n }, outline: box(n, 0, n + 2, 2) })
+  (map, _) = PointMap<Deed>.new_forgiving(deeds, edit rng)
+  expect map.label_at(at(2, 1))?.number == 1
+}
+
 fn with_holes(holes: [List<Point>]) -> Polygon<Int> {
   Polygon { label: 0, outline: box(0, 0, 9, 9), holes }
 }

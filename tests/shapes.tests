@@ -1,6 +1,6 @@
 // Helpers that make polygons for the tests.
 
-import pointmap { Point, PointMap, Polygon }
+import pointmap { Point, PointMap, Polygon, Refusal }
 import random
 
 pub const low = -2_147_483_648
@@ -22,4 +22,9 @@ pub fn numbered(outlines: [List<Point>]) -> List<Polygon<Int>> {
 pub fn map_of(polygons: [Polygon<Int>], seed: u64 = 1) -> PointMap<Int> {
   var rng = random.new(seed)
   PointMap<Int>.new(copy polygons, edit rng)
+}
+
+pub fn forgiving_map_of(polygons: [Polygon<Int>], seed: u64 = 1) -> (PointMap<Int>, List<Refusal>) {
+  var rng = random.new(seed)
+  PointMap<Int>.new_forgiving(copy polygons, edit rng)
 }
