@@ -1,13 +1,13 @@
 // Compares the package with the model, on a grid so small that shared edges, corners that touch
 // edges, and points in line are all common.
 
-import pointmap { Point, Polygon, Refusal }
+import pointmap { Fault, Point, Polygon, Refusal }
 import random
 import ./crowded { fits, random_layout, random_polygon, random_ring, stretched, stretched_polygon }
 import ./model { extent }
 import ./mosaic { random_mosaic }
 import ./near
-import ./shapes { at, box, high, low, map_of, numbered }
+import ./shapes { at, box, forgiving_map_of, high, low, map_of, numbered }
 
 fn refusal_of(polygons: [Polygon<Int>], seed: u64) -> Refusal? {
   _ = map_of(polygons, seed) catch refusal { return refusal }
@@ -69,18 +69,22 @@ test "every point has the model's owner, whatever the shuffle" (seed: u64) {
   expect_owners(polygons, edit rng)
 }
 
+// Returns a point that's on or beside one of the stretched grid's.
+fn random_stretched_point(edit rng: random.Rng) -> Point {
+  centre = stretched(at(rng.between(0, extent), rng.between(0, extent)))
+  at(
+    (centre.x + rng.between(-1, 1)).clamp(low, high),
+    (centre.y + rng.between(-1, 1)).clamp(low, high),
+  )
+}
+
 test "so do points on and beside borders that span the coordinate range" (seed: u64) {
   var rng = random.new(seed)
   polygons = random_layout(edit rng).map(stretched_polygon)
 
   map = map_of(polygons, seed)
   for _ in 0..300 {
-    centre = stretched(at(rng.between(0, extent), rng.between(0, extent)))
-    point = at(
-      (centre.x + rng.between(-1, 1)).clamp(low, high),
-      (centre.y + rng.between(-1, 1)).clamp(low, high),
-    )
-
+    point = random_stretched_point(edit rng)
     expect map.label_at(point) == model.owner(polygons, point)
   }
 }
@@ -150,5 +154,78 @@ test "a mosaic, whose rings touch at many points, is refused just when it doesn'
     expect is_deserved(refusal, polygons)
   } else {
     expect_owners(polygons, edit rng)
+  }
+}
+
+// Returns scribbles, or two mosaics on top of each other, and perhaps a copy of one polygon.
+fn random_pile(edit rng: random.Rng) -> List<Polygon<Int>> {
+  var pile = if rng.chance(0.3) {
+    random_mosaic(edit rng) + random_mosaic(edit rng)
+  } else {
+    List.filled_by(rng.below(12), _ => random_polygon(0, edit rng))
+  }
+
+  if rng.chance(0.5) and not pile.is_empty() { pile.push(pile[rng.below(pile.size)]) }
+  rng.shuffle(edit pile)
+  for label, edit polygon in pile { polygon.label = label }
+  pile
+}
+
+// A broken polygon's entry is its refusal, but for its position. A pair's is the model's.
+fn expect_report(report: [Refusal], polygons: [Polygon<Int>], move: fn(Point) -> Point) {
+  is_sound = polygons.map(model.is_valid)
+  var expected = List<(List<Size>, Fault)>()
+  for a, polygon in polygons {
+    if not is_sound[a] {
+      alone = refusal_of([model.mapped(polygon, move)], 1) else panic("it's broken")
+      expect report.has(Refusal { ..alone, polygons: [a] })
+      expected.push(([a], alone.fault))
+      continue
+    }
+
+    for b in a + 1..polygons.size {
+      if is_sound[b] and model.fault_between(polygon, polygons[b]) is some(fault) {
+        expected.push(([a, b], fault))
+      }
+    }
+  }
+
+  expect report.map(entry => (entry.polygons, entry.fault)) == expected
+}
+
+test "a report has each fault once, in order, where it shows, whatever the shuffle" (seed: u64) {
+  var rng = random.new(seed)
+  polygons = random_pile(edit rng)
+  (_, report) = forgiving_map_of(polygons, rng.next())
+  expect_report(report, polygons, point => point)
+  expect report.all(entry => is_deserved(entry, polygons))
+  expect report == forgiving_map_of(polygons, rng.next()).1
+  expect report.is_empty() == (refusal_of(polygons, rng.next()) is none)
+}
+
+test "a forgiving map gives every point to the earliest sound polygon that has it" (seed: u64) {
+  var rng = random.new(seed)
+  polygons = random_pile(edit rng)
+  sound = polygons.filter(model.is_valid)
+  maps = List.filled_by(3, _ => forgiving_map_of(polygons, rng.next()).0)
+  for x in -1..=extent + 1 {
+    for y in -1..=extent + 1 {
+      expected = model.earliest_owner(sound, at(x, y))
+      for map in maps { expect map.label_at(at(x, y)) == expected }
+    }
+  }
+}
+
+test "both hold for a pile that spans the coordinate range" (seed: u64) {
+  var rng = random.new(seed)
+  polygons = random_pile(edit rng)
+  (map, report) = forgiving_map_of(polygons.map(stretched_polygon), rng.next())
+  expect_report(report, polygons, stretched)
+  expect report.all(entry => is_deserved_when_stretched(entry, polygons))
+
+  sound = polygons.filter(model.is_valid).map(stretched_polygon)
+  for _ in 0..300 {
+    point = random_stretched_point(edit rng)
+    expect map.label_at(point) == model.earliest_owner(sound, point)
   }
 }

@@ -152,3 +152,8 @@ pub fn clash(a: Polygon<Int>, b: Polygon<Int>) -> Bool {
 pub fn fault_between(a: Polygon<Int>, b: Polygon<Int>) -> Fault? {
   if edges_cross(a, b) { :edges_cross } else if clash(a, b) { :interiors_overlap } else { none }
 }
+
+// A forgiving map's answer, given just the sound polygons.
+pub fn earliest_owner(sound: [Polygon<Int>], point: Point) -> Int? {
+  sound.first_where(polygon => contains(polygon, point))?.label
+}
