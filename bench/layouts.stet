@@ -11,7 +11,7 @@ import random
 pub type Layout = patchwork | bricks | stripes | fan | comb
 
 // Every layout lies in the square from 0 to this.
-const width = 2_000_000_000
+pub const width = 2_000_000_000
 
 // Returns polygons with about this many corners in all, each labelled with its position.
 pub fn Layout.polygons(self, corners: Int, edit rng: random.Rng) -> List<Polygon<Int>> {
@@ -28,9 +28,9 @@ pub fn Layout.polygons(self, corners: Int, edit rng: random.Rng) -> List<Polygon
 
 pub fn random_point(edit rng: random.Rng) -> Point { at(rng.below(width), rng.below(width)) }
 
-fn at(x: Int, y: Int) -> Point { Point { x: i32(x), y: i32(y) } }
+pub fn at(x: Int, y: Int) -> Point { Point { x: i32(x), y: i32(y) } }
 
-fn box(left: Int, bottom: Int, right: Int, top: Int) -> List<Point> {
+pub fn box(left: Int, bottom: Int, right: Int, top: Int) -> List<Point> {
   [at(left, bottom), at(right, bottom), at(right, top), at(left, top)]
 }
 

@@ -18,6 +18,8 @@ pub fn Cover.across(self, polygon: Size) -> Cover {
   }
 
   edit half = if polygon % 2 == 0 { halves.even } else { halves.odd }
+
+  // allow(may-not-terminate): each level takes one bit off a position.
   half = half.across(polygon / 2)
   match halves {
     Halves { even: :only(last), odd: :bare } => :only(2 * last)
