@@ -84,7 +84,7 @@ fn take_apart<Label: Owned>(take polygons: List<Polygon<Label>>) -> (List<Label>
 }
 
 // Returns the label of the polygon that owns a point, or none if no polygon does.
-pub fn PointMap.label_at(self, point: Point) -> read Label? {
+pub inline fn PointMap.label_at(self, point: Point) -> read Label? {
   claim terminates
   claim never panics
   claim if @position_at(point) is some(position) {
@@ -97,7 +97,7 @@ pub fn PointMap.label_at(self, point: Point) -> read Label? {
 }
 
 // Like label_at, but returns the polygon's position in the list that the map was built from.
-pub fn PointMap.position_at(self, point: Point) -> Size? {
+pub inline fn PointMap.position_at(self, point: Point) -> Size? {
   claim terminates
   claim never panics
   claim result == @layers.find(point)

@@ -17,7 +17,7 @@ pub data Atlas { grid: Grid, columns: u32, tiles: List<u32>, cells: List<Cells>,
     }
 
 // Returns the position of the polygon that owns a point.
-pub fn Atlas.find(self, point: Point) -> Size? {
+pub inline fn Atlas.find(self, point: Point) -> Size? {
   claim terminates
   claim never panics
   claim if result is some(polygon) { polygon < @search.polygon_count }

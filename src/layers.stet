@@ -1,6 +1,7 @@
 // A map of polygons that may clash. It has an atlas for each layer of polygons that fit together,
 // so no edge is ever cut at a crossing, and the geometry stays exact.
 
+import hint
 import random
 import ./atlas { Atlas }
 import ./build
@@ -60,7 +61,12 @@ fn atlas_of(polygon_count: Size, rings: [Ring], edit rng: random.Rng) -> Atlas {
 }
 
 // Returns the position of the earliest polygon that contains a point.
-pub fn Layers.find(self, point: Point) -> Size? {
+pub inline fn Layers.find(self, point: Point) -> Size? {
+  if @overlays.is_empty() { @base.find(point) } else { @find_in_all(point) }
+}
+
+fn Layers.find_in_all(self, point: Point) -> Size? {
+  hint.no_inline()  // Inlined, it would slow the maps that have just one layer.
   var earliest = @base.find(point)
   for overlay in @overlays {
     if overlay.find(point) is some(position) { earliest = min(position, earliest else position) }

@@ -1,4 +1,3 @@
-import pointmap { Polygon }
 import random
 import /bench/region { city }
 import ./model
