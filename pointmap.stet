@@ -6,6 +6,7 @@
 pub module
 
 import random
+import ./src/broken
 import ./src/build
 import ./src/forgiving
 import ./src/geometry
@@ -63,6 +64,12 @@ pub fn PointMap.new_forgiving(
   take polygons: List<Polygon<Label>>,
   edit rng: random.Rng,
 ) -> (PointMap<Label>, List<Refusal>) {
+  claim identical(result.0.labels, (old polygons).map(polygon => polygon.label))
+
+  // As well as each band, each batch of polygons that are checked alone has its own random numbers.
+  claim never uses random.new except [random.stream]
+  claim never uses random.stream except [build.build_bands, broken.remove_tangled]
+
   (labels, given) = take_apart(polygons)
   (found, report) = forgiving.map_and_report(labels.size, given, edit rng)
   (PointMap { labels, layers: found }, report)

@@ -13,6 +13,8 @@ pub fn map_and_report(
   take given: List<Given>,
   edit rng: random.Rng,
 ) -> (Layers, List<Refusal>) {
+  claim result.0.base.search.polygon_count == polygon_count
+
   var (rings, report) = broken.tidy(given)
 
   // The tiles soon tell whether everything fits, and then there's no need for the slower sweeps.

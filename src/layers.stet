@@ -27,6 +27,8 @@ pub fn Layers.of(
   clashes: [Refusal],
   edit rng: random.Rng,
 ) -> Layers {
+  claim result.base.search.polygon_count == polygon_count
+
   var rivals = List.filled(polygon_count, List<Size>())
   for clash in clashes { rivals[clash.polygons[1]].push(clash.polygons[0]) }
   layer_of = colouring.layers_for(rivals)
@@ -62,17 +64,47 @@ fn atlas_of(polygon_count: Size, rings: [Ring], edit rng: random.Rng) -> Atlas {
 
 // Returns the position of the earliest polygon that contains a point.
 pub inline fn Layers.find(self, point: Point) -> Size? {
+  claim terminates
+  claim never panics
+  claim @is_earliest(result, point)
+  claim if result is some(position) { position < @base.search.polygon_count }
+
   if @overlays.is_empty() { @base.find(point) } else { @find_in_all(point) }
 }
 
 fn Layers.find_in_all(self, point: Point) -> Size? {
+  claim @is_earliest(result, point)
+  claim if result is some(position) { position < @base.search.polygon_count }
+
   hint.no_inline()  // Inlined, it would slow the maps that have just one layer.
   var earliest = @base.find(point)
-  for overlay in @overlays {
+  for at, overlay in @overlays {
+    invariant if earliest is some(position) { position < @base.search.polygon_count }
+    invariant earliest == @base.find(point)
+      or any done in @overlays[..at] { earliest == done.find(point) }
+    invariant is_no_later(earliest, @base.find(point))
+    invariant every done in @overlays[..at] { is_no_later(earliest, done.find(point)) }
+
     if overlay.find(point) is some(position) { earliest = min(position, earliest else position) }
   }
 
   earliest
 }
 
-fn Overlay.find(self, point: Point) -> Size? { @positions[try @atlas.find(point)] }
+fn Overlay.find(self, point: Point) -> Size? {
+  claim result == if @atlas.find(point) is some(number) { some(@positions[number]) } else { none }
+
+  @positions[try @atlas.find(point)]
+}
+
+// One of the layers gives this answer, and none of them finds an earlier polygon.
+spec fn Layers.is_earliest(self, answer: Size?, point: Point) -> Bool {
+  (answer == @base.find(point) or any overlay in @overlays { answer == overlay.find(point) })
+    and is_no_later(answer, @base.find(point))
+    and every overlay in @overlays { is_no_later(answer, overlay.find(point)) }
+}
+
+// Finding nothing counts as later than finding any polygon.
+spec fn is_no_later(answer: Size?, other: Size?) -> Bool {
+  if other is some(theirs) { answer is some(ours) and ours <= theirs }
+}
