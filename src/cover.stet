@@ -7,8 +7,19 @@ pub type Cover = bare | only(Size) | fork(Frozen<Halves>)
 
 pub type Halves { even: Cover, odd: Cover }
 
+pub spec fn Cover.has(self, polygon: Size) -> Bool {
+  match self {
+    :bare => false
+    :only(member) => member == polygon
+    :fork(halves) if polygon % 2 == 0 => halves.even.has(polygon / 2)
+    :fork(halves) => halves.odd.has(polygon / 2)
+  }
+}
+
 // Returns the cover on the other side of one of a polygon's edges.
 pub fn Cover.across(self, polygon: Size) -> Cover {
+  claim every other: Size { result.has(other) == (@has(other) != (other == polygon)) }
+
   var halves = match self {
     :bare => return :only(polygon)
     :only(other) if other == polygon => return :bare
@@ -29,6 +40,8 @@ pub fn Cover.across(self, polygon: Size) -> Cover {
 }
 
 pub fn Cover.polygons(self) -> List<Size> {
+  claim every polygon: Size { result.has(polygon) == @has(polygon) }
+
   match self {
     :bare => []
     :only(polygon) => [polygon]
