@@ -8,21 +8,30 @@ set -eu
 small=4000
 large=64000
 
-# Prints the work and then the peak memory, for each job in turn.
+# Reads calls, and prints the work and then the peak memory of each in turn.
 costs() {
-  for job in make build look_up refuse; do echo "Job.$job.run($1, $2)"; done |
-    stet eval tests/work.tests --cost --for 5m |
+  stet eval tests/work.tests --cost --for 5m |
     awk '/ => [0-9]+$/ { ended = 1 } $1 == "cost:" && ended { printf "%s %s ", $2, $7; ended = 0 }'
 }
 
-for layout in :patchwork :bricks :stripes :fan :comb none; do
-  echo "$layout $(costs $layout $small) $(costs $layout $large)"
-done | awk '
+strict() {
+  for job in make build look_up refuse; do echo "Job.$job.run($1, $2)"; done | costs
+}
+
+forgiving() {
+  for job in make build look_up; do echo "ForgivingJob.$job.run($1, $2)"; done | costs
+}
+
+limit='
   function limit(what, before, after, most) {
     printf "%s: %s grew %.2f times, and may grow %s times\n", $1, what, after / before, most
     if (before <= 0 || after <= 0 || after > most * before) is_wrong = 1
   }
+'
 
+for layout in :patchwork :bricks :stripes :fan :comb none; do
+  echo "$layout $(strict $layout $small) $(strict $layout $large)"
+done | awk "$limit"'
   NF != 17 { print $1 ": a job did not finish"; is_wrong = 1; next }
 
   {
@@ -33,4 +42,20 @@ done | awk '
   }
 
   END { exit is_wrong || NR != 6 }
+'
+
+for mess in :slips :simplified :fan :blanket :skewers :contours :drawing; do
+  echo "$mess $(forgiving $mess $small) $(forgiving $mess $large)"
+done | awk "$limit"'
+  NF != 13 { print $1 ": a forgiving job did not finish"; is_wrong = 1; next }
+
+  {
+    # In these two, each polygon comes to clash with 4 times as many.
+    rivals = ($1 == ":contours" || $1 == ":drawing") ? 4 : 1
+    limit("the work of a forgiving build", $4 - $2, $10 - $8, 22)
+    limit("the work of a lookup in it", $6 - $4, $12 - $10, 1.6 * rivals)
+    limit("the memory for it", $5, $11, 20)
+  }
+
+  END { exit is_wrong || NR != 7 }
 '

@@ -4,8 +4,9 @@
 import pointmap { Point, Polygon }
 import random
 import /bench/layouts { Layout }
+import /bench/messes { Mess }
 import /bench/region { Region, city }
-import ./shapes { at, map_of }
+import ./shapes { at, forgiving_map_of, map_of }
 
 pub type Job = make | build | look_up | refuse
 
@@ -40,7 +41,27 @@ pub fn Job.run(self, layout: Layout?, corners: Int) -> Int {
   }
 }
 
+pub type ForgivingJob = make | build | look_up
+
+// Returns how many entries the report has, or for `look_up`, how many lookups found a polygon.
+pub fn ForgivingJob.run(self, mess: Mess, size: Int) -> Int {
+  var rng = random.new(1)
+  polygons = mess.polygons(size, edit rng)
+  all_corners = polygons.flat_map(polygon => polygon.outline)
+  points = List.filled_by(1_000, _ => all_corners[rng.below(all_corners.size)])
+  if self == :make { return 0 }
+
+  (map, report) = forgiving_map_of(polygons, rng.next())
+  if report.is_empty() { panic("a mess has faults") }
+  if self == :build { return report.size }
+  points.count(point => map.position_at(point) is not none)
+}
+
 test "each job does its work" {
   layout = each(some(Layout.fan), none)
   expect Job.look_up.run(layout, 1_200) > 0 and Job.refuse.run(layout, 1_200) == 1
+}
+
+test "so does each forgiving job" {
+  expect ForgivingJob.build.run(:fan, 1_200) == 1 and ForgivingJob.look_up.run(:fan, 1_200) > 0
 }
