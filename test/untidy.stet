@@ -1,0 +1,81 @@
+// Builds large messes on several threads, which plain tests don't get, and checks their reports and
+// some of their answers. If any step were quadratic, this would take hours.
+
+import parallel
+import pointmap { PointMap, Polygon }
+import random
+import /bench/layouts { at }
+import /bench/messes { Mess }
+import /src/grid { Extent }
+import /tests/model
+
+fn is_refused(take polygons: List<Polygon<Int>>) -> Bool {
+  var rng = random.new(1)
+  _ = PointMap<Int>.new(polygons, edit rng) catch _ { return true }
+  false
+}
+
+fn are_apart(a: Extent, b: Extent) -> Bool {
+  a.high.x < b.low.x or b.high.x < a.low.x or a.high.y < b.low.y or b.high.y < a.low.y
+}
+
+// Tries each zone alone, and then each pair of sound ones whose boxes meet.
+fn refused_zones(zones: [Polygon<Int>]) -> List<List<Size>> {
+  is_broken = parallel.filled_by(zones.size, zone => is_refused([zones[zone]]))
+  boxes = zones.map(zone => Extent.of(zone.outline))
+  by_zone = parallel.filled_by(zones.size, a => {
+    var refused = List<List<Size>>()
+    if is_broken[a] { refused.push([a]) }
+    for b in a + 1..zones.size {
+      if is_broken[a] or is_broken[b] or are_apart(boxes[a], boxes[b]) { continue }
+      if is_refused([zones[a], zones[b]]) { refused.push([a, b]) }
+    }
+
+    refused
+  })
+
+  by_zone.join([])
+}
+
+// The others have too many pairs to try, but are made so that we know which clash.
+fn expected_names(mess: Mess, polygons: [Polygon<Int>]) -> List<List<Size>> {
+  (middle, last) = (polygons.size / 2, polygons.size - 1)
+  match mess {
+    :fan => [[middle, middle + 1]]
+    :blanket => List.filled_by(last, patch => [patch, last])
+    :skewers => List.filled_by(last, tip => [0, tip + 1])
+    else => refused_zones(polygons)
+  }
+}
+
+fn main() -> u8 {
+  var rng = random.new(1)
+  for mess in Mess.all {
+    size = match mess {
+      :slips | :simplified => 2_000_000
+      :fan | :blanket | :skewers => 500_000
+      :contours | :drawing => 20_000
+    }
+
+    polygons = mess.polygons(size, edit rng)
+    (map, report) = PointMap<Int>.new_forgiving(polygons, edit rng)
+    if report.map(entry => entry.polygons) != expected_names(mess, polygons) {
+      Log.line("{mess.name}: the report names the wrong polygons")
+      return 1
+    }
+
+    broken =
+      Set.of(report.filter(entry => entry.polygons.size == 1).map(entry => entry.polygons[0]))
+    sound = polygons.filter(polygon => not broken.has(polygon.label))
+    faults = rng.sample(report, min(report.size, 40)).filter_map(entry => entry.near)
+    beside = faults.map(near => at(near.x + rng.between(-9, 9), near.y + rng.between(-9, 9)))
+    for point in faults + beside + mess.points(40, edit rng) {
+      if map.label_at(point) != model.earliest_owner(sound, point) {
+        Log.line("{mess.name}: the wrong owner at ({point.x}, {point.y})")
+        return 1
+      }
+    }
+  }
+
+  0
+}
