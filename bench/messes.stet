@@ -10,9 +10,10 @@ import ./region { Region, country }
 // - fan: thin triangles that share a corner, one of which reaches into the next.
 // - blanket: a patchwork, all under one polygon that has half of the corners.
 // - skewers: a comb with a small box across the tip of each tooth.
+// - stack: many copies of one box, with a row of small boxes that only touch each long side.
 // - contours: rings inside one another, so that every pair overlaps.
 // - drawing: triangles at random, so large that most pairs cross.
-pub type Mess = slips | simplified | fan | blanket | skewers | contours | drawing
+pub type Mess = slips | simplified | fan | blanket | skewers | stack | contours | drawing
 
 // Returns polygons that are labelled with their positions. `size` is about how many corners they
 // have, or for a drawing, how many crossings. The clashing pairs grow no faster than that.
@@ -31,6 +32,7 @@ pub fn Mess.polygons(self, size: Int, edit rng: random.Rng) -> List<Polygon<Int>
       tips = comb[0].outline.filter(corner => corner.x > width / 2)
       with_more(comb, tips.map(tip => box(tip.x - 9, tip.y - 9, tip.x + 9, tip.y + 9)))
     }
+    :stack => with_more([], stack(size.isqrt(), size / 8))
     :contours => with_more([], contours(size.isqrt()))
     :drawing => {
       triangles =
@@ -77,6 +79,13 @@ fn simplified(corners: Int, edit rng: random.Rng) -> List<Polygon<Int>> {
 fn blanket(corners: Int) -> List<Point> {
   fringe = List.filled_by(corners, i => at(i * (width / corners), width + 1 + i % 2))
   fringe + [at(width, width), at(width, -1), at(-1, -1)]
+}
+
+fn stack(copies: Int, row: Int) -> List<List<Point>> {
+  (step, south, north) = (width / row, width / 4, 3 * width / 4)
+  List.filled(copies, box(0, south, width, north))
+    + List.filled_by(row, i => box(i * step, 0, i * step + step / 2, south))
+    + List.filled_by(row, i => box(i * step, north, i * step + step / 2, width))
 }
 
 fn contours(count: Int) -> List<List<Point>> {

@@ -1,5 +1,5 @@
-// Finds every pair of sound polygons that clash, in one sweep. It never looks at a pair that only
-// touch or lie close.
+// Finds every pair of sound polygons that clash, in one sweep. It doesn't go through the pairs that
+// only touch or lie close.
 //
 // The sweep line acts as if each polygon had shrunk a little. If two then overlap, either their
 // borders cross, in the middle of two edges or at a corner, or a piece of one is inside the other.
@@ -31,21 +31,19 @@ pub fn find(polygon_count: Size, rings: [Ring], edit rng: random.Rng) -> List<Re
     stop = corners[0].at
     while line.next_crossing(stop) is some((lower, upper)) { survey.note_crossing(lower, upper) }
     for corner in corners { survey.visit(rings[corner.ring].polygon, stop) }
-    survey.inspect(stop, line.pass(stop, edges_from(corners, rings), edit rng))
+    survey.inspect(stop, line.pass(stop, edges_at(corners, rings), edit rng))
   }
 
   survey.clashes.map(((a, b), clash) => refusal.between(a, b, clash.fault, clash.near))
 }
 
-// Returns the edges that start at some corners.
-fn edges_from(corners: [Corner], rings: [Ring]) -> List<Edge> {
+// Returns the edges that start or end at some corners.
+fn edges_at(corners: [Corner], rings: [Ring]) -> List<Edge> {
   var edges = List<Edge>()
   for corner in corners {
-    (from, polygon) = (corner.at, rings[corner.ring].polygon)
-    for (to, is_floor) in [(corner.previous, false), (corner.next, true)] {
-      if from < to {
-        edges.push(Edge { segment: Segment { from, to }, polygon, is_floor })
-      }
+    for (from, to) in [(corner.previous, corner.at), (corner.at, corner.next)] {
+      segment = if from < to { Segment { from, to } } else { Segment { from: to, to: from } }
+      edges.push(Edge { segment, polygon: rings[corner.ring].polygon, is_floor: from < to })
     }
   }
 

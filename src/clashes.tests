@@ -52,3 +52,16 @@ test "the pairs and their faults are the model's" (seed: u64) {
 
   expect clashes_of(polygons).map(clash => (clash.polygons, clash.fault)) == expected
 }
+
+test "edges that cross at a corner are found, though that corner only touches them" {
+  upper = points([(0, 0), (12, 12), (0, 12)])
+  lower = points([(0, 12), (0, 0), (12, 0)])
+  expect clashes_of(numbered([upper, lower, points([(6, 6), (12, 4), (12, 8)])]))
+    == [Refusal { fault: :edges_cross, polygons: [0, 1], near: at(6, 6) }]
+
+  // Here the third polygon's edges lie between the two until they cross.
+  north = points([(0, 12), (12, 0), (12, 12)])
+  south = points([(0, 0), (12, 0), (12, 12)])
+  expect clashes_of(numbered([north, south, points([(6, 6), (0, 4), (0, 8)])]))
+    == [Refusal { fault: :edges_cross, polygons: [0, 1], near: at(6, 6) }]
+}

@@ -7,7 +7,7 @@
 
 import random
 import ./cover { Cover }
-import ./geometry { Point, Segment, turn }
+import ./geometry { Point, Segment, Side, turn }
 import ./intersection
 import ./skip_list { SkipList, end }
 
@@ -25,7 +25,8 @@ data Swap { due: Point, slot: u32 }
 // The line's items are positions in `slots`, from the lowest up. The slot at `end` has no strand.
 pub type Weave { line: SkipList, slots: List<Slot> = [Slot {}], swaps: Heap<Swap> = Heap() }
 
-// The strands at one stop, from the lowest up. An edge that passes through is in both lists.
+// The strands at one stop, from the lowest up. An edge that passes through is in both lists, or
+// may be in neither if the corners there only touch it from outside its polygon.
 pub data Junction { arriving: List<Strand>, leaving: List<Strand> }
 
 pub fn Weave.new(edge_count: Size) -> Weave {
@@ -53,23 +54,18 @@ pub fn Weave.next_crossing(edit self, stop: Point) -> (Edge, Edge)? {
 
 fn is_sooner(a: Swap, b: Swap) -> Bool { a.due < b.due }
 
-// Moves the line past a stop, given the edges that start there. The random numbers only keep the
-// line balanced.
-pub fn Weave.pass(
-  edit self,
-  stop: Point,
-  take edges: List<Edge>,
-  edit rng: random.Rng,
-) -> Junction {
-  @line.seek(slot => strand_in(@slots[slot]).edge.segment.side_of(stop) == :above)
-  under = @line.before_cursor()
+// Moves the line past a stop, given the edges that start or end there. The random numbers only keep
+// the line balanced.
+pub fn Weave.pass(edit self, stop: Point, own: [Edge], edit rng: random.Rng) -> Junction {
+  // Many corners may touch the same deep pile of edges, so those are left alone, unless a swap is
+  // due here, which can put them out of order. If one crosses another here, they're swapped later.
+  is_in_order = @swaps.peek()?.due != stop
+  arriving = @gather(stop, edge => is_in_order and own.all(other => edge.is_only_touched_by(other)))
 
-  var arriving = List<Strand>(), next = @line.after_cursor()
-  while next != end and @strand(next).edge.segment.side_of(stop) == :on {
-    strand = @strand(next)
+  under = @line.before_cursor()
+  var edges = own.filter(edge => edge.segment.from == stop)
+  for strand in arriving {
     if strand.edge.segment.to != stop { edges.push(strand.edge) }
-    arriving.push(strand)
-    next = @line.after(next)
   }
 
   // The slots are used again, so that the line only changes by the difference.
@@ -85,6 +81,37 @@ pub fn Weave.pass(
 
   edges.sort_with((a, b) => leaves_lower(stop, a, b))
   Junction { arriving, leaving: @lay_over(under, edges) }
+}
+
+// Returns the strands that reach a stop, and puts the cursor under them. It leaves out the lowest
+// ceilings and the highest floors, as far as `is_left_alone` allows.
+fn Weave.gather(edit self, stop: Point, is_left_alone: fn(Edge) -> Bool) -> List<Strand> {
+  @line.seek(slot => {
+    edge = strand_in(@slots[slot]).edge
+    side = edge.segment.side_of(stop)
+    side == :above or (side == :on and not edge.is_floor and is_left_alone(edge))
+  })
+
+  var strands = List<Strand>(), next = @line.after_cursor()
+  while next != end {
+    edge = @strand(next).edge
+    if edge.segment.side_of(stop) != :on or (edge.is_floor and is_left_alone(edge)) { break }
+    strands.push(@strand(next))
+    next = @line.after(next)
+  }
+
+  strands
+}
+
+// Says whether another edge, which meets this one, keeps to its outer side.
+fn Edge.is_only_touched_by(self, other: Edge) -> Bool {
+  inside: Side = if @is_floor { :above } else { :below }
+  (from, to) = (@segment.side_of(other.segment.from), @segment.side_of(other.segment.to))
+  if from == :on and to == :on {
+    other.is_floor != @is_floor
+  } else {
+    from != inside and to != inside
+  }
 }
 
 fn leaves_lower(stop: Point, a: Edge, b: Edge) -> Bool {

@@ -7,41 +7,53 @@ fn random_edges(edit rng: random.Rng) -> List<Edge> {
   while edges.size < 40 {
     (a, b) = (at(rng.below(span), rng.below(span)), at(rng.below(span), rng.below(span)))
     if a < b {
-      edges.push(Edge { segment: Segment { from: a, to: b }, polygon: edges.size, is_floor: true })
+      edges.push(Edge {
+        segment: Segment { from: a, to: b },
+        polygon: edges.size,
+        is_floor: rng.chance(0.5),
+      })
     }
   }
 
   edges
 }
 
-test "edges that cross between stops are swapped once, and each stop finds its edges" (seed: u64) {
+test "each crossing is swapped once or met at a stop, and each stop finds its edges" (seed: u64) {
   var rng = random.new(seed)
   edges = random_edges(edit rng)
   var stops = edges.flat_map(edge => [edge.segment.from, edge.segment.to]).sorted()
   stops.dedup()
 
-  var weave = Weave.new(edges.size), swapped = List<(Size, Size)>()
+  var weave = Weave.new(edges.size), found = List<(Size, Size)>()
   for stop in stops {
     while weave.next_crossing(stop) is some((a, b)) {
-      swapped.push((min(a.polygon, b.polygon), max(a.polygon, b.polygon)))
+      found.push((min(a.polygon, b.polygon), max(a.polygon, b.polygon)))
     }
 
-    junction = weave.pass(stop, edges.filter(edge => edge.segment.from == stop), edit rng)
-    here = edges.filter(edge => edge.has(stop))
+    own = edges.filter(edge => edge.segment.from == stop or edge.segment.to == stop)
+    junction = weave.pass(stop, own, edit rng)
+    var here = edges.filter(edge => edge.has(stop))
+    if junction.arriving.size < here.count(edge => edge.segment.from != stop) {
+      here.retain(edge => not own.all(other => edge.is_only_touched_by(other)))
+    }
+
     expect edges_of(junction.arriving) == here.filter(edge => edge.segment.from != stop)
     expect edges_of(junction.leaving) == here.filter(edge => edge.segment.to != stop)
+    found.append(crossings(here))
   }
 
-  var expected = List<(Size, Size)>()
-  for a in edges {
-    for b in edges[a.polygon + 1..] {
-      if a.segment.crosses(b.segment) and not stops.any(stop => a.has(stop) and b.has(stop)) {
-        expected.push((a.polygon, b.polygon))
-      }
+  expect found.sorted() == crossings(edges)
+}
+
+fn crossings(edges: [Edge]) -> List<(Size, Size)> {
+  var pairs = List<(Size, Size)>()
+  for at, a in edges {
+    for b in edges[at + 1..] {
+      if a.segment.crosses(b.segment) { pairs.push((a.polygon, b.polygon)) }
     }
   }
 
-  expect swapped.sorted() == expected
+  pairs
 }
 
 fn Edge.has(self, point: Point) -> Bool {

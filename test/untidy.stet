@@ -54,7 +54,7 @@ fn main() -> u8 {
     size = match mess {
       :slips | :simplified => 2_000_000
       :fan | :blanket | :skewers => 500_000
-      :contours | :drawing => 20_000
+      :stack | :contours | :drawing => 20_000
     }
 
     polygons = mess.polygons(size, edit rng)

@@ -44,18 +44,18 @@ done | awk "$limit"'
   END { exit is_wrong || NR != 6 }
 '
 
-for mess in :slips :simplified :fan :blanket :skewers :contours :drawing; do
+for mess in :slips :simplified :fan :blanket :skewers :stack :contours :drawing; do
   echo "$mess $(forgiving $mess $small) $(forgiving $mess $large)"
 done | awk "$limit"'
   NF != 13 { print $1 ": a forgiving job did not finish"; is_wrong = 1; next }
 
   {
-    # In these two, each polygon comes to clash with 4 times as many.
-    rivals = ($1 == ":contours" || $1 == ":drawing") ? 4 : 1
+    # In these three, some polygons come to clash with 4 times as many.
+    rivals = ($1 == ":stack" || $1 == ":contours" || $1 == ":drawing") ? 4 : 1
     limit("the work of a forgiving build", $4 - $2, $10 - $8, 22)
     limit("the work of a lookup in it", $6 - $4, $12 - $10, 1.6 * rivals)
     limit("the memory for it", $5, $11, 20)
   }
 
-  END { exit is_wrong || NR != 7 }
+  END { exit is_wrong || NR != 8 }
 '
