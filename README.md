@@ -27,6 +27,7 @@ fn main() {
 | Call | What it does |
 |-|-|
 | `PointMap<Label>.new(polygons, edit rng)` | Builds a map, or fails with a `Refusal`. Labels can be of any type that holds no borrows, and needn't be distinct. |
+| `PointMap<Label>.new_forgiving(polygons, edit rng)` | Never refuses. Returns a map and a report of every fault, as [below](#untidy-polygons). |
 | `map.label_at(point)` | Returns the label of the polygon that contains the point, or none. |
 | `map.position_at(point)` | Returns that polygon's position in `polygons`, or none. |
 
@@ -38,6 +39,7 @@ demo/main.stet is a longer example, with a hole and a refusal.
 - **A polygon** has an `outline`, and may have `holes`. Each is a ring of corners, in either direction. A corner may repeat the one before it, and the last may repeat the first. Other polygons can lie in a hole.
 - **Neighbours** may share corners, edges or parts of edges, and a corner may touch the middle of an edge.
 - **The random numbers** affect only speed and size. If strangers supply the polygons, use a seed that they can't guess, since an input that's made for a known shuffle can take quadratic time and space.
+- **The size of a map** is limited by its 32-bit positions. Either build panics if it needs more than about 2.1 billion (2^31) polygons, stored points or tests. The layouts measured below need up to 2.4 of each for a corner, so they'd reach that at about 900 million corners, and memory is likely to run out first.
 
 A `Refusal` has a `fault`, the positions of the `polygons` to blame, and a point `near` which the fault shows. It prints as "polygons 3 and 4 overlap near (34, 8)". Two polygons are only named together if each would be accepted alone.
 
@@ -48,6 +50,32 @@ A `Refusal` has a `fault`, the positions of the `polygons` to blame, and a point
 | `:misplaced_hole` | One | A hole reaches outside the outline, overlaps another hole, or shares a stretch of edge with either. Touching at points is fine. |
 | `:edges_cross` | Two | An edge of one crosses an edge of the other. |
 | `:interiors_overlap` | Two | Some area is in both, as when one is inside the other. |
+
+## Untidy polygons
+Real zones seldom fit exactly, and a drawing's shapes overlap on purpose. `new_forgiving` builds a map from them anyway, and reports all their faults at once.
+
+```stet
+  shapes: List<Polygon<Text>> = [
+    Polygon { label: "Front", outline: ring([(0, 0), (10, 0), (10, 10), (0, 10)]) },
+    Polygon { label: "Back", outline: ring([(5, 5), (15, 5), (15, 15), (5, 15)]) },
+    Polygon { label: "Line", outline: ring([(20, 0), (30, 0)]) },
+  ]
+
+  (map, report) = PointMap<Text>.new_forgiving(shapes, edit rng)
+  for entry in report { Console.print("{entry}") }
+  // polygons 0 and 1 have edges that cross near (5, 10)
+  // polygon 2 has a ring of fewer than three corners near (20, 0)
+
+  for point in ring([(7, 7), (12, 7), (25, 0)]) {
+    Console.print(map.label_at(point) else "nowhere")  // Front, Back, nowhere
+  }
+```
+
+A polygon is *broken* if `new` would refuse it alone, and otherwise *sound*. Two sound polygons *clash* if `new` would refuse those two together.
+- **A point's owner** is the earliest sound polygon in your list that contains it, once it's nudged. A broken polygon owns nothing and hides nothing, and a later polygon shows through an earlier one's hole.
+- **The report** is a list of `Refusal`s, sorted by their first position and then their second. It's empty exactly when `new` would accept the polygons.
+- **A broken polygon** gets one entry, which is the refusal that it would get alone. No other entry names it.
+- **A pair that clash** get one entry, even if other polygons hide them. It's `:edges_cross` if an edge of each meet at a single point that's an end of neither, and otherwise `:interiors_overlap`.
 
 ## Speed
 Averaged over shuffles, a map of n corners takes O(n log n) time to build and O(n) space, and a lookup takes O(log n) time. Building uses all the cores that the program may, and lookups use the caller's.
@@ -72,6 +100,24 @@ Those aren't the worst cases. A star of a million corners, with long thin spikes
 
 A refusal takes longer than a map would, since a plain sweep on one core has to find the first fault.
 
+### The forgiving build
+Polygons that fit get the same map as from `new`, in the same time. Otherwise:
+- Building takes about O((n + k) log n) time, for k crossings and clashing pairs, mostly on one core. Polygons that only touch or lie close add nothing to k. But a corner that touches a pile of polygons' edges from inside adds one for each of them, as does a point where two rings of a polygon touch under a pile.
+- The map takes O(n) space, and a lookup takes O(log n) time for each layer. There's at most one more layer than the most polygons that any one clashes with, and often far fewer.
+
+bench/untidy.stet measured these on four cores. The machine was slower than for the tables above: `new` took 55 ms to build the tidy country, and 35 ns for a lookup.
+
+| Polygons | Corners | Entries | Building | A lookup | Peak memory |
+|-|-:|-:|-:|-:|-:|
+| A country of 3,025 zones, with 100 slips | 2 million | 56 | 1.0 s | 90 ns | 150 MB |
+| The same, with each zone simplified by itself | 2 million | 5,940 | 1.4 s | 90 ns | 170 MB |
+| A fan of 333,000 thin triangles, with one fault | 1 million | 1 | 2.8 s | 1.3 µs | 500 MB |
+| One huge polygon over 125,000 small ones | 1 million | 125,000 | 0.8 s | 540 ns | 100 MB |
+| A comb with a box across each of its teeth | 1 million | 167,000 | 1.2 s | 370 ns | 140 MB |
+| 1,000 copies of a box, which 250,000 others touch | 1 million | 500,000 | 1.2 s | 11 µs | 240 MB |
+| 1,000 rings inside one another | 1 million | 500,000 | 2.4 s | 7 µs | 110 MB |
+| 1,000 large triangles at random | 3,000 | 319,000 | 2.1 s | 17 µs | 50 MB |
+
 ## How it works
 1. A grid of tiles is laid over the polygons, and their rings are cut into a run for each tile that they go through (src/grid.stet, src/runs.stet).
 2. A sweep of each tile checks that its rings fit, and joins their edges into chains that never turn back (src/tile_sweep.stet). If they don't fit, a sweep of the whole plane says who's to blame (src/sweep.stet).
@@ -79,20 +125,31 @@ A refusal takes longer than a map would, since a plain sweep on one core has to 
 4. Each tile is also drawn as a small picture, whose cells name their owner unless an edge touches them (src/cells.stet).
 5. A lookup reads its cell, and walks the tile's graph if the cell doesn't have the answer (src/atlas.stet).
 
+A forgiving build tries that first. If the polygons don't fit (src/forgiving.stet):
+1. Each is swept alone, and the broken ones are left out (src/broken.stet).
+2. One sweep, whose edges may cross, finds every pair of the rest that clash (src/clashes.stet, src/weave.stet).
+3. The polygons are shared among layers so that no two in a layer clash (src/colouring.stet), and each layer is built as above. No edge is cut at a crossing, so nothing is rounded.
+4. A lookup asks every layer, and takes the earliest polygon (src/layers.stet).
+
 ## What's proved, and what's tested
 ### Proved, for every input
-Of a lookup:
+Of a lookup, in a map from either build:
 - It ends, and doesn't panic.
 - Tidying a ring neither loses a corner nor makes one up, and the grid covers every corner of the tidied rings. A lookup outside it finds nothing, and any other reads the tile whose sides are round its point.
 - A cell is marked for the search if it's touched by any edge that's drawn in its tile, whatever the rounding.
 - The search follows its tile's tests to their end. Each tests the point against a wall, or against the edge of a chain that it's over or under. Every stored chain goes from west to east, and every link and index in a search is in range.
 - The test against an edge is exact over the whole range. It says which side of the edge's line the point is really on after a small enough move in the direction (2^32, 1), and that move never leaves it on the line. In a tile that's stored with x and y swapped, it does so for the direction (1, 2^32).
-- `position_at` returns the answer of that cell or search, and `label_at` returns the label that was given with that polygon.
+- Each layer's answer is that of its cell or search, and `position_at` returns the earliest polygon that any layer finds. `label_at` returns the label that was given with that polygon.
 
 Of building:
 - Each stage ends, though that may be by a panic: tidying a ring, laying the grid, cutting a ring into runs, building a band of tiles, joining the bands, and the plain sweep. The loops that hand those to threads aren't covered, since Stet would need a proof that the stages never panic.
 - A tile's sweep line acts like a plain list, whatever its random numbers. An edit changes just the item at the cursor, and a search stops between an item that passes its test and one that doesn't. The plain sweep's line loses nothing when it's cut or joined.
-- It makes no random generator of its own, except one for each band. That those are seeded from the caller's is only tested.
+- It makes no random generator of its own, except for the bands, and in a forgiving build, for checking polygons alone. That the bands' are seeded from the caller's is only tested.
+
+Of a forgiving build's parts:
+- Two polygons that were found to clash are given different layers, and a polygon's layer, counting from 0, is at most the number of earlier ones that it was found to clash with. Finding them is only tested.
+- The sweep's test of whether a crossing comes before a corner is exact over the whole range. A crossing that's rounded for `near`, in either build, moves less than a unit each way.
+- The set of polygons over a piece of ground gains or loses just the one whose edge is crossed, and lists just its members.
 
 The proofs about `PointMap` are checked with `Text` labels. Its code is the same for other types.
 
@@ -100,7 +157,8 @@ The proofs about `PointMap` are checked with `Text` labels. Its code is the same
 Building isn't proved to be free of panics. It panics, and doesn't hang or return a broken map, if one of these checks fails:
 - Each owner that's stored is a polygon that exists, and each tile leads to cells and a search that exist. The proof that a lookup never panics rests on these.
 - A chain moves east through the trapezoids. The proof that building a band ends rests on this.
-- If a tile refuses the polygons, the plain sweep does too.
+- If a tile refuses the polygons in `new`, the plain sweep does too.
+- The tiles accept each layer of a forgiving map.
 - Its other indexes and arithmetic are in range.
 
 ### Only tested
@@ -110,3 +168,8 @@ The proofs don't add up to a lookup reaching the *right* polygon. It's only test
 - The tiles and the plain sweep refuse the same polygons, in a million tiny layouts (test/small_worlds.stet). A tile's checks that seldom decide the matter also have an example each.
 - Every bit of the seed changes the shuffle in every band.
 - The work of the real code grows as it should, from 4,000 corners to 64,000, on layouts chosen to be hard (test/work.sh). That counts building, refusing and lookups, with both sweeps, and building's memory. In a single tile, counts of nodes and steps also stay within fixed linear and logarithmic bounds.
+
+For a forgiving build, it's only tested that the report is right, that the sweep for clashes ends, that each polygon's rings go to its layer and keep its position, and that the random numbers change nothing. So it isn't proved that a lookup gives the earliest sound polygon that contains the point:
+- On small random piles, some stretched over the whole range, answers are compared with the model under several shuffles. So are the report's names, faults, order and places, and the shuffle doesn't change it.
+- The reports of 50,000 tiny piles name just what `new` refuses, alone or in pairs (test/small_piles.stet).
+- Every kind of mess in the table above has its report's names checked in full, and samples of its answers, with the two countries at their full size (test/untidy.stet). The work of building and of lookups, and building's memory, grow as they should on each (test/work.sh).
