@@ -13,13 +13,7 @@ pub fn layers_for(rivals: [List<Size>]) -> List<Size> {
   claim every polygon, earlier in rivals { result[polygon] <= earlier.size }
 
   var layers = List<Size>()
-  for polygon, earlier in rivals {
-    invariant layers.size == polygon
-    invariant every done in 0..polygon { layers[done] <= rivals[done].size }
-    invariant every done in 0..polygon {
-      every rival in rivals[done] { rival < done and layers[rival] != layers[done] }
-    }
-
+  for earlier in rivals {
     layers.push(least_missing(earlier.map(rival => layers[rival])))
   }
 

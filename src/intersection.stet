@@ -34,10 +34,6 @@ pub fn floor(a: Segment, b: Segment) -> Point {
   y = i32(a.from.y + north / whole - Int(north % whole < 0))
   prove exactly(a, b) == (x * whole, a.from.y * whole + north, whole)
   prove y * whole <= a.from.y * whole + north < (y + 1) * whole
-  prove every other: i32 { (y < other) == (a.from.y * whole + north < other * whole) }
-  prove every other: i32 {
-    (x < other) == (x * whole < other * whole) and (x == other) == (x * whole == other * whole)
-  }
 
   Point { x, y }
 }

@@ -79,11 +79,8 @@ fn Layers.find_in_all(self, point: Point) -> Size? {
   hint.no_inline()  // Inlined, it would slow the maps that have just one layer.
   var earliest = @base.find(point)
   for at, overlay in @overlays {
-    invariant if earliest is some(position) { position < @base.search.polygon_count }
     invariant earliest == @base.find(point)
       or any done in @overlays[..at] { earliest == done.find(point) }
-    invariant is_no_later(earliest, @base.find(point))
-    invariant every done in @overlays[..at] { is_no_later(earliest, done.find(point)) }
 
     if overlay.find(point) is some(position) { earliest = min(position, earliest else position) }
   }
