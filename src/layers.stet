@@ -1,7 +1,6 @@
 // A map of polygons that may clash. It has an atlas for each layer of polygons that fit together,
 // so no edge is ever cut at a crossing, and the geometry stays exact.
 
-import hint
 import random
 import ./atlas { Atlas }
 import ./build
@@ -72,11 +71,11 @@ pub inline fn Layers.find(self, point: Point) -> Size? {
   if @overlays.is_empty() { @base.find(point) } else { @find_in_all(point) }
 }
 
-fn Layers.find_in_all(self, point: Point) -> Size? {
+// This is `simd` to keep it from being inlined, where it would slow the maps that have one layer.
+simd fn Layers.find_in_all(self, point: Point) -> Size? {
   claim @is_earliest(result, point)
   claim if result is some(position) { position < @base.search.polygon_count }
 
-  hint.no_inline()  // Inlined, it would slow the maps that have just one layer.
   var earliest = @base.find(point)
   for at, overlay in @overlays {
     invariant earliest == @base.find(point)
