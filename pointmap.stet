@@ -28,8 +28,17 @@ pub type Fault = refusal.Fault
 // points, but not along an edge. Other polygons can lie in a hole.
 pub data Polygon<Label: Owned> { label: Label, outline: List<Point>, holes: List<List<Point>> = [] }
 
-pub type PointMap<Label: Owned> { labels: List<Label>, layers: Layers }
+// Says that the list which a map was built from had no polygon at this position.
+pub data NoSuchPolygon { position: Int }
+
+NoSuchPolygon is Shown {
+  fn text(self) -> Text { "no polygon has position {@position}" }
+}
+
+// `labels` and `closed` have an item for each polygon, even a broken one.
+pub type PointMap<Label: Owned> { labels: List<Label>, closed: List<Bool>, layers: Layers }
   claim @labels.size == @layers.base.search.polygon_count
+  claim @closed.size == @labels.size
 
 // Builds a map, in expected n log n time for n corners. Polygons may touch in any way, but mustn't
 // overlap. The random numbers affect only the map's speed and size, and never an answer or a
@@ -51,7 +60,7 @@ pub fn PointMap.new(take polygons: List<Polygon<Label>>, edit rng: random.Rng) -
     panic("the plain sweep refuses whatever a tile does")
   }
 
-  PointMap { labels, layers: Layers { base: atlas } }
+  all_open(labels, Layers { base: atlas })
 }
 
 // Builds a map from any polygons, and returns it with a report of all their faults. A point's owner
@@ -72,7 +81,12 @@ pub fn PointMap.new_forgiving(
 
   (labels, given) = take_apart(polygons)
   (found, report) = forgiving.map_and_report(labels.size, given, edit rng)
-  (PointMap { labels, layers: found }, report)
+  (all_open(labels, found), report)
+}
+
+fn all_open<Label: Owned>(take labels: List<Label>, take found: Layers) -> PointMap<Label> {
+  closed = List.filled(labels.size, false)
+  PointMap { labels, closed, layers: found }
 }
 
 fn take_apart<Label: Owned>(take polygons: List<Polygon<Label>>) -> (List<Label>, List<Given>) {
@@ -90,7 +104,7 @@ fn take_apart<Label: Owned>(take polygons: List<Polygon<Label>>) -> (List<Label>
   (labels, given)
 }
 
-// Returns the label of the polygon that owns a point, or none if no polygon does.
+// Returns the label of the polygon that owns a point, or none if no polygon does or it's closed.
 pub inline fn PointMap.label_at(self, point: Point) -> read Label? {
   claim terminates
   claim never panics
@@ -107,7 +121,30 @@ pub inline fn PointMap.label_at(self, point: Point) -> read Label? {
 pub inline fn PointMap.position_at(self, point: Point) -> Size? {
   claim terminates
   claim never panics
-  claim result == @layers.find(point)
+  claim result
+    == if @layers.find(point) is some(owner) and not @closed[owner] { some(owner) } else { none }
 
-  @layers.find(point)
+  owner = try @layers.find(point)
+  if @closed[owner] { none } else { owner }
+}
+
+// Closes a polygon, in constant time. Until it's reopened, lookups find nothing at the points that
+// it owns, even where a later polygon overlaps it. Closing it again does nothing.
+pub fn PointMap.close(edit self, position: Int) fails NoSuchPolygon {
+  @closed[@checked(position)] = true
+}
+
+// Undoes `close`, in constant time. It does nothing to a polygon that's open.
+pub fn PointMap.reopen(edit self, position: Int) fails NoSuchPolygon {
+  @closed[@checked(position)] = false
+}
+
+// Says whether a polygon is closed, in constant time. They all start open.
+pub fn PointMap.is_closed(self, position: Int) -> Bool fails NoSuchPolygon {
+  @closed[@checked(position)]
+}
+
+fn PointMap.checked(self, position: Int) -> Size fails NoSuchPolygon {
+  if not 0 <= position < @labels.size { fail NoSuchPolygon { position } }
+  position
 }

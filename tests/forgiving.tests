@@ -1,16 +1,10 @@
 // Examples of the forgiving build.
 
-import pointmap { Fault, PointMap, Refusal }
-import ./shapes { at, box, forgiving_map_of, high, low, map_of, numbered, points }
+import pointmap { Fault, Refusal }
+import ./shapes { at, box, expect_owner, forgiving_map_of, high, low, map_of, numbered, points }
 
 fn faults(report: [Refusal]) -> List<(List<Size>, Fault)> {
   report.map(entry => (entry.polygons, entry.fault))
-}
-
-fn expect_owner(map: PointMap<Int>, owner: Size?, places: [(Int, Int)]) {
-  for point in points(places) {
-    expect map.position_at(point) == owner and map.label_at(point) == owner.map(one => Int(one))
-  }
 }
 
 test "polygons that fit have an empty report" (seed: u64) {

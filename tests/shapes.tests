@@ -1,4 +1,4 @@
-// Helpers that make polygons for the tests.
+// Helpers that make polygons and maps for the tests, and check their answers.
 
 import pointmap { Point, PointMap, Polygon, Refusal }
 import random
@@ -27,4 +27,11 @@ pub fn map_of(polygons: [Polygon<Int>], seed: u64 = 1) -> PointMap<Int> {
 pub fn forgiving_map_of(polygons: [Polygon<Int>], seed: u64 = 1) -> (PointMap<Int>, List<Refusal>) {
   var rng = random.new(seed)
   PointMap<Int>.new_forgiving(copy polygons, edit rng)
+}
+
+// The polygons have to be labelled with their positions.
+pub fn expect_owner(map: PointMap<Int>, owner: Size?, places: [(Int, Int)]) {
+  for point in points(places) {
+    expect map.position_at(point) == owner and map.label_at(point) == owner.map(one => Int(one))
+  }
 }
