@@ -1,7 +1,7 @@
 // Compares the package with the model, on a grid so small that shared edges, corners that touch
 // edges, and points in line are all common.
 
-import pointmap { Fault, Point, Polygon, Refusal }
+import pointmap { Fault, NoSuchPolygon, Point, PointMap, Polygon, Refusal }
 import random
 import ./crowded { fits, random_layout, random_polygon, random_ring, stretched, stretched_polygon }
 import ./model { extent }
@@ -228,4 +228,53 @@ test "both hold for a pile that spans the coordinate range" (seed: u64) {
     point = random_stretched_point(edit rng)
     expect map.label_at(point) == model.earliest_owner(sound, point)
   }
+}
+
+// Closes or reopens a random position, in the map and in the model's set. It may be just out of
+// range.
+fn take_step(edit map: PointMap<Int>, edit closed: Set<Int>, count: Size, edit rng: random.Rng) {
+  position = rng.between(-1, count)
+  if not 0 <= position < count {
+    expect map.close(position) fails NoSuchPolygon { .. }
+    expect map.reopen(position) fails NoSuchPolygon { .. }
+    expect map.is_closed(position) fails NoSuchPolygon { .. }
+  } else if rng.chance(0.6) {
+    map.close(position)
+    closed.add(position)
+  } else {
+    map.reopen(position)
+    _ = closed.swap_remove(position)
+  }
+}
+
+fn expect_closings(take map: PointMap<Int>, polygons: [Polygon<Int>], edit rng: random.Rng) {
+  (built, sound, side) = (copy map, polygons.filter(model.is_valid), extent + 3)
+  grid = List.filled_by(side * side, i => at(i % side - 1, i / side - 1))
+  owners = grid.map(point => model.earliest_owner(sound, point))
+
+  var closed = Set<Int>()
+  for _ in 0..20 {
+    take_step(edit map, edit closed, polygons.size, edit rng)
+    for position in 0..polygons.size { expect map.is_closed(position) == closed.has(position) }
+    for i, point in grid {
+      expected = model.unless_closed(owners[i], closed)
+      expect map.label_at(point) == expected
+      expect map.position_at(point).map(position => Int(position)) == expected
+    }
+  }
+
+  for position in closed { map.reopen(position) }
+  for point in grid { expect map.position_at(point) == built.position_at(point) }
+}
+
+test "after any closings and reopenings, every point has the model's answer" (seed: u64) {
+  var rng = random.new(seed)
+  polygons = random_layout(edit rng)
+  expect_closings(map_of(polygons, rng.next()), polygons, edit rng)
+}
+
+test "so it does in a forgiving map, where polygons overlap or are broken" (seed: u64) {
+  var rng = random.new(seed)
+  polygons = random_pile(edit rng)
+  expect_closings(forgiving_map_of(polygons, rng.next()).0, polygons, edit rng)
 }

@@ -157,3 +157,8 @@ pub fn fault_between(a: Polygon<Int>, b: Polygon<Int>) -> Fault? {
 pub fn earliest_owner(sound: [Polygon<Int>], point: Point) -> Int? {
   sound.first_where(polygon => contains(polygon, point))?.label
 }
+
+// The answer at a point, given its owner. A closed polygon's ground goes to nobody.
+pub fn unless_closed(found: Int?, closed: Set<Int>) -> Int? {
+  if found is some(polygon) and closed.has(polygon) { none } else { found }
+}
