@@ -1,5 +1,6 @@
 // Builds large messes on several threads, which plain tests don't get, and checks their reports and
-// some of their answers. If any step were quadratic, this would take hours.
+// some of their answers, before and after closing polygons. If any step were quadratic, this would
+// take hours.
 
 import parallel
 import pointmap { PointMap, Polygon }
@@ -58,7 +59,7 @@ fn main() -> u8 {
     }
 
     polygons = mess.polygons(size, edit rng)
-    (map, report) = PointMap<Int>.new_forgiving(polygons, edit rng)
+    var (map, report) = PointMap<Int>.new_forgiving(polygons, edit rng)
     if report.map(entry => entry.polygons) != expected_names(mess, polygons) {
       Log.line("{mess.name}: the report names the wrong polygons")
       return 1
@@ -69,11 +70,20 @@ fn main() -> u8 {
     sound = polygons.filter(polygon => not broken.has(polygon.label))
     faults = rng.sample(report, min(report.size, 40)).filter_map(entry => entry.near)
     beside = faults.map(near => at(near.x + rng.between(-9, 9), near.y + rng.between(-9, 9)))
-    for point in faults + beside + mess.points(40, edit rng) {
-      if map.label_at(point) != model.earliest_owner(sound, point) {
-        Log.line("{mess.name}: the wrong owner at ({point.x}, {point.y})")
-        return 1
+    points = faults + beside + mess.points(40, edit rng)
+    owners = points.map(point => model.earliest_owner(sound, point))
+    for share in [0.0, 0.5, 1.0, 0.0] {
+      closed = Set.of(polygons.map(polygon => polygon.label).filter(_ => rng.chance(share)))
+      for position in closed { map.close(position) }
+      for i, point in points {
+        if map.label_at(point) != model.unless_closed(owners[i], closed) {
+          place = "({point.x}, {point.y})"
+          Log.line("{mess.name}, with {closed.size} closed: the wrong owner at {place}")
+          return 1
+        }
       }
+
+      for position in closed { map.reopen(position) }
     }
   }
 

@@ -22,6 +22,14 @@ forgiving() {
   for job in make build look_up; do echo "ForgivingJob.$job.run($1, $2)"; done | costs
 }
 
+closing() {
+  for job in close_all look_up toggle; do echo "ClosingJob.$job.run($1, $2)"; done | costs
+}
+
+open_lookups() {
+  for job in build look_up; do echo "ForgivingJob.$job.run($1, $2)"; done | costs
+}
+
 limit='
   function limit(what, before, after, most) {
     printf "%s: %s grew %.2f times, and may grow %s times\n", $1, what, after / before, most
@@ -58,4 +66,18 @@ done | awk "$limit"'
   }
 
   END { exit is_wrong || NR != 8 }
+'
+
+# A blanket has one huge polygon and many small ones, and a stack has many layers.
+for mess in :blanket :stack; do
+  echo "$mess $(closing $mess $small) $(closing $mess $large) $(open_lookups $mess $large)"
+done | awk "$limit"'
+  NF != 17 { print $1 ": a closing job did not finish"; is_wrong = 1; next }
+
+  {
+    limit("the work of closing, reopening and asking", $6 - $2, $12 - $8, 1)
+    limit("with all closed, the work of a lookup", $16 - $14, $10 - $8, 1.05)
+  }
+
+  END { exit is_wrong || NR != 2 }
 '

@@ -1,5 +1,5 @@
 // Jobs whose work test/work.sh counts. Each job does all that the one before it does, apart from
-// `refuse`, so a difference between two counts is the work of one call of the package.
+// `refuse` and `toggle`, so a difference between two counts is the work of one call of the package.
 
 import pointmap { Point, Polygon }
 import random
@@ -57,6 +57,35 @@ pub fn ForgivingJob.run(self, mess: Mess, size: Int) -> Int {
   points.count(point => map.position_at(point) is not none)
 }
 
+pub type ClosingJob = close_all | look_up | toggle
+
+// Builds a map and closes all of its polygons. Then `look_up` returns how many of its lookups found
+// one, and `toggle` makes each of the three calls 1,000 times, and returns how many were closed.
+pub fn ClosingJob.run(self, mess: Mess, size: Int) -> Int {
+  var rng = random.new(1)
+  polygons = mess.polygons(size, edit rng)
+  all_corners = polygons.flat_map(polygon => polygon.outline)
+  points = List.filled_by(1_000, _ => all_corners[rng.below(all_corners.size)])
+  var map = forgiving_map_of(polygons, rng.next()).0
+  for position in 0..polygons.size { map.close(position) }
+
+  match self {
+    :close_all => 0
+    :look_up => points.count(point => map.position_at(point) is not none)
+    :toggle => {
+      var closed = 0
+      for call in 0..1_000 {
+        position = call % polygons.size
+        map.reopen(position)
+        map.close(position)
+        if map.is_closed(position) { closed += 1 }
+      }
+
+      closed
+    }
+  }
+}
+
 test "each job does its work" {
   layout = each(some(Layout.fan), none)
   expect Job.look_up.run(layout, 1_200) > 0 and Job.refuse.run(layout, 1_200) == 1
@@ -64,4 +93,8 @@ test "each job does its work" {
 
 test "so does each forgiving job" {
   expect ForgivingJob.build.run(:fan, 1_200) == 1 and ForgivingJob.look_up.run(:fan, 1_200) > 0
+}
+
+test "and each closing job" {
+  expect ClosingJob.look_up.run(:fan, 1_200) == 0 and ClosingJob.toggle.run(:fan, 1_200) == 1_000
 }
