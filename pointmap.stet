@@ -49,6 +49,8 @@ pub fn PointMap.new(take polygons: List<Polygon<Label>>, edit rng: random.Rng) -
     identical(result.labels, (old polygons).map(polygon => polygon.label))
   }
 
+  claim if succeeds { not result.closed.has(true) }
+
   // It makes no random numbers of its own, except that each band's are seeded from the caller's.
   claim never uses random.new except [random.stream]
   claim never uses random.stream except [build.build_bands]
@@ -74,6 +76,7 @@ pub fn PointMap.new_forgiving(
   edit rng: random.Rng,
 ) -> (PointMap<Label>, List<Refusal>) {
   claim identical(result.0.labels, (old polygons).map(polygon => polygon.label))
+  claim not result.0.closed.has(true)
 
   // As well as each band, each batch of polygons that are checked alone has its own random numbers.
   claim never uses random.new except [random.stream]
@@ -85,6 +88,8 @@ pub fn PointMap.new_forgiving(
 }
 
 fn all_open<Label: Owned>(take labels: List<Label>, take found: Layers) -> PointMap<Label> {
+  proved require labels.size == found.base.search.polygon_count
+
   closed = List.filled(labels.size, false)
   PointMap { labels, closed, layers: found }
 }
@@ -124,6 +129,9 @@ pub inline fn PointMap.position_at(self, point: Point) -> Size? {
   claim result
     == if @layers.find(point) is some(owner) and not @closed[owner] { some(owner) } else { none }
 
+  // No lookup returns a closed polygon.
+  claim if result is some(position) { not @closed[position] }
+
   owner = try @layers.find(point)
   if @closed[owner] { none } else { owner }
 }
@@ -131,20 +139,63 @@ pub inline fn PointMap.position_at(self, point: Point) -> Size? {
 // Closes a polygon, in constant time. Until it's reopened, lookups find nothing at the points that
 // it owns, even where a later polygon overlaps it. Closing it again does nothing.
 pub fn PointMap.close(edit self, position: Int) fails NoSuchPolygon {
+  claim never panics
+  claim fails == not @has_polygon(position)
+  claim if fails { identical(self, old self) } else { @is_marked_from(old self, position, true) }
+
+  // Its own points go to nobody, and no other answer changes.
+  claim every point: Point {
+    @position_at(point)
+      == if (old self).position_at(point) is some(owner) and owner != position {
+        some(owner)
+      } else {
+        none
+      }
+  }
+
   @closed[@checked(position)] = true
 }
 
 // Undoes `close`, in constant time. It does nothing to a polygon that's open.
 pub fn PointMap.reopen(edit self, position: Int) fails NoSuchPolygon {
+  claim never panics
+  claim fails == not @has_polygon(position)
+  claim if fails { identical(self, old self) } else { @is_marked_from(old self, position, false) }
+
+  // It gets back the points that it was built with, and no other answer changes.
+  claim every point: Point {
+    @position_at(point)
+      == if @layers.find(point) is some(owner) and owner == position {
+        some(owner)
+      } else {
+        (old self).position_at(point)
+      }
+  }
+
   @closed[@checked(position)] = false
 }
 
 // Says whether a polygon is closed, in constant time. They all start open.
 pub fn PointMap.is_closed(self, position: Int) -> Bool fails NoSuchPolygon {
+  claim never panics
+  claim fails == not @has_polygon(position)
+  claim if succeeds { result == @closed[position] }
+
   @closed[@checked(position)]
 }
 
 fn PointMap.checked(self, position: Int) -> Size fails NoSuchPolygon {
   if not 0 <= position < @labels.size { fail NoSuchPolygon { position } }
   position
+}
+
+spec fn PointMap.has_polygon(self, position: Int) -> Bool { 0 <= position < @labels.size }
+
+// This is the map from before, except that one polygon is now closed or open.
+spec fn PointMap.is_marked_from(self, before: PointMap<Label>, position: Int, mark: Bool) -> Bool {
+  identical(@labels, before.labels)
+    and identical(@layers, before.layers)
+    and every other in 0..@closed.size {
+      @closed[other] == if other == position { mark } else { before.closed[other] }
+    }
 }
