@@ -28,8 +28,11 @@ fn main() {
 |-|-|
 | `PointMap<Label>.new(polygons, edit rng)` | Builds a map, or fails with a `Refusal`. Labels can be of any type that holds no borrows, and needn't be distinct. |
 | `PointMap<Label>.new_forgiving(polygons, edit rng)` | Never refuses. Returns a map and a report of every fault, as [below](#untidy-polygons). |
-| `map.label_at(point)` | Returns the label of the polygon that contains the point, or none. |
+| `map.label_at(point)` | Returns the label of the polygon that contains the point, or none if there's no such polygon or it's closed. |
 | `map.position_at(point)` | Returns that polygon's position in `polygons`, or none. |
+| `map.close(position)` | Closes the polygon at that position in `polygons`, as [below](#closing-a-polygon). |
+| `map.reopen(position)` | Opens it again. |
+| `map.is_closed(position)` | Says whether it's closed. |
 
 demo/main.stet is a longer example, with a hole and a refusal.
 
@@ -77,6 +80,29 @@ A polygon is *broken* if `new` would refuse it alone, and otherwise *sound*. Two
 - **A broken polygon** gets one entry, which is the refusal that it would get alone. No other entry names it.
 - **A pair that clash** get one entry, even if other polygons hide them. It's `:edges_cross` if an edge of each meet at a single point that's an end of neither, and otherwise `:interiors_overlap`.
 
+## Closing a polygon
+When a store shuts or a road floods, close its zone on the map that you have, and reopen it later. That works on a map from either build, if it's a `var`.
+
+```stet
+  var map = PointMap<Text>.new(zones, edit rng)
+  customer = Point { x: 12, y: 5 }
+
+  map.close(1)
+  Console.print("{map.is_closed(1)}")  // true
+  Console.print(map.label_at(customer) else "we don't deliver")  // we don't deliver
+
+  map.reopen(1)
+  Console.print(map.label_at(customer) else "we don't deliver")  // East
+
+  map.close(2) catch e { Console.print("{e}") }  // no polygon has position 2
+```
+
+- **While a polygon is closed,** both lookups give none at the points that it owns, and no other answer changes. Its neighbours don't take its ground or its borders.
+- **In a forgiving map,** that goes for an overlap too: a closed polygon still hides the later ones under it. With Front closed in the example above, (7, 7) is nowhere, though Back contains it. To have Back show through, build a map without Front.
+- **Every polygon starts open,** and any number may be closed. Positions and labels never change, and others with the same label aren't affected. With all of them reopened, every answer is as it was.
+- **Closing one that's closed,** or reopening one that's open, does nothing. A broken polygon can be closed and reopened, and still owns nothing.
+- **If no polygon has the position,** which may be any `Int`, all three calls fail with a `NoSuchPolygon` that holds that `position`. The map is unchanged.
+
 ## Speed
 Averaged over shuffles, a map of n corners takes O(n log n) time to build and O(n) space, and a lookup takes O(log n) time. Building uses all the cores that the program may, and lookups use the caller's.
 
@@ -118,6 +144,18 @@ bench/untidy.stet measured these on four cores. The machine was slower than for 
 | 1,000 rings inside one another | 1 million | 500,000 | 2.4 s | 7 µs | 110 MB |
 | 1,000 large triangles at random | 3,000 | 319,000 | 2.1 s | 17 µs | 50 MB |
 
+### Closed polygons
+`close`, `reopen` and `is_closed` take constant time. The map has one more byte for each polygon, which a lookup reads once it has found the owner, so it does the same work however many are closed. bench/closed.stet measured these, on the same slower machine:
+
+| Map | Call | None closed | A tenth | Half | All |
+|-|-|-:|-:|-:|-:|
+| The city | `position_at` | 9 ns | 9 ns | 9 ns | 9 ns |
+| | `label_at`, and reading the label | 9 ns | 13 ns | 20 ns | 9 ns |
+| The country | `position_at` | 23 ns | 22 ns | 22 ns | 22 ns |
+| | `label_at`, and reading the label | 24 ns | 25 ns | 34 ns | 21 ns |
+
+The extra 10 ns at half comes from branching on whether there's a label, which the processor then can't predict. A map that's built without those zones costs about the same.
+
 ## How it works
 1. A grid of tiles is laid over the polygons, and their rings are cut into a run for each tile that they go through (src/grid.stet, src/runs.stet).
 2. A sweep of each tile checks that its rings fit, and joins their edges into chains that never turn back (src/tile_sweep.stet). If they don't fit, a sweep of the whole plane says who's to blame (src/sweep.stet).
@@ -131,6 +169,8 @@ A forgiving build tries that first. If the polygons don't fit (src/forgiving.ste
 3. The polygons are shared among layers so that no two in a layer clash (src/colouring.stet), and each layer is built as above. No edge is cut at a crossing, so nothing is rounded.
 4. A lookup asks every layer, and takes the earliest polygon (src/layers.stet).
 
+Closing a polygon touches none of that. It sets a flag, and a lookup that finds the polygon gives none (pointmap.stet).
+
 ## What's proved, and what's tested
 ### Proved, for every input
 Of a lookup, in a map from either build:
@@ -139,7 +179,13 @@ Of a lookup, in a map from either build:
 - A cell is marked for the search if it's touched by any edge that's drawn in its tile, whatever the rounding.
 - The search follows its tile's tests to their end. Each tests the point against a wall, or against the edge of a chain that it's over or under. Every stored chain goes from west to east, and every link and index in a search is in range.
 - The test against an edge is exact over the whole range. It says which side of the edge's line the point is really on after a small enough move in the direction (2^32, 1), and that move never leaves it on the line. In a tile that's stored with x and y swapped, it does so for the direction (1, 2^32).
-- Each layer's answer is that of its cell or search, and `position_at` returns the earliest polygon that any layer finds. `label_at` returns the label that was given with that polygon.
+- Each layer's answer is that of its cell or search, and `position_at` returns the earliest polygon that any layer finds, or none if that's closed. `label_at` returns the label that was given with that polygon.
+
+Of closing, in a map from either build:
+- Every polygon starts open, and no lookup returns one that's closed.
+- `close` and `reopen` change nothing but whether that one polygon is closed, which is what `is_closed` says. So answers depend only on the map as it was built and on which are closed now.
+- Closing a polygon turns the answers that named it into none, and reopening it gives back those that it was built with. No other answer changes.
+- None of the three calls panics. Each fails exactly when no polygon has the position, and then the map is unchanged.
 
 Of building:
 - Each stage ends, though that may be by a panic: tidying a ring, laying the grid, cutting a ring into runs, building a band of tiles, joining the bands, and the plain sweep. The loops that hand those to threads aren't covered, since Stet would need a proof that the stages never panic.
@@ -151,7 +197,7 @@ Of a forgiving build's parts:
 - The sweep's test of whether a crossing comes before a corner is exact over the whole range. A crossing that's rounded for `near`, in either build, moves less than a unit each way.
 - The set of polygons over a piece of ground gains or loses just the one whose edge is crossed, and lists just its members.
 
-The proofs about `PointMap` are checked with `Text` labels. Its code is the same for other types.
+The proofs about `PointMap` are checked with `Int` labels. Its code is the same for other types.
 
 ### Checked as it runs
 Building isn't proved to be free of panics. It panics, and doesn't hang or return a broken map, if one of these checks fails:
@@ -173,3 +219,7 @@ For a forgiving build, it's only tested that the report is right, that the sweep
 - On small random piles, some stretched over the whole range, answers are compared with the model under several shuffles. So are the report's names, faults, order and places, and the shuffle doesn't change it.
 - The reports of 50,000 tiny piles name just what `new` refuses, alone or in pairs (test/small_piles.stet).
 - Every kind of mess in the table above has its report's names checked in full, and samples of its answers, with the two countries at their full size (test/untidy.stet). The work of building and of lookups, and building's memory, grow as they should on each (test/work.sh).
+
+For closing, the costs are only tested, as is the position that a `NoSuchPolygon` holds:
+- The three calls take no more work in a map of 64,000 corners than in one of 4,000, and a lookup takes at most 5% more with every polygon closed (test/work.sh).
+- Random closings and reopenings are also compared with the model, at every point of small layouts and piles. So are samples of each large mess, with half of its polygons closed, then all, and then none (test/untidy.stet).
