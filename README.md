@@ -172,14 +172,13 @@ A forgiving build tries that first. If the polygons don't fit (src/forgiving.ste
 Closing a polygon touches none of that. It sets a flag, and a lookup that finds the polygon gives none (pointmap.stet).
 
 ## What's proved, and what's tested
+Lookups are proved to end without a panic, and closing is proved to change just the answers that it should. That a lookup finds the *right* polygon is only tested, though some of its steps are proved. Refusals, reports and all costs are only tested too.
+
 ### Proved, for every input
 Of a lookup, in a map from either build:
 - It ends, and doesn't panic.
-- Tidying a ring neither loses a corner nor makes one up, and the grid covers every corner of the tidied rings. A lookup outside it finds nothing, and any other reads the tile whose sides are round its point.
-- A cell is marked for the search if it's touched by any edge that's drawn in its tile, whatever the rounding.
-- The search follows its tile's tests to their end. Each tests the point against a wall, or against the edge of a chain that it's over or under. Every stored chain goes from west to east, and every link and index in a search is in range.
-- The test against an edge is exact over the whole range. It says which side of the edge's line the point is really on after a small enough move in the direction (2^32, 1), and that move never leaves it on the line. In a tile that's stored with x and y swapped, it does so for the direction (1, 2^32).
-- Each layer's answer is that of its cell or search, and `position_at` returns the earliest polygon that any layer finds, or none if that's closed. `label_at` returns the label that was given with that polygon.
+- `position_at` returns the earliest polygon that any of the map's layers finds, or none if that one is closed. A map whose polygons fit has just one layer.
+- `label_at` returns the label that was given with that polygon.
 
 Of closing, in a map from either build:
 - Every polygon starts open, and no lookup returns one that's closed.
@@ -187,17 +186,26 @@ Of closing, in a map from either build:
 - Closing a polygon turns the answers that named it into none, and reopening it gives back those that it was built with. No other answer changes.
 - None of the three calls panics. Each fails exactly when no polygon has the position, and then the map is unchanged.
 
-Of building:
-- Each stage ends, though that may be by a panic: tidying a ring, laying the grid, cutting a ring into runs, building a band of tiles, joining the bands, and the plain sweep. The loops that hand those to threads aren't covered, since Stet would need a proof that the stages never panic.
-- A tile's sweep line acts like a plain list, whatever its random numbers. An edit changes just the item at the cursor, and a search stops between an item that passes its test and one that doesn't. The plain sweep's line loses nothing when it's cut or joined.
-- It makes no random generator of its own, except for the bands, and in a forgiving build, for checking polygons alone. That the bands' are seeded from the caller's is only tested.
+The rest are about single steps of [how it works](#how-it-works). Each is proved for whatever that step is given, and it's only tested that the steps are put together rightly.
 
-Of a forgiving build's parts:
-- Two polygons that were found to clash are given different layers, and a polygon's layer, counting from 0, is at most the number of earlier ones that it was found to clash with. Finding them is only tested.
-- The sweep's test of whether a crossing comes before a corner is exact over the whole range. A crossing that's rounded for `near`, in either build, moves less than a unit each way.
+Of the steps that find a point:
+- Dropping a ring's repeated corners neither loses a corner nor makes one up, and the grid of tiles covers every corner.
+- Outside the grid, a layer finds nothing. Inside it, the answer comes from the tile that the point is in: from the point's cell, or else from the tile's search.
+- A cell that's touched by an edge drawn in its tile is always left to the search, whatever the rounding.
+- The search follows its tile's tests to their end. Each test says exactly which side of a wall or an edge the nudged point is on, over the whole range of coordinates. The nudge never leaves a point on an edge.
+
+Of the steps of building:
+- These end, though that may be by a panic: tidying a ring, laying the grid, cutting a ring into runs, building a band of tiles, joining the bands, and the sweep that says who's to blame. A whole build isn't proved to end, since the loops that hand those to threads aren't covered, nor is a forgiving build's sweep for clashes.
+- The list of edges that a tile's sweep keeps acts like a plain list, whatever its random numbers. The list that the sweep for blame keeps loses nothing when it's cut or joined.
+- It makes no random generator of its own, except for the bands, and in a forgiving build, for checking polygons alone. That the bands' are seeded from the caller's is only tested.
+- A crossing that's rounded for `near` moves less than a unit each way.
+
+Of the steps of a forgiving build:
+- Given the pairs that clash, the two of each pair get different layers. A polygon's layer, counting from 0, is at most the number of earlier ones that it clashes with. Finding the pairs is only tested.
+- Each crossing is placed exactly among the corners, over the whole range.
 - The set of polygons over a piece of ground gains or loses just the one whose edge is crossed, and lists just its members.
 
-The proofs about `PointMap` are checked with `Int` labels. Its code is the same for other types.
+Each proof about `PointMap` is checked with one type of label, `Text` or `Int`. Its code is the same for other types.
 
 ### Checked as it runs
 Building isn't proved to be free of panics. It panics, and doesn't hang or return a broken map, if one of these checks fails:
@@ -208,7 +216,7 @@ Building isn't proved to be free of panics. It panics, and doesn't hang or retur
 - Its other indexes and arithmetic are in range.
 
 ### Only tested
-The proofs don't add up to a lookup reaching the *right* polygon. It's only tested that every ring is passed on, in order and with its polygon's position, that each tile is given all of its edges and draws them, that the sweep puts its chains in order and the trapezoids lead to the right owner, that each tile's cells and search are stored in its place, and that a cell which no edge touches names the right owner. So is everything about costs and refusals, even that polygons which fit are accepted:
+It's only tested that building puts every edge in the right tiles, and gives each cell and each search the right owners. So is everything about costs and refusals, even that polygons which fit are accepted:
 - Answers are compared with a model that tests the polygons one by one, under several shuffles and with the tiles' sides in many places: at every point of small crowded layouts, beside wiggly borders and borders that span the whole range, and at samples of maps with up to 2 million corners.
 - On small random layouts, polygons are refused exactly when the model says that they don't fit. Those layouts include some that are stretched over the whole range, and mosaics whose rings touch at many points. The polygons that are named are at fault, two are only named if each is sound alone, the fault shows at `near`, and the shuffle doesn't change the refusal.
 - The tiles and the plain sweep refuse the same polygons, in a million tiny layouts (test/small_worlds.stet). A tile's checks that seldom decide the matter also have an example each.
