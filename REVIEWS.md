@@ -34,3 +34,23 @@ All of it went through a separate program that imports the package.
 - Maps with wiggly borders and up to 640,000 corners, alone and with every zone given twice, on one core and on four.
 - The times of 15 hard layouts, at two sizes and turned four ways, with and without a distant fault. They included spirals, nested rings, lakes, a far outlier, diagonal strips, a scribble and 160,000 empty rings.
 - The README's examples of closing and of untidy polygons, positions out to both ends of `Int`, a copied map, an empty map, and labels that are optional, floats or can't be copied.
+
+## 2027-01-07, a second review, at 2b78718
+I found no new bug. The code hasn't changed since the review above, so its bug and its questions for the owner all stand.
+
+### More inputs for the bug above
+These are the only slow builds that I saw among the 24 layouts below. `new` refuses each in under a second.
+- **Polygons that share two corners are slow in all four directions that I tried.** For i from -37,500 to 37,499, take (0, 0), (1000000000, 99 i), (2000000000, 0), (1000000000, 99 (i + 1)), and add two distant boxes that overlap. I stopped `new_forgiving` after 40 s, and with x and y swapped it took 19 s. Without the boxes it takes 0.5 s.
+- **So is a fan that faces west,** if its neighbours all overlap a little, or if its shared corner is in the middle of another polygon's edge. With 100,000 triangles I stopped each after 40 s. Facing east, they take about 1 s.
+
+### For the owner to decide
+The README admits this, so I don't count it as a bug.
+- **With a known seed, a small map can take gigabytes.** I made 20,000 triangles that fit, for `random.new(1)`: a row of small ones that the shuffle takes early, under long thin ones that it takes from the top down, and one far away to put them all in one tile. `new` took 13 s and 5.3 GB, and with another seed 0.08 s and 29 MB. Twice the triangles take four times the memory. The README's example uses a safe seed, but the comment on `new`, which is what `stet doc` shows, doesn't warn of this.
+
+### What I tried
+All of it went through separate programs that import the package.
+- 9,100 maps of up to 1,500 corners, of which 3,000 fit, against a new exact model. They were grown regions with touching holes, shared borders of about 32 and 64 edges, and fans, mostly with a fault or two put in. Many had far outliers, to crowd one tile. I compared both builds' answers, refusals and reports, under three seeds each.
+- 196 meshes of up to 2.6 million corners, sheared into slivers or with edges only a unit long. Each gave the same 60,000 answers on three different grids of tiles, and the model's at thousands more. One extra triangle hidden in each was refused and reported rightly.
+- The times of 24 more layouts, nearly all of 300,000 corners, turned four ways, with and without a distant fault. They included one ring that goes round 75,000 times, 75,000 copies of a hole, and heaps of broken polygons. A pile that's touched from outside was quick on every side.
+- The package built as JavaScript and as WebAssembly, and run natively on one core. On about 350 maps, each printed just what the native build did on four.
+- A caller's `stet test` and `stet release`, builds inside a parallel loop, lookups from several threads, builds stopped by a limit on time or memory and then run again, and 10 million closings through a field of the caller's record.
