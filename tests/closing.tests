@@ -118,17 +118,49 @@ test "a broken polygon can be closed and reopened, and still owns nothing" {
   expect_owner(map, none, [(25, 0)])
 }
 
-// NOTES.md asks the owner about this.
-test "a later polygon doesn't take the ground of a closed one that overlaps it" {
+test "an open polygon shows through a closed one that overlaps it" {
   var map = forgiving_map_of(numbered([box(0, 0, 10, 10), box(5, 5, 15, 15)])).0
   map.close(0)
-  expect_owner(map, none, [(2, 2), (5, 5), (7, 7)])
-  expect_owner(map, 1, [(10, 7), (12, 12)])
+  expect_owner(map, 1, [(5, 5), (7, 7), (10, 7), (12, 12)])
+  expect_owner(map, none, [(2, 2), (4, 7)])
+
+  map.close(1)
+  expect_owner(map, none, [(7, 7)])
 
   map.reopen(0)
-  map.close(1)
   expect_owner(map, 0, [(2, 2), (5, 5), (7, 7)])
   expect_owner(map, none, [(10, 7), (12, 12)])
+}
+
+test "each fallback takes over in turn, apart from a broken one" {
+  square = box(0, 0, 10, 10)
+  var map = forgiving_map_of([
+    Polygon<Text> { label: "A", outline: square },
+    Polygon<Text> { label: "B", outline: points([(0, 0), (10, 10), (10, 0), (0, 10)]) },
+    Polygon<Text> { label: "C", outline: square },
+    Polygon<Text> { label: "D", outline: square },
+  ]).0
+
+  map.close(0)
+  expect_zone(map, 2, "C", [(2, 5)])
+  map.close(2)
+  expect_zone(map, 3, "D", [(2, 5)])
+  map.reopen(0)
+  expect_zone(map, 0, "A", [(2, 5)])
+}
+
+test "a polygon under a closed one takes only the ground that it contains" {
+  var polygons = numbered([box(0, 0, 10, 10), box(10, 0, 20, 10), box(0, 0, 20, 5)])
+  polygons[2].holes.push(box(2, 1, 4, 3))
+  var map = forgiving_map_of(polygons).0
+  map.close(0)
+  expect_owner(map, 2, [(0, 0), (4, 2)])
+  expect_owner(map, 1, [(10, 2)])
+  expect_owner(map, none, [(2, 1), (3, 2), (5, 5)])
+
+  map.close(1)
+  expect_owner(map, 2, [(10, 2)])
+  expect_owner(map, none, [(20, 2)])
 }
 
 test "a copy of a map has its own closed polygons" {

@@ -17,7 +17,7 @@ test "polygons that fit have an empty report" (seed: u64) {
 }
 
 test "with no polygons, nothing is reported or found" {
-  (map, report) = forgiving_map_of([])
+  (map, report) = forgiving_map_of(numbered([]))
   expect report.is_empty()
   expect_owner(map, none, [(0, 0)])
 }

@@ -24,9 +24,12 @@ pub fn map_of(polygons: [Polygon<Int>], seed: u64 = 1) -> PointMap<Int> {
   PointMap<Int>.new(copy polygons, edit rng)
 }
 
-pub fn forgiving_map_of(polygons: [Polygon<Int>], seed: u64 = 1) -> (PointMap<Int>, List<Refusal>) {
+pub fn forgiving_map_of<Label: Owned + Copy>(
+  polygons: [Polygon<Label>],
+  seed: u64 = 1,
+) -> (PointMap<Label>, List<Refusal>) {
   var rng = random.new(seed)
-  PointMap<Int>.new_forgiving(copy polygons, edit rng)
+  PointMap<Label>.new_forgiving(copy polygons, edit rng)
 }
 
 // The polygons have to be labelled with their positions.
