@@ -126,11 +126,16 @@ pub inline fn PointMap.label_at(self, point: Point) -> read Label? {
 pub inline fn PointMap.position_at(self, point: Point) -> Size? {
   claim terminates
   claim never panics
-  claim result
-    == if @layers.find(point) is some(owner) and not @closed[owner] { some(owner) } else { none }
 
-  // No lookup returns a closed polygon.
-  claim if result is some(position) { not @closed[position] }
+  // No lookup returns a closed polygon, or one that isn't there.
+  claim if result is some(owner) { not @closed[owner] and @layers.has_at(owner, point) }
+
+  // An open polygon loses a point only to an earlier one.
+  claim every position in 0..@closed.size {
+    if not @closed[position] and @layers.has_at(position, point) {
+      result is some(owner) and owner <= position
+    }
+  }
 
   owner = try @layers.find(point)
   if @closed[owner] { none } else { owner }
@@ -143,14 +148,10 @@ pub fn PointMap.close(edit self, position: Int) fails NoSuchPolygon {
   claim fails == not @has_polygon(position)
   claim if fails { identical(self, old self) } else { @is_marked_from(old self, position, true) }
 
-  // Its own points go to nobody, and no other answer changes.
+  // It changes the answer at just the points that it owned.
   claim every point: Point {
-    @position_at(point)
-      == if (old self).position_at(point) is some(owner) and owner != position {
-        some(owner)
-      } else {
-        none
-      }
+    before = (old self).position_at(point)
+    (@position_at(point) != before) == (before is some(owner) and owner == position)
   }
 
   @closed[@checked(position)] = true
@@ -162,14 +163,14 @@ pub fn PointMap.reopen(edit self, position: Int) fails NoSuchPolygon {
   claim fails == not @has_polygon(position)
   claim if fails { identical(self, old self) } else { @is_marked_from(old self, position, false) }
 
-  // It gets back the points that it was built with, and no other answer changes.
+  // It takes those of its points that no earlier polygon owns, and no other answer changes.
   claim every point: Point {
-    @position_at(point)
-      == if @layers.find(point) is some(owner) and owner == position {
-        some(owner)
-      } else {
-        (old self).position_at(point)
-      }
+    before = (old self).position_at(point)
+    if @layers.has_at(position, point) and position <= (before else position) {
+      @position_at(point) is some(owner) and owner == position
+    } else {
+      @position_at(point) == before
+    }
   }
 
   @closed[@checked(position)] = false

@@ -93,6 +93,12 @@ fn Overlay.find(self, point: Point) -> Size? {
   @positions[try @atlas.find(point)]
 }
 
+// One of the layers finds this polygon at the point.
+pub spec fn Layers.has_at(self, position: Int, point: Point) -> Bool {
+  (@base.find(point) is some(found) and found == position)
+    or any overlay in @overlays { overlay.find(point) is some(found) and found == position }
+}
+
 // One of the layers gives this answer, and none of them finds an earlier polygon.
 spec fn Layers.is_earliest(self, answer: Size?, point: Point) -> Bool {
   (answer == @base.find(point) or any overlay in @overlays { answer == overlay.find(point) })

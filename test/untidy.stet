@@ -71,12 +71,12 @@ fn main() -> u8 {
     faults = rng.sample(report, min(report.size, 40)).filter_map(entry => entry.near)
     beside = faults.map(near => at(near.x + rng.between(-9, 9), near.y + rng.between(-9, 9)))
     points = faults + beside + mess.points(40, edit rng)
-    owners = points.map(point => model.earliest_owner(sound, point))
     for share in [0.0, 0.5, 1.0, 0.0] {
       closed = Set.of(polygons.map(polygon => polygon.label).filter(_ => rng.chance(share)))
       for position in closed { map.close(position) }
+      owners = parallel.filled_by(points.size, i => model.earliest_owner(sound, points[i], closed))
       for i, point in points {
-        if map.label_at(point) != model.unless_closed(owners[i], closed) {
+        if map.label_at(point) != owners[i] {
           place = "({point.x}, {point.y})"
           Log.line("{mess.name}, with {closed.size} closed: the wrong owner at {place}")
           return 1

@@ -250,14 +250,13 @@ fn take_step(edit map: PointMap<Int>, edit closed: Set<Int>, count: Size, edit r
 fn expect_closings(take map: PointMap<Int>, polygons: [Polygon<Int>], edit rng: random.Rng) {
   (built, sound, side) = (copy map, polygons.filter(model.is_valid), extent + 3)
   grid = List.filled_by(side * side, i => at(i % side - 1, i / side - 1))
-  owners = grid.map(point => model.earliest_owner(sound, point))
 
   var closed = Set<Int>()
   for _ in 0..20 {
     take_step(edit map, edit closed, polygons.size, edit rng)
     for position in 0..polygons.size { expect map.is_closed(position) == closed.has(position) }
-    for i, point in grid {
-      expected = model.unless_closed(owners[i], closed)
+    for point in grid {
+      expected = model.earliest_owner(sound, point, closed)
       expect map.label_at(point) == expected
       expect map.position_at(point).map(position => Int(position)) == expected
     }

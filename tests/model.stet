@@ -153,12 +153,7 @@ pub fn fault_between(a: Polygon<Int>, b: Polygon<Int>) -> Fault? {
   if edges_cross(a, b) { :edges_cross } else if clash(a, b) { :interiors_overlap } else { none }
 }
 
-// A forgiving map's answer, given just the sound polygons.
-pub fn earliest_owner(sound: [Polygon<Int>], point: Point) -> Int? {
-  sound.first_where(polygon => contains(polygon, point))?.label
-}
-
-// The answer at a point, given its owner. A closed polygon's ground goes to nobody.
-pub fn unless_closed(found: Int?, closed: Set<Int>) -> Int? {
-  if found is some(polygon) and closed.has(polygon) { none } else { found }
+// A forgiving map's answer, given just the sound polygons, and the labels of the closed ones.
+pub fn earliest_owner(sound: [Polygon<Int>], point: Point, closed: Set<Int> = Set()) -> Int? {
+  sound.first_where(polygon => not closed.has(polygon.label) and contains(polygon, point))?.label
 }
