@@ -1,20 +1,20 @@
 # Notes
 
 ## Open questions about the spec
-- In a forgiving map, who gets a point where a closed polygon overlaps a later one that's open? Here nobody does, since the ticket says that a closed zone's customers are told that we don't deliver, and that its neighbours don't take its ground. So with boxes (0, 0)–(10, 10) and (5, 5)–(15, 15), closing the first leaves (7, 7) in none. The alternative is for the later one to show through, as it does in a map that's built again without the closed one. That would suit a drawing's hidden shapes, or a fallback zone under the others, but would deliver to the slivers of a closed zone that its neighbours overlap. None of the ticket's cases settles it.
+None.
 
 ## Rules that must always hold
-1. A lookup gives the answer that I'd get by testing my polygons one by one, anywhere in the coordinate range, or none if that polygon is closed.
+1. A lookup gives the answer that I'd get by testing my open polygons one by one, anywhere in the coordinate range.
 2. A point on a border or a corner has at most one owner: the polygon that it would be in after a tiny nudge in one fixed direction.
 3. The random numbers never change an answer, whether and why my polygons are refused, or any part of a report.
 4. `PointMap.new` refuses polygons that cross or overlap, and the ones that are named really are at fault.
 5. Neighbours that only touch are never refused or reported.
 6. A lookup always ends, and never crashes my program.
 7. Averaged over shuffles, lookups take logarithmic time, storage is linear and building takes n log n, whatever the shapes and their order, so long as they fit. If they don't, a forgiving build may slow with the crossings and the clashing pairs, but not with polygons that only touch or lie close. Its lookups may slow in proportion to the most polygons that any one clashes with.
-8. A forgiving map gives the answer that I'd get by testing my sound polygons one by one, in order, and stopping at the first that contains the nudged point, or none if that one is closed. A polygon is sound unless it would be refused alone, which makes it broken.
+8. A forgiving map gives the answer that I'd get by testing my sound, open polygons one by one, in order, and stopping at the first that contains the nudged point. A polygon is sound unless it would be refused alone, which makes it broken.
 9. The report names every broken polygon and every clashing pair, once each, and nothing else. Two sound polygons clash if those two would be refused together.
 10. No lookup ever returns a closed polygon.
-11. Closing a polygon changes the answer only at points that it owned. Its neighbours don't grow to take its ground or its borders.
+11. Closing a polygon changes the answer only at points that it owned just before. Each goes to the next sound, open polygon that contains it, however thin their overlap. Its neighbours take no ground or border that they don't themselves contain.
 12. Answers depend on which polygons are closed now, and not on what was closed before. Every polygon starts open, and with all of them reopened, every answer is as it was when the map was built.
 13. Closing a polygon, reopening it and asking whether it's closed take constant time. Lookups stay about as fast, however many are closed.
 14. If no polygon has the position that I give to one of those three calls, I'm told so in a way that I can handle, and the map is unchanged.

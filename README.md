@@ -28,7 +28,7 @@ fn main() {
 |-|-|
 | `PointMap<Label>.new(polygons, edit rng)` | Builds a map, or fails with a `Refusal`. Labels can be of any type that holds no borrows, and needn't be distinct. |
 | `PointMap<Label>.new_forgiving(polygons, edit rng)` | Never refuses. Returns a map and a report of every fault, as [below](#untidy-polygons). |
-| `map.label_at(point)` | Returns the label of the polygon that contains the point, or none if there's no such polygon or it's closed. |
+| `map.label_at(point)` | Returns the label of the open polygon that contains the point, or none if there isn't one. |
 | `map.position_at(point)` | Returns that polygon's position in `polygons`, or none. |
 | `map.close(position)` | Closes the polygon at that position in `polygons`, as [below](#closing-a-polygon). |
 | `map.reopen(position)` | Opens it again. |
@@ -75,7 +75,7 @@ Real zones seldom fit exactly, and a drawing's shapes overlap on purpose. `new_f
 ```
 
 A polygon is *broken* if `new` would refuse it alone, and otherwise *sound*. Two sound polygons *clash* if `new` would refuse those two together.
-- **A point's owner** is the earliest sound polygon in your list that contains it, once it's nudged. A broken polygon owns nothing and hides nothing, and a later polygon shows through an earlier one's hole.
+- **A point's owner** is the earliest sound, open polygon in your list that contains it, once it's nudged. A broken or closed polygon owns nothing and hides nothing, and a later polygon shows through an earlier one's hole.
 - **The report** is a list of `Refusal`s, sorted by their first position and then their second. It's empty exactly when `new` would accept the polygons.
 - **A broken polygon** gets one entry, which is the refusal that it would get alone. No other entry names it.
 - **A pair that clash** get one entry, even if other polygons hide them. It's `:edges_cross` if an edge of each meet at a single point that's an end of neither, and otherwise `:interiors_overlap`.
@@ -97,8 +97,8 @@ When a store shuts or a road floods, close its zone on the map that you have, an
   map.close(2) catch e { Console.print("{e}") }  // no polygon has position 2
 ```
 
-- **While a polygon is closed,** both lookups give none at the points that it owns, and no other answer changes. Its neighbours don't take its ground or its borders.
-- **In a forgiving map,** that goes for an overlap too: a closed polygon still hides the later ones under it. With Front closed in the example above, (7, 7) is nowhere, though Back contains it. To have Back show through, build a map without Front.
+- **While a polygon is closed,** both lookups answer as if the map had been built without it, with the positions kept. Only the points that it owned get a new answer, and its neighbours take no ground or border that they don't themselves contain.
+- **In a forgiving map,** the open polygons under a closed one show through, even where the overlap is a thin accident. With Front closed in the example above, (7, 7) is in Back. So a fallback zone can go last in your list.
 - **Every polygon starts open,** and any number may be closed. Positions and labels never change, and others with the same label aren't affected. With all of them reopened, every answer is as it was.
 - **Closing one that's closed,** or reopening one that's open, does nothing. A broken polygon can be closed and reopened, and still owns nothing.
 - **If no polygon has the position,** which may be any `Int`, all three calls fail with a `NoSuchPolygon` that holds that `position`. The map is unchanged.
@@ -145,7 +145,7 @@ bench/untidy.stet measured these on four cores. The machine was slower than for 
 | 1,000 large triangles at random | 3,000 | 319,000 | 2.1 s | 17 µs | 50 MB |
 
 ### Closed polygons
-`close`, `reopen` and `is_closed` take constant time. The map has one more byte for each polygon, which a lookup reads once it has found the owner, so it does the same work however many are closed. bench/closed.stet measured these, on the same slower machine:
+`close`, `reopen` and `is_closed` take constant time. The map has one more byte for each polygon, which a lookup reads for each polygon that it finds, so it does the same work however many are closed. bench/closed.stet measured these, on the same slower machine:
 
 | Map | Call | None closed | A tenth | Half | All |
 |-|-|-:|-:|-:|-:|
@@ -167,9 +167,9 @@ A forgiving build tries that first. If the polygons don't fit (src/forgiving.ste
 1. Each is swept alone, and the broken ones are left out (src/broken.stet).
 2. One sweep, whose edges may cross, finds every pair of the rest that clash (src/clashes.stet, src/weave.stet).
 3. The polygons are shared among layers so that no two in a layer clash (src/colouring.stet), and each layer is built as above. No edge is cut at a crossing, so nothing is rounded.
-4. A lookup asks every layer, and takes the earliest polygon (src/layers.stet).
+4. A lookup asks every layer, and takes the earliest open polygon (src/layers.stet).
 
-Closing a polygon touches none of that. It sets a flag, and a lookup that finds the polygon gives none (pointmap.stet).
+Closing a polygon touches none of that. It sets a flag (pointmap.stet), and a lookup passes over a layer in which it finds that polygon.
 
 ## What's proved, and what's tested
 Lookups are proved to end without a panic, and closing is proved to change just the answers that it should. That a lookup finds the *right* polygon is only tested, though some of its steps are proved. Refusals, reports and all costs are only tested too.
@@ -177,13 +177,13 @@ Lookups are proved to end without a panic, and closing is proved to change just 
 ### Proved, for every input
 Of a lookup, in a map from either build:
 - It ends, and doesn't panic.
-- `position_at` returns the earliest polygon that any of the map's layers finds, or none if that one is closed. A map whose polygons fit has just one layer.
+- `position_at` returns the earliest open polygon that any of the map's layers finds, and none only if they find no open one. A map whose polygons fit has just one layer.
 - `label_at` returns the label that was given with that polygon.
 
 Of closing, in a map from either build:
 - Every polygon starts open, and no lookup returns one that's closed.
 - `close` and `reopen` change nothing but whether that one polygon is closed, which is what `is_closed` says. So answers depend only on the map as it was built and on which are closed now.
-- Closing a polygon turns the answers that named it into none, and reopening it gives back those that it was built with. No other answer changes.
+- Closing a polygon changes just the answers that named it. Reopening it gives it the points where a layer finds it and no earlier polygon is the owner, and changes no other answer.
 - None of the three calls panics. Each fails exactly when no polygon has the position, and then the map is unchanged.
 
 The rest are about single steps of [how it works](#how-it-works). Each is proved for whatever that step is given, and it's only tested that the steps are put together rightly.
@@ -223,11 +223,11 @@ It's only tested that building puts every edge in the right tiles, and gives eac
 - Every bit of the seed changes the shuffle in every band.
 - The work of the real code grows as it should, from 4,000 corners to 64,000, on layouts chosen to be hard (test/work.sh). That counts building, refusing and lookups, with both sweeps, and building's memory. In a single tile, counts of nodes and steps also stay within fixed linear and logarithmic bounds.
 
-For a forgiving build, it's only tested that the report is right, that the sweep for clashes ends, that each polygon's rings go to its layer and keep its position, and that the random numbers change nothing. So it isn't proved that a lookup gives the earliest sound polygon that contains the point:
+For a forgiving build, it's only tested that the report is right, that the sweep for clashes ends, that each polygon's rings go to its layer and keep its position, and that the random numbers change nothing. So it isn't proved that a lookup gives the earliest sound, open polygon that contains the point:
 - On small random piles, some stretched over the whole range, answers are compared with the model under several shuffles. So are the report's names, faults, order and places, and the shuffle doesn't change it.
 - The reports of 50,000 tiny piles name just what `new` refuses, alone or in pairs (test/small_piles.stet).
 - Every kind of mess in the table above has its report's names checked in full, and samples of its answers, with the two countries at their full size (test/untidy.stet). The work of building and of lookups, and building's memory, grow as they should on each (test/work.sh).
 
 For closing, the costs are only tested, as is the position that a `NoSuchPolygon` holds:
 - The three calls take no more work in a map of 64,000 corners than in one of 4,000, and a lookup takes at most 5% more with every polygon closed (test/work.sh).
-- Random closings and reopenings are also compared with the model, at every point of small layouts and piles. So are samples of each large mess, with half of its polygons closed, then all, and then none (test/untidy.stet).
+- Random closings and reopenings are also compared with the model, which tests the open polygons one by one, at every point of small layouts and piles. So are samples of each large mess, with half of its polygons closed, then all, and then none (test/untidy.stet).

@@ -66,7 +66,7 @@ pub fn PointMap.new(take polygons: List<Polygon<Label>>, edit rng: random.Rng) -
 }
 
 // Builds a map from any polygons, and returns it with a report of all their faults. A point's owner
-// is the earliest polygon that contains it, apart from those that `new` would refuse alone.
+// is the earliest open polygon that contains it, apart from those that `new` would refuse alone.
 //
 // The report has that refusal for each of those, and an entry for each pair of the others that
 // `new` would refuse together. It's sorted by their positions. The random numbers never affect an
@@ -109,7 +109,7 @@ fn take_apart<Label: Owned>(take polygons: List<Polygon<Label>>) -> (List<Label>
   (labels, given)
 }
 
-// Returns the label of the polygon that owns a point, or none if no polygon does or it's closed.
+// Returns the label of the polygon that owns a point, or none. A closed polygon owns nothing.
 pub inline fn PointMap.label_at(self, point: Point) -> read Label? {
   claim terminates
   claim never panics
@@ -137,12 +137,11 @@ pub inline fn PointMap.position_at(self, point: Point) -> Size? {
     }
   }
 
-  owner = try @layers.find(point)
-  if @closed[owner] { none } else { owner }
+  @layers.find(point, @closed)
 }
 
-// Closes a polygon, in constant time. Until it's reopened, lookups find nothing at the points that
-// it owns, even where a later polygon overlaps it. Closing it again does nothing.
+// Closes a polygon, in constant time. Until it's reopened, lookups answer as if the map had been
+// built without it, so an open polygon under it shows through. Closing it again does nothing.
 pub fn PointMap.close(edit self, position: Int) fails NoSuchPolygon {
   claim never panics
   claim fails == not @has_polygon(position)

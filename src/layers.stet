@@ -61,30 +61,46 @@ fn atlas_of(polygon_count: Size, rings: [Ring], edit rng: random.Rng) -> Atlas {
   build.atlas(polygon_count, rings, edit rng) catch _ { panic("polygons that don't clash fit") }
 }
 
-// Returns the position of the earliest polygon that contains a point.
-pub inline fn Layers.find(self, point: Point) -> Size? {
+// Returns the position of the earliest open polygon that contains a point. A layer's polygons don't
+// overlap, so a closed one hides nothing in its own layer.
+pub inline fn Layers.find(self, point: Point, closed: [Bool]) -> Size? {
+  proved require closed.size == @base.search.polygon_count
   claim terminates
   claim never panics
-  claim @is_earliest(result, point)
-  claim if result is some(position) { position < @base.search.polygon_count }
+  claim @is_earliest_open(result, point, closed)
 
-  if @overlays.is_empty() { @base.find(point) } else { @find_in_all(point) }
+  if @overlays.is_empty() {
+    if_open(@base.find(point), closed)
+  } else {
+    @find_in_all(point, closed)
+  }
 }
 
 // This is `simd` to keep it from being inlined, where it would slow the maps that have one layer.
-simd fn Layers.find_in_all(self, point: Point) -> Size? {
-  claim @is_earliest(result, point)
-  claim if result is some(position) { position < @base.search.polygon_count }
+simd fn Layers.find_in_all(self, point: Point, closed: [Bool]) -> Size? {
+  proved require closed.size == @base.search.polygon_count
+  claim @is_earliest_open(result, point, closed)
 
-  var earliest = @base.find(point)
+  var earliest = if_open(@base.find(point), closed)
   for at, overlay in @overlays {
-    invariant earliest == @base.find(point)
-      or any done in @overlays[..at] { earliest == done.find(point) }
+    invariant if earliest is some(owner) {
+      owner < closed.size and not closed[owner] and @has_at(owner, point)
+    }
 
-    if overlay.find(point) is some(position) { earliest = min(position, earliest else position) }
+    invariant is_no_later(earliest, @base.find(point), closed)
+    invariant every done in @overlays[..at] { is_no_later(earliest, done.find(point), closed) }
+
+    // The flag is read last, since a branch on it is hard to predict when some of a pile are
+    // closed.
+    position = overlay.find(point) else continue
+    if position < (earliest else closed.size) and not closed[position] { earliest = position }
   }
 
   earliest
+}
+
+inline fn if_open(found: Size?, closed: [Bool]) -> Size? {
+  if closed[try found] { none } else { found }
 }
 
 fn Overlay.find(self, point: Point) -> Size? {
@@ -99,14 +115,16 @@ pub spec fn Layers.has_at(self, position: Int, point: Point) -> Bool {
     or any overlay in @overlays { overlay.find(point) is some(found) and found == position }
 }
 
-// One of the layers gives this answer, and none of them finds an earlier polygon.
-spec fn Layers.is_earliest(self, answer: Size?, point: Point) -> Bool {
-  (answer == @base.find(point) or any overlay in @overlays { answer == overlay.find(point) })
-    and is_no_later(answer, @base.find(point))
-    and every overlay in @overlays { is_no_later(answer, overlay.find(point)) }
+// The answer is open, one of the layers finds it, and none of them finds an earlier open polygon.
+spec fn Layers.is_earliest_open(self, answer: Size?, point: Point, closed: [Bool]) -> Bool {
+  (if answer is some(owner) { closed.get(owner) == false and @has_at(owner, point) })
+    and is_no_later(answer, @base.find(point), closed)
+    and every overlay in @overlays { is_no_later(answer, overlay.find(point), closed) }
 }
 
-// Finding nothing counts as later than finding any polygon.
-spec fn is_no_later(answer: Size?, other: Size?) -> Bool {
-  if other is some(theirs) { answer is some(ours) and ours <= theirs }
+// Finding nothing, or a closed polygon, counts as later than finding any open one.
+spec fn is_no_later(answer: Size?, other: Size?, closed: [Bool]) -> Bool {
+  if other is some(theirs) and closed.get(theirs) == false {
+    answer is some(ours) and ours <= theirs
+  }
 }

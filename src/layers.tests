@@ -12,7 +12,8 @@ fn layers_of(outlines: [List<Point>]) -> Layers {
 test "the earliest polygon wins, even from a higher layer" {
   map = layers_of([box(0, 0, 4, 4), box(3, 0, 7, 4), box(6, 0, 10, 4)])
   expect map.overlays.map(overlay => overlay.positions) == [[1]]
-  expect [0, 3, 4, 6, 7, 10].map(x => map.find(at(x, 1)) else -1) == [0, 0, 1, 1, 2, -1]
+  all_open = List.filled(map.base.search.polygon_count, false)
+  expect [0, 3, 4, 6, 7, 10].map(x => map.find(at(x, 1), all_open) else -1) == [0, 0, 1, 1, 2, -1]
 }
 
 test "a small pile's overlays take no room for the other polygons" {
