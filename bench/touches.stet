@@ -1,7 +1,57 @@
 // Large sets of polygons whose borders touch at many places, for the forgiving build's tests.
 
-import pointmap { Point }
-import ./layouts { at }
+import pointmap { Point, Polygon }
+import ./layouts { at, box }
+
+// - fan: thin triangles that share a corner.
+// - spindle: thin darts that share two.
+// - wheel: sectors all the way round a corner.
+// - shingles: a fan whose neighbours overlap a little.
+// - on_edge: a fan whose corner is in the middle of a box's side.
+// - on_pile: the same, with many copies of the box, and one more triangle inside them.
+// - petals: one polygon, whose holes all meet at a point.
+pub type Touches = fan | spindle | wheel | shingles | on_edge | on_pile | petals
+
+// A layout can face four ways, and so can its mirror image.
+pub type Facing = Int where 0 <= it < 8
+
+// Returns polygons that are labelled with their positions, and have about `size` corners. No more
+// pairs than that clash. Two boxes cross far away, so that the polygons never all fit.
+pub fn Touches.polygons(self, size: Int, facing: Facing) -> List<Polygon<Int>> {
+  (count, depth, wall) = (size / 4, size.isqrt(), box(0, -9, 9, 9))
+  polygons = match self {
+    :fan => solid(fan(count))
+    :spindle => solid(spindle(count))
+    :wheel => solid(sectors(count))
+    :shingles => solid(fan(count).map(ring => [ring[0], ring[1], at(ring[2].x, ring[2].y + 1)]))
+    :on_edge => solid(fan(count) + [wall])
+    :on_pile => solid(fan(count) + List.filled(depth, wall) + [[at(0, 0), at(5, 0), at(5, 5)]])
+    :petals => {
+      holes = sectors(2 * count).chunks(2).map(pair => copy pair[0])
+      [Polygon { label: 0, outline: box(-count, -count, count, count), holes }]
+    }
+  }
+
+  far = -2_000_000
+  all = polygons + solid([box(0, far, 10, far + 10), box(5, far + 5, 15, far + 15)])
+  List.filled_by(all.size, label => Polygon<Int> {
+    label,
+    outline: turned(all[label].outline, facing),
+    holes: all[label].holes.map(hole => turned(hole, facing)),
+  })
+}
+
+pub fn turned(ring: [Point], facing: Facing) -> List<Point> {
+  ring.map(corner => {
+    x = if facing % 2 == 0 { corner.x } else { -corner.x }
+    y = if facing / 2 % 2 == 0 { corner.y } else { -corner.y }
+    if facing < 4 { at(x, y) } else { at(y, x) }
+  })
+}
+
+fn solid(outlines: [List<Point>]) -> List<Polygon<Int>> {
+  outlines.map(outline => Polygon<Int> { label: 0, outline })
+}
 
 // Thin triangles that share their eastern corner.
 pub fn fan(count: Int) -> List<List<Point>> {
@@ -14,4 +64,13 @@ pub fn spindle(count: Int) -> List<List<Point>> {
     i = dart - count / 2
     [at(0, 0), at(1_000_000_000, 99 * i), at(2_000_000_000, 0), at(1_000_000_000, 99 * (i + 1))]
   })
+}
+
+// Triangles that fill a diamond and share its centre, in order round it.
+fn sectors(count: Int) -> List<List<Point>> {
+  side = count.ceil_div(4)
+  quarter = List.filled_by(side, i => at(side - i, i))
+  half = quarter + quarter.map(corner => at(-corner.y, corner.x))
+  rim = half + half.map(corner => at(-corner.x, -corner.y))
+  List.filled_by(rim.size, i => [at(0, 0), rim[i], rim[(i + 1) % rim.size]])
 }

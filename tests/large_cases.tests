@@ -19,11 +19,8 @@ pub fn fan_that_faces_west() {
 }
 
 pub fn darts_that_share_two_corners(is_transposed: Bool) {
-  var outlines = touches.spindle(40_000) + [box(-20, 0, -10, 10), box(-15, 5, -5, 15)]
-  if is_transposed {
-    outlines = outlines.map(ring => ring.map(corner => corner.transposed()))
-  }
-
+  outlines = touches.spindle(40_000) + [box(-20, 0, -10, 10), box(-15, 5, -5, 15)]
+  polygons = numbered(outlines.map(ring => touches.turned(ring, if is_transposed { 4 } else { 0 })))
   place = if is_transposed { (100, 1_000_000_000) } else { (1_000_000_000, 100) }
-  expect_owner(map_with_one_crossing(numbered(outlines)), 20_001, [place])
+  expect_owner(map_with_one_crossing(polygons), 20_001, [place])
 }

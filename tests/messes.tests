@@ -1,6 +1,7 @@
 import pointmap { Polygon, Refusal }
 import random
 import /bench/messes { Mess }
+import /bench/touches { Facing, Touches }
 import ./model
 import ./near
 import ./shapes { at, forgiving_map_of, map_of }
@@ -38,4 +39,17 @@ test "a large mess agrees with the model, and its report with what's refused" {
       expect map.label_at(point) == model.earliest_owner(sound, point)
     }
   }
+}
+
+test "polygons that touch at many places are reported just when they're refused together" {
+  polygons = each(Touches.all).polygons(100, Facing(each(0..8)))
+  var expected = List<List<Size>>()
+  for a, one in polygons {
+    expect not is_refused([one])
+    for b in a + 1..polygons.size {
+      if is_refused([one, polygons[b]]) { expected.push([a, b]) }
+    }
+  }
+
+  expect forgiving_map_of(polygons).1.map(entry => entry.polygons) == expected
 }

@@ -6,6 +6,7 @@ import random
 import /bench/layouts { Layout }
 import /bench/messes { Mess }
 import /bench/region { Region, city }
+import /bench/touches { Facing, Touches }
 import ./shapes { at, forgiving_map_of, map_of }
 
 pub type Job = make | build | look_up | refuse
@@ -55,6 +56,11 @@ pub fn ForgivingJob.run(self, mess: Mess, size: Int) -> Int {
   if report.is_empty() { panic("a mess has faults") }
   if self == :build { return report.size }
   points.count(point => map.position_at(point) is not none)
+}
+
+// Returns how many entries the report has. Making the polygons is a small part of the work.
+pub fn build_touches(layout: Touches, size: Int, facing: Facing) -> Int {
+  forgiving_map_of(layout.polygons(size, facing)).1.size
 }
 
 pub type ClosingJob = close_all | look_up | toggle
