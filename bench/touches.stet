@@ -16,7 +16,7 @@ pub type Touches = fan | spindle | wheel | shingles | on_edge | on_pile | petals
 pub type Facing = Int where 0 <= it < 8
 
 // Returns polygons that are labelled with their positions, and have about `size` corners. No more
-// pairs than that clash. Two boxes cross far away, so that the polygons never all fit.
+// pairs than that clash. Two boxes cross beside them, so that the polygons never all fit.
 pub fn Touches.polygons(self, size: Int, facing: Facing) -> List<Polygon<Int>> {
   (count, depth, wall) = (size / 4, size.isqrt(), box(0, -9, 9, 9))
   polygons = match self {
@@ -28,12 +28,14 @@ pub fn Touches.polygons(self, size: Int, facing: Facing) -> List<Polygon<Int>> {
     :on_pile => solid(fan(count) + List.filled(depth, wall) + [[at(0, 0), at(5, 0), at(5, 5)]])
     :petals => {
       holes = sectors(2 * count).chunks(2).map(pair => copy pair[0])
-      [Polygon { label: 0, outline: box(-count, -count, count, count), holes }]
+      reach = holes[0][1].x + 1
+      [Polygon { label: 0, outline: box(-reach, -reach, reach, reach), holes }]
     }
   }
 
-  far = -2_000_000
-  all = polygons + solid([box(0, far, 10, far + 10), box(5, far + 5, 15, far + 15)])
+  // Boxes at a fixed distance would give each size a grid of another shape, and so other costs.
+  south = polygons.flat_map(polygon => polygon.outline.map(corner => corner.y)).min() else 0
+  all = polygons + solid([box(0, south - 4, 2, south - 2), box(1, south - 3, 3, south - 1)])
   List.filled_by(all.size, label => Polygon<Int> {
     label,
     outline: turned(all[label].outline, facing),

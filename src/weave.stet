@@ -60,7 +60,9 @@ pub fn Weave.pass(edit self, stop: Point, own: [Edge], edit rng: random.Rng) -> 
   // Many corners may touch the same deep pile of edges, so those are left alone, unless a swap is
   // due here, which can put them out of order. If one crosses another here, they're swapped later.
   is_in_order = @swaps.peek()?.due != stop
-  arriving = @gather(stop, edge => is_in_order and own.all(other => edge.is_only_touched_by(other)))
+  flanks = if own.size > 4 { outermost(stop, own)[..] } else { own }
+  arriving =
+    @gather(stop, edge => is_in_order and flanks.all(flank => edge.is_only_touched_by(flank)))
 
   under = @line.before_cursor()
   var edges = own.filter(edge => edge.segment.from == stop)
@@ -112,6 +114,29 @@ fn Edge.is_only_touched_by(self, other: Edge) -> Bool {
   } else {
     from != inside and to != inside
   }
+}
+
+// Returns the lowest and highest of the edges that end at a stop, and of those that start there. If
+// these keep to one side of a line through the stop, so do all the rest.
+fn outermost(stop: Point, own: [Edge]) -> List<Edge> {
+  extremes(own.filter(edge => edge.segment.to == stop), (a, b) => arrives_lower(stop, a, b))
+    + extremes(own.filter(edge => edge.segment.from == stop), (a, b) => leaves_lower(stop, a, b))
+}
+
+fn extremes(edges: [Edge], is_lower: fn(Edge, Edge) -> Bool) -> List<Edge> {
+  var lowest = edges.first() else return []
+  var highest = lowest
+  for edge in edges {
+    if is_lower(edge, lowest) { lowest = edge }
+    if is_lower(highest, edge) { highest = edge }
+  }
+
+  [lowest, highest]
+}
+
+fn arrives_lower(stop: Point, a: Edge, b: Edge) -> Bool {
+  area = turn(stop, a.segment.from, b.segment.from)
+  area < 0 or (area == 0 and a.lift() < b.lift())
 }
 
 fn leaves_lower(stop: Point, a: Edge, b: Edge) -> Bool {
