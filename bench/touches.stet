@@ -76,3 +76,19 @@ fn sectors(count: Int) -> List<List<Point>> {
   rim = half + half.map(corner => at(-corner.x, -corner.y))
   List.filled_by(rim.size, i => [at(0, 0), rim[i], rim[(i + 1) % rim.size]])
 }
+
+// Its teeth point south, and their tips are on the line y = 0.
+pub fn saw(teeth: Int) -> List<Point> {
+  List.filled_by(2 * teeth + 1, i => at(i + 1, if i % 2 == 0 { 5 } else { 0 }))
+    + [at(2 * teeth + 1, 9), at(1, 9)]
+}
+
+// Its holes are the black squares of a chequerboard, so they touch at their corners.
+pub fn chequered(columns: Int, rows: Int) -> Polygon<Int> {
+  var holes = List<List<Point>>()
+  for i in 0..columns {
+    for j in 1 - i % 2..rows by 2 { holes.push(box(i, j, i + 1, j + 1)) }
+  }
+
+  Polygon { label: 0, outline: box(-1, -1, columns + 1, rows + 1), holes }
+}

@@ -24,3 +24,32 @@ pub fn darts_that_share_two_corners(is_transposed: Bool) {
   place = if is_transposed { (100, 1_000_000_000) } else { (1_000_000_000, 100) }
   expect_owner(map_with_one_crossing(polygons), 20_001, [place])
 }
+
+// Every pair has to be reported as an overlap.
+fn map_of_pile(polygons: [Polygon<Int>]) -> PointMap<Int> {
+  (map, report) = forgiving_map_of(polygons)
+  expect report.size == polygons.size * (polygons.size - 1) / 2
+  expect report.all(entry => entry.fault == :interiors_overlap)
+  for at in 1..report.size { expect report[at - 1].polygons < report[at].polygons }
+  map
+}
+
+pub fn saw_under_a_pile() {
+  var map =
+    map_of_pile(numbered(List.filled(1_000, box(0, 0, 100_002, 10)) + [touches.saw(50_000)]))
+  expect_owner(map, 0, [(2, 1)])
+
+  for position in 0..1_000 { map.close(position) }
+  expect_owner(map, 1_000, [(2, 1)])
+  expect_owner(map, none, [(2, 0), (3, 1)])
+}
+
+pub fn chequerboard_under_a_pile() {
+  board = Polygon { ..touches.chequered(316, 316), label: 1_000 }
+  var map = map_of_pile(numbered(List.filled(1_000, box(-2, -2, 318, 318))) + [board])
+  expect_owner(map, 0, [(0, 1)])
+
+  for position in 0..1_000 { map.close(position) }
+  expect_owner(map, 1_000, [(0, 0)])
+  expect_owner(map, none, [(0, 1)])
+}
