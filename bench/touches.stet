@@ -10,7 +10,28 @@ import ./layouts { at, box }
 // - on_edge: a fan whose corner is in the middle of a box's side.
 // - on_pile: the same, with many copies of the box, and one more triangle inside them.
 // - petals: one polygon, whose holes all meet at a point.
-pub type Touches = fan | spindle | wheel | shingles | on_edge | on_pile | petals
+//
+// The rest have a deep pile:
+// - saw: copies of a box, and a polygon inside them whose teeth touch their side.
+// - battlements: the same with flat teeth, and that polygon in the middle of the list.
+// - staggered: a saw in boxes of many lengths, whose corners are on each other's sides.
+// - chequered: copies of a box, over a polygon whose holes touch.
+// - two_piles: the same with two piles side by side, and the holes under each in turn.
+// - boards: copies of a polygon whose holes touch.
+pub type Touches =
+  | fan
+  | spindle
+  | wheel
+  | shingles
+  | on_edge
+  | on_pile
+  | petals
+  | saw
+  | battlements
+  | staggered
+  | chequered
+  | two_piles
+  | boards
 
 // A layout can face four ways, and so can its mirror image.
 pub type Facing = Int where 0 <= it < 8
@@ -31,6 +52,22 @@ pub fn Touches.polygons(self, size: Int, facing: Facing) -> List<Polygon<Int>> {
       reach = holes[0][1].x + 1
       [Polygon { label: 0, outline: box(-reach, -reach, reach, reach), holes }]
     }
+    :saw => solid(List.filled(depth, box(0, 0, 4 * count + 2, 10)) + [saw(2 * count)])
+    :battlements => {
+      half = List.filled(depth / 2, box(0, 0, 4 * count + 2, 10))
+      solid(half + [battlements(count)] + half)
+    }
+    :staggered => {
+      boxes = List.filled_by(depth, i => box(-i * depth, 0, size - i * depth / 2, 10))
+      solid([saw(count)] + boxes)
+    }
+    :chequered =>
+      solid(List.filled(depth, box(-2, -2, depth, depth))) + [chequered(depth / 2, depth - 2)]
+    :two_piles => {
+      boxes = List.filled_by(2 * depth, i => box(-2, i % 2 * 4 - 2, count, i % 2 * 4 + 2))
+      solid(boxes) + [chequered(count / 2, 4)]
+    }
+    :boards => List.filled(depth, chequered(depth / 8, 4))
   }
 
   // Boxes at a fixed distance would give each size a grid of another shape, and so other costs.
@@ -81,6 +118,12 @@ fn sectors(count: Int) -> List<List<Point>> {
 pub fn saw(teeth: Int) -> List<Point> {
   List.filled_by(2 * teeth + 1, i => at(i + 1, if i % 2 == 0 { 5 } else { 0 }))
     + [at(2 * teeth + 1, 9), at(1, 9)]
+}
+
+// Like a saw, but each tooth ends in an edge.
+fn battlements(teeth: Int) -> List<Point> {
+  List.filled_by(4 * teeth + 1, i => at(i + 1, if i % 4 is 1 | 2 { 0 } else { 5 }))
+    + [at(4 * teeth + 1, 9), at(1, 9)]
 }
 
 // Its holes are the black squares of a chequerboard, so they touch at their corners.

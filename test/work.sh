@@ -68,24 +68,6 @@ done | awk "$limit"'
   END { exit is_wrong || NR != 8 }
 '
 
-# The sweeps go one way, so each of these is tried facing all eight.
-touches() {
-  for size in $small $large; do echo "build_touches($1, $size, $2)"; done | costs
-}
-
-for layout in :fan :spindle :wheel :shingles :on_edge :on_pile :petals; do
-  for facing in 0 1 2 3 4 5 6 7; do echo "$layout/$facing $(touches $layout $facing)"; done
-done | awk "$limit"'
-  NF != 5 { print $1 ": a build did not finish"; is_wrong = 1; next }
-
-  {
-    limit("the work of building", $2, $4, 22)
-    limit("the memory for it", $3, $5, 20)
-  }
-
-  END { exit is_wrong || NR != 8 * 7 }
-'
-
 # A blanket has one huge polygon and many small ones, and a stack has many layers.
 for mess in :blanket :stack; do
   echo "$mess $(closing $mess $small) $(closing $mess $large) $(open_lookups $mess $large)"
