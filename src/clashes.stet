@@ -5,8 +5,10 @@
 // borders cross, in the middle of two edges or at a corner, or a piece of one is inside the other.
 
 import random
+import ./cover { Cover }
 import ./geometry { Point, Segment }
 import ./intersection
+import ./recall { Recall }
 import ./refusal { Fault, Refusal }
 import ./ring { Ring }
 import ./sweep { Corner }
@@ -14,19 +16,30 @@ import ./weave { Edge, Junction, Strand, Weave }
 
 data Clash { fault: Fault, near: Point }
 
-// What's known of a polygon at the latest stop that it has been at. If `may_start_piece`, that's
-// its first corner, or two of its rings touch there, and so may cut a piece off. Every piece has
-// such a stop on its outer border.
-data Visit { stop: Point? = none, may_start_piece: Bool = false, is_open: Bool = false }
+// What a stop is to a polygon. Where two of its rings touch, they may cut a piece off. Every piece
+// has such a stop on its outer border, or else the polygon's first corner.
+type Role = first_corner | rings_touch | one_ring
+
+// What's known of a polygon at the latest stop that it has been at.
+data Visit { stop: Point? = none, role: Role = :one_ring, is_open: Bool = false }
 
 // `visits` is by polygon.
-type Survey { visits: List<Visit>, clashes: Map<(Size, Size), Clash> = Map() }
+type Survey {
+  corner_count: Size,
+  visits: List<Visit>,
+  clashes: Map<(Size, Size), Clash> = Map(),
+  recall: Recall<Size> = Recall.new(),
+}
 
 // Returns an entry for each pair, in no special order. The random numbers only affect speed.
 pub fn find(polygon_count: Size, rings: [Ring], edit rng: random.Rng) -> List<Refusal> {
   all_corners = sweep.sorted_corners(rings)
   var line = Weave.new(all_corners.size)
-  var survey = Survey { visits: List.filled(polygon_count, Visit {}) }
+  var survey = Survey {
+    corner_count: all_corners.size,
+    visits: List.filled(polygon_count, Visit {}),
+  }
+
   for corners in all_corners.chunks_by(corner => corner.at) {
     stop = corners[0].at
     while line.next_crossing(stop) is some((lower, upper)) { survey.note_crossing(lower, upper) }
@@ -53,7 +66,15 @@ fn edges_at(corners: [Corner], rings: [Ring]) -> List<Edge> {
 // Records that one of a polygon's rings goes through a stop.
 fn Survey.visit(edit self, polygon: Size, stop: Point) {
   last = @visits[polygon].stop
-  @visits[polygon] = Visit { stop, may_start_piece: last is none or last == stop }
+  role: Role = if last is none {
+    :first_corner
+  } else if last == stop {
+    :rings_touch
+  } else {
+    :one_ring
+  }
+
+  @visits[polygon] = Visit { stop, role }
 }
 
 fn Survey.inspect(edit self, stop: Point, take junction: Junction) {
@@ -81,9 +102,16 @@ fn Survey.find_overlaps(edit self, stop: Point, spokes: [Strand]) {
   var open = List<Size>()
   for spoke in spokes {
     polygon = spoke.edge.polygon
-    if @visits[polygon].may_start_piece {
+    role = @visits[polygon].role
+    if role != :one_ring {
       // This finds all that the brackets would, but is too slow for every corner of a deep pile.
-      for other in spoke.above.polygons() {
+      over = if role == :first_corner {
+        spoke.above.polygons()
+      } else {
+        @news(polygon, spoke.above)
+      }
+
+      for other in over {
         if other != polygon { @note_overlap(polygon, other, stop) }
       }
     } else if @visits[polygon].is_open {
@@ -95,6 +123,12 @@ fn Survey.find_overlaps(edit self, stop: Point, spokes: [Strand]) {
       open.push(polygon)
     }
   }
+}
+
+// Returns a cover's members, but may leave out those that it has returned for this polygon before.
+fn Survey.news(edit self, polygon: Size, cover: Cover) -> List<Size> {
+  @recall.keep_within(2 * (@corner_count + @clashes.size))
+  @recall.news(polygon, cover)
 }
 
 // A pair keeps its first crossing, or if it has none, its first overlap.

@@ -5,7 +5,8 @@
 // has at least two members, so listing a set never wades through what's been removed from it.
 pub type Cover = bare | only(Size) | fork(Frozen<Halves>)
 
-pub type Halves { even: Cover, odd: Cover }
+// `serial` tells a fork from the others, so that what's been worked out about it can be kept.
+pub data Halves { even: Cover, odd: Cover, serial: Int = 0 }
 
 pub spec fn Cover.has(self, polygon: Size) -> Bool {
   match self {
@@ -16,8 +17,9 @@ pub spec fn Cover.has(self, polygon: Size) -> Bool {
   }
 }
 
-// Returns the cover on the other side of one of a polygon's edges.
-pub fn Cover.across(self, polygon: Size) -> Cover {
+// Returns the cover on the other side of one of a polygon's edges. `serials` counts the forks
+// that have been made.
+pub fn Cover.across(self, polygon: Size, edit serials: Int) -> Cover {
   claim every other: Size { result.has(other) == (@has(other) != (other == polygon)) }
 
   var halves = match self {
@@ -31,10 +33,12 @@ pub fn Cover.across(self, polygon: Size) -> Cover {
   edit half = if polygon % 2 == 0 { halves.even } else { halves.odd }
 
   // allow(may-not-terminate): each level takes one bit off a position.
-  half = half.across(polygon / 2)
+  half = half.across(polygon / 2, edit serials)
+  serials += 1
+  halves.serial = serials
   match halves {
-    Halves { even: :only(last), odd: :bare } => :only(2 * last)
-    Halves { even: :bare, odd: :only(last) } => :only(2 * last + 1)
+    Halves { even: :only(last), odd: :bare, .. } => :only(2 * last)
+    Halves { even: :bare, odd: :only(last), .. } => :only(2 * last + 1)
     else => :fork(Frozen.of(halves))
   }
 }

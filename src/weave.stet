@@ -23,7 +23,12 @@ data Slot { strand: Strand? = none, under: u32 = end, due: Point? = none }
 data Swap { due: Point, slot: u32 }
 
 // The line's items are positions in `slots`, from the lowest up. The slot at `end` has no strand.
-pub type Weave { line: SkipList, slots: List<Slot> = [Slot {}], swaps: Heap<Swap> = Heap() }
+pub type Weave {
+  line: SkipList,
+  slots: List<Slot> = [Slot {}],
+  swaps: Heap<Swap> = Heap(),
+  serials: Int = 0,
+}
 
 // The strands at one stop, from the lowest up. An edge that passes through is in both lists, or
 // may be in neither if the corners there only touch it from outside its polygon.
@@ -155,7 +160,7 @@ fn Weave.lay_over(edit self, base: u32, edges: [Edge]) -> List<Strand> {
   var above = @slots[base].strand?.above else Cover.bare
   for edge in edges {
     slot = @line.after(under)
-    above = above.across(edge.polygon)
+    above = above.across(edge.polygon, edit @serials)
     strands.push(Strand { edge, above })
     @slots[slot] = Slot { strand: Strand { edge, above }, under }
     under = slot
