@@ -12,7 +12,11 @@ import ./recall { Recall }
 import ./refusal { Fault, Refusal }
 import ./ring { Ring }
 import ./sweep { Corner }
-import ./weave { Edge, Junction, Strand, Weave }
+import ./weave { Depth, Edge, Junction, Strand, Weave }
+
+// Piling edges up can change which of a pair's crossings is found first, among those that are less
+// than a unit apart in x. So it waits for this many steps, and is kept for maps that would be slow.
+const usual_patience = 100_000
 
 data Clash { fault: Fault, near: Point }
 
@@ -23,18 +27,26 @@ type Role = first_corner | rings_touch | one_ring
 // What's known of a polygon at the latest stop that it has been at.
 data Visit { stop: Point? = none, role: Role = :one_ring, is_open: Bool = false }
 
+// Some of a set's polygons, by where they come in the list compared with one that isn't in it.
+type Share = all | earlier | later
+
 // `visits` is by polygon.
 type Survey {
   corner_count: Size,
   visits: List<Visit>,
   clashes: Map<(Size, Size), Clash> = Map(),
-  recall: Recall<Size> = Recall.new(),
+  recall: Recall<(Size, Share)> = Recall.new(),
 }
 
 // Returns an entry for each pair, in no special order. The random numbers only affect speed.
-pub fn find(polygon_count: Size, rings: [Ring], edit rng: random.Rng) -> List<Refusal> {
+pub fn find(
+  polygon_count: Size,
+  rings: [Ring],
+  edit rng: random.Rng,
+  patience: Int = usual_patience,
+) -> List<Refusal> {
   all_corners = sweep.sorted_corners(rings)
-  var line = Weave.new(all_corners.size)
+  var line = Weave.new(all_corners.size, patience)
   var survey = Survey {
     corner_count: all_corners.size,
     visits: List.filled(polygon_count, Visit {}),
@@ -42,7 +54,7 @@ pub fn find(polygon_count: Size, rings: [Ring], edit rng: random.Rng) -> List<Re
 
   for corners in all_corners.chunks_by(corner => corner.at) {
     stop = corners[0].at
-    while line.next_crossing(stop) is some((lower, upper)) { survey.note_crossing(lower, upper) }
+    line.advance(stop, (lower, upper) => survey.note_crossing(lower, upper))
     for corner in corners { survey.visit(rings[corner.ring].polygon, stop) }
     survey.inspect(stop, line.pass(stop, edges_at(corners, rings), edit rng))
   }
@@ -53,6 +65,7 @@ pub fn find(polygon_count: Size, rings: [Ring], edit rng: random.Rng) -> List<Re
 // Returns the edges that start or end at some corners.
 fn edges_at(corners: [Corner], rings: [Ring]) -> List<Edge> {
   var edges = List<Edge>()
+  edges.reserve_exact(2 * corners.size)
   for corner in corners {
     for (from, to) in [(corner.previous, corner.at), (corner.at, corner.next)] {
       segment = if from < to { Segment { from, to } } else { Segment { from: to, to: from } }
@@ -78,14 +91,19 @@ fn Survey.visit(edit self, polygon: Size, stop: Point) {
 }
 
 fn Survey.inspect(edit self, stop: Point, take junction: Junction) {
-  passing = junction.arriving.map(strand => strand.edge).filter(edge => edge.segment.to != stop)
+  passing = weave.passing(junction.arriving, stop)
   for edge in passing { @visit(edge.polygon, stop) }
   @find_crossed_edges(passing)
+
+  // Most stops are only a bend in one border.
+  if junction.arriving.size == 1 and junction.leaving.size == 1 and junction.piles.is_empty() {
+    return
+  }
 
   var spokes = take junction.arriving
   spokes.reverse()
   spokes.append(take junction.leaving)
-  @find_overlaps(stop, spokes)
+  @find_overlaps(stop, spokes, junction.piles)
 }
 
 // Edges that pass through a stop cross there, unless they're in line. Those in line are together.
@@ -98,37 +116,60 @@ fn Survey.find_crossed_edges(edit self, passing: [Edge]) {
 }
 
 // Goes once round the strands at a stop. Borders that only touch there nest like brackets.
-fn Survey.find_overlaps(edit self, stop: Point, spokes: [Strand]) {
-  var open = List<Size>()
+fn Survey.find_overlaps(edit self, stop: Point, spokes: [Strand], piles: [(Edge, Cover)]) {
+  var open = List<Edge>()
   for spoke in spokes {
-    polygon = spoke.edge.polygon
+    (edge, polygon) = (spoke.edge, spoke.edge.polygon)
     role = @visits[polygon].role
     if role != :one_ring {
       // This finds all that the brackets would, but is too slow for every corner of a deep pile.
-      over = if role == :first_corner {
-        spoke.above.polygons()
+      if role == :rings_touch {
+        @note_all(polygon, spoke.above, :all, stop)
       } else {
-        @news(polygon, spoke.above)
+        for other in spoke.above.polygons() { @note_overlap(polygon, other, stop) }
       }
 
-      for other in over {
-        if other != polygon { @note_overlap(polygon, other, stop) }
+      for (pile, polygons) in piles {
+        if crossed(:outside, pile.depth_of(edge)) is some(share) {
+          @note_all(polygon, polygons, share, stop)
+        }
       }
     } else if @visits[polygon].is_open {
-      at = open.find_last_where(other => other == polygon) else panic("it was opened at this stop")
-      for other in open[at + 1..] { @note_overlap(polygon, other, stop) }
-      open.remove(at)
+      at = open.find_last_where(other => other.polygon == polygon)
+        else panic("it was opened at this stop")
+      for other in open[at + 1..] { @note_overlap(polygon, other.polygon, stop) }
+      first = open.remove(at)
+      for (pile, polygons) in piles {
+        if crossed(pile.depth_of(first), pile.depth_of(edge)) is some(share) {
+          @note_all(polygon, polygons, share, stop)
+        }
+      }
     } else {
       @visits[polygon].is_open = true
-      open.push(polygon)
+      open.push(edge)
     }
   }
 }
 
-// Returns a cover's members, but may leave out those that it has returned for this polygon before.
-fn Survey.news(edit self, polygon: Size, cover: Cover) -> List<Size> {
+// Says which of a pile's edges a border crosses between two depths. Along the pile, it's inside the
+// earlier polygons and outside the later ones.
+table crossed(from: Depth, to: Depth) -> Share? {
+  :outside           | :outside           => none
+  :along             | :along             => none
+  :inside            | :inside            => none
+  :outside or :along | :outside or :along => :earlier
+  :along or :inside  | :along or :inside  => :later
+  _                  | _                  => :all
+}
+
+// Notes that a polygon overlaps a share of some others, without going through the same ones again.
+fn Survey.note_all(edit self, polygon: Size, others: Cover, share: Share, near: Point) {
   @recall.keep_within(2 * (@corner_count + @clashes.size))
-  @recall.news(polygon, cover)
+  for other in @recall.news((polygon, share), others) {
+    if share == :all or (other < polygon) == (share == :earlier) {
+      @note_overlap(polygon, other, near)
+    }
+  }
 }
 
 // A pair keeps its first crossing, or if it has none, its first overlap.
@@ -142,6 +183,7 @@ fn Survey.note_crossing(edit self, lower: Edge, upper: Edge) {
 }
 
 fn Survey.note_overlap(edit self, a: Size, b: Size, near: Point) {
+  if a == b { return }
   _ = @clashes.get_or_insert(pair_of(a, b), Clash { fault: :interiors_overlap, near })
 }
 

@@ -2,11 +2,13 @@ import pointmap { Polygon }
 import /tests/crowded { random_polygon }
 import /tests/growth { rings_of }
 import /tests/model
+import /tests/mosaic { random_mosaic }
+import /tests/near
 import /tests/shapes { at, box, numbered, points }
 
-fn clashes_of(polygons: [Polygon<Int>]) -> List<Refusal> {
+fn clashes_of(polygons: [Polygon<Int>], patience: Int = usual_patience) -> List<Refusal> {
   var rng = random.new(1)
-  find(polygons.size, rings_of(polygons), edit rng).sorted_by(clash => clash.polygons)
+  find(polygons.size, rings_of(polygons), edit rng, patience).sorted_by(clash => clash.polygons)
 }
 
 fn faults_either_way(a: Polygon<Int>, b: Polygon<Int>) -> List<Fault> {
@@ -64,4 +66,30 @@ test "edges that cross at a corner are found, though that corner only touches th
   south = points([(0, 0), (12, 0), (12, 12)])
   expect clashes_of(numbered([north, south, points([(6, 6), (0, 4), (0, 8)])]))
     == [Refusal { fault: :edges_cross, polygons: [0, 1], near: at(6, 6) }]
+}
+
+// Copies and boxes on a small grid make piles, which mosaics touch with their corners and holes.
+fn polygons_with_piles(edit rng: random.Rng) -> List<Polygon<Int>> {
+  var polygons = List.filled_by(rng.below(20), _ => random_polygon(0, edit rng))
+  polygons.append(random_mosaic(edit rng) + random_mosaic(edit rng))
+  polygons.retain(model.is_valid)
+  for _ in 0..rng.below(polygons.size + 1) { polygons.push(polygons[rng.below(polygons.size)]) }
+  rng.shuffle(edit polygons)
+  polygons
+}
+
+test "piling edges up changes nothing, except which of a pair's crossings is named" (seed: u64) {
+  var rng = random.new(seed)
+  polygons = polygons_with_piles(edit rng)
+  apart = clashes_of(polygons)
+
+  // With the least patience, every stop piles its edges up. With none, only some do.
+  piled = clashes_of(polygons, each(Int.min_value(), 0))
+  expect piled.size == apart.size
+  for at, clash in piled {
+    expect clash.polygons == apart[at].polygons and clash.fault == apart[at].fault
+    expect clash.near?.x == apart[at].near?.x
+    expect clash == apart[at]
+      or (clash.fault == :edges_cross and near.is_a_crossing(clash, polygons))
+  }
 }

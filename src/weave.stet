@@ -5,14 +5,25 @@
 // Edges that coincide are ordered as if each polygon had shrunk very slightly, and a later one by
 // more. So neighbours have a gap between them, and a polygon's copy lies inside it.
 
+part piles
+
 import random
 import ./cover { Cover }
 import ./geometry { Point, Segment, Side, turn }
 import ./intersection
 import ./skip_list { SkipList, end }
 
+// With no more edges than this at a stop, it's quicker to try them all than to find the outermost.
+const few_edges = 8
+
+// A stop with no more edges through it than this adds to the line's patience.
+const few_passing = 4
+
 // Going up across an edge, we enter its polygon if it's a floor, and otherwise leave it.
 pub data Edge { segment: Segment, polygon: Size, is_floor: Bool }
+
+// An edge is `along` another if they coincide, and their polygons are on the same side.
+pub type Depth = outside | along | inside
 
 pub data Strand { edge: Edge, above: Cover }
 
@@ -28,33 +39,43 @@ pub type Weave {
   slots: List<Slot> = [Slot {}],
   swaps: Heap<Swap> = Heap(),
   serials: Int = 0,
+  piles: Map<Size, Pile> = Map(),
+  piles_made: Size = 0,
+  patience: Int,
 }
 
-// The strands at one stop, from the lowest up. An edge that passes through is in both lists, or
-// may be in neither if the corners there only touch it from outside its polygon.
-pub data Junction { arriving: List<Strand>, leaving: List<Strand> }
+// The strands at one stop, from the lowest up. An edge that passes through is in both lists, or is
+// in one of the `piles`, or may be in none if the corners there only touch it from outside its
+// polygon. The piles are in line with all that pass through, and none of their polygons has a
+// corner there. They're missing from the cover above a strand that's along their pile.
+pub data Junction { arriving: List<Strand>, leaving: List<Strand>, piles: List<(Edge, Cover)> = [] }
 
-pub fn Weave.new(edge_count: Size) -> Weave {
+// Edges that coincide are kept apart for as long as that's cheap. `patience` is how many steps may
+// go on them, beyond a few for each corner, before the ones at a stop are piled up.
+pub fn Weave.new(edge_count: Size, patience: Int) -> Weave {
   var line = SkipList.new()
   line.reset(edge_count)
-  Weave { line }
+  Weave { line, patience }
 }
 
-// Returns two edges that cross before the next stop, and swaps them. The one that was lower is
-// first. It returns none once the line is ready to pass that stop.
-pub fn Weave.next_crossing(edit self, stop: Point) -> (Edge, Edge)? {
+// Swaps the edges that cross before the next stop, so that the line is ready to pass it. It calls
+// `note` with each pair, and the one that was lower is first.
+pub fn Weave.advance(edit self, stop: Point, note: fn(Edge, Edge)) {
   while @swaps.peek() is some(next) and next.due < stop {
     Swap { due, slot } = next
     @swaps.pop(is_sooner)
     if @slots[slot].due != due { continue }
 
-    (under, over) = (@slots[slot].under, @line.after(slot))
-    (lower, upper) = (@strand(slot).edge, @strand(over).edge)
-    _ = @lay_over(under, [upper, lower])
-    return (lower, upper)
-  }
+    (under, lower) = (@slots[slot].under, @strand(slot).edge)
+    Strand { edge: upper, above } = copy @strand(@line.after(slot))
+    var between = @cover_over(under)
+    each_edge(@piles, upper, high => {
+      between = between.across(high.polygon, edit @serials)
+      each_edge(@piles, lower, low => note(low, high))
+    })
 
-  none
+    @lay_over(under, [Strand { edge: upper, above: between }, Strand { edge: lower, above }])
+  }
 }
 
 fn is_sooner(a: Swap, b: Swap) -> Bool { a.due < b.due }
@@ -65,29 +86,76 @@ pub fn Weave.pass(edit self, stop: Point, own: [Edge], edit rng: random.Rng) -> 
   // Many corners may touch the same deep pile of edges, so those are left alone, unless a swap is
   // due here, which can put them out of order. If one crosses another here, they're swapped later.
   is_in_order = @swaps.peek()?.due != stop
-  flanks = if own.size > 4 { outermost(stop, own)[..] } else { own }
-  arriving =
-    @gather(stop, edge => is_in_order and flanks.all(flank => edge.is_only_touched_by(flank)))
+  flanks = if own.size > few_edges { outermost(stop, own)[..] } else { own }
+  var arriving =
+    @gather(stop, edge => is_in_order and flanks.all(flank => edge.depth_of(flank) == :outside))
 
-  under = @line.before_cursor()
-  var edges = own.filter(edge => edge.segment.from == stop)
-  for strand in arriving {
-    if strand.edge.segment.to != stop { edges.push(strand.edge) }
+  (ground, slot_count) = (@cover_over(@line.before_cursor()), arriving.size)
+  if arriving.any(strand => strand.edge.is_pile()) {
+    arriving = @loosen(stop, own, ground, arriving)
   }
 
+  var edges = own.filter(edge => edge.segment.from == stop)
+  starting = edges.size
+  edges.append(passing(arriving, stop))
+  edges.sort_with((a, b) => leaves_lower(stop, a, b))
+  var leaving = @with_covers(edges, ground, arriving)
+
+  excess = (edges.size - starting - few_passing) * own.size
+  if excess <= @patience and not edges.any(edge => edge.is_pile()) {
+    @patience -= excess
+    @replace(slot_count, leaving, edit rng)
+    return Junction { arriving, leaving }
+  }
+
+  piles = edges.filter(edge => edge.is_pile()).map(pile => (pile, @piles[pile.polygon].polygons))
+  @replace(slot_count, @pile_up(leaving), edit rng)
+  arriving.retain(strand => not strand.edge.is_pile())
+  leaving.retain(strand => not strand.edge.is_pile())
+  Junction { arriving, leaving, piles }
+}
+
+// Returns the edges of the strands that go on past a stop which they've reached.
+pub fn passing(arriving: [Strand], stop: Point) -> List<Edge> {
+  arriving.filter_map(strand => if strand.edge.segment.to != stop { strand.edge } else { none })
+}
+
+// Returns the strands of the edges that leave a stop, given the cover under them.
+fn Weave.with_covers(edit self, edges: [Edge], ground: Cover, arriving: [Strand]) -> List<Strand> {
+  var strands = List<Strand>()
+  strands.reserve_exact(edges.size)
+  for at, edge in edges {
+    // The highest has the same ground over it as the highest that arrived.
+    above = if at == edges.size - 1 {
+      copy (arriving.last()?.above else ground)
+    } else if edge.is_pile() {
+      @cover_past(edge, arriving, edges[..at])
+    } else {
+      (strands.last()?.above else ground).across(edge.polygon, edit @serials)
+    }
+
+    strands.push(Strand { edge, above })
+  }
+
+  strands
+}
+
+// Puts strands in place of the `count` that are after the cursor.
+fn Weave.replace(edit self, count: Size, strands: [Strand], edit rng: random.Rng) {
+  under = @line.before_cursor()
+
   // The slots are used again, so that the line only changes by the difference.
-  for _ in edges.size..arriving.size {
+  for _ in strands.size..count {
     @slots[@line.after_cursor()] = Slot {}
     @line.remove()
   }
 
-  for _ in arriving.size..edges.size {
+  for _ in count..strands.size {
     _ = @line.insert(edit rng)
     @slots.push(Slot {})
   }
 
-  edges.sort_with((a, b) => leaves_lower(stop, a, b))
-  Junction { arriving, leaving: @lay_over(under, edges) }
+  @lay_over(under, strands)
 }
 
 // Returns the strands that reach a stop, and puts the cursor under them. It leaves out the lowest
@@ -110,15 +178,12 @@ fn Weave.gather(edit self, stop: Point, is_left_alone: fn(Edge) -> Bool) -> List
   strands
 }
 
-// Says whether another edge, which meets this one, keeps to its outer side.
-fn Edge.is_only_touched_by(self, other: Edge) -> Bool {
+// Says how far another edge, which meets this one, goes into its polygon there.
+pub fn Edge.depth_of(self, other: Edge) -> Depth {
   inside: Side = if @is_floor { :above } else { :below }
   (from, to) = (@segment.side_of(other.segment.from), @segment.side_of(other.segment.to))
-  if from == :on and to == :on {
-    other.is_floor != @is_floor
-  } else {
-    from != inside and to != inside
-  }
+  if from == :on and to == :on and other.is_floor == @is_floor { return :along }
+  if from == inside or to == inside { :inside } else { :outside }
 }
 
 // Returns the lowest and highest of the edges that end at a stop, and of those that start there. If
@@ -154,22 +219,18 @@ fn Edge.lift(self) -> Int {
   if @is_floor { 1 + @polygon } else { -1 - @polygon }
 }
 
-// Puts edges that won't cross each other in the slots over one, and returns their strands.
-fn Weave.lay_over(edit self, base: u32, edges: [Edge]) -> List<Strand> {
-  var under = base, strands = List<Strand>()
-  var above = @slots[base].strand?.above else Cover.bare
-  for edge in edges {
+// Puts strands that won't cross each other in the slots over one.
+fn Weave.lay_over(edit self, base: u32, strands: [Strand]) {
+  var under = base
+  for strand in strands {
     slot = @line.after(under)
-    above = above.across(edge.polygon, edit @serials)
-    strands.push(Strand { edge, above })
-    @slots[slot] = Slot { strand: Strand { edge, above }, under }
+    @slots[slot] = Slot { strand, under }
     under = slot
   }
 
   @slots[@line.after(under)].under = under
   @watch(base)
   if under != base { @watch(under) }
-  strands
 }
 
 // Plans a swap, if a slot's strand has yet to cross the one over it.
@@ -185,6 +246,8 @@ fn Weave.watch(edit self, slot: u32) {
     @swaps.push(Swap { due, slot }, is_sooner)
   }
 }
+
+fn Weave.cover_over(self, slot: u32) -> Cover { @slots[slot].strand?.above else Cover.bare }
 
 fn Weave.strand(self, slot: u32) -> read Strand { strand_in(@slots[slot]) }
 

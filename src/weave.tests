@@ -24,21 +24,24 @@ test "each crossing is swapped once or met at a stop, and each stop finds its ed
   var stops = edges.flat_map(edge => [edge.segment.from, edge.segment.to]).sorted()
   stops.dedup()
 
-  var weave = Weave.new(edges.size), found = List<(Size, Size)>()
+  var weave = Weave.new(edges.size, each(Int.min_value(), 1_000_000)), found = List<(Size, Size)>()
   for stop in stops {
-    while weave.next_crossing(stop) is some((a, b)) {
-      found.push((min(a.polygon, b.polygon), max(a.polygon, b.polygon)))
-    }
+    weave.advance(
+      stop,
+      (a, b) => found.push((min(a.polygon, b.polygon), max(a.polygon, b.polygon))),
+    )
 
     own = edges.filter(edge => edge.segment.from == stop or edge.segment.to == stop)
     junction = weave.pass(stop, own, edit rng)
+    piled = junction.piles.flat_map(((_, polygons)) => polygons.polygons()).map(at => edges[at])
+    arriving = edges_of(junction.arriving, piled)
     var here = edges.filter(edge => edge.has(stop))
-    if junction.arriving.size < here.count(edge => edge.segment.from != stop) {
-      here.retain(edge => not own.all(other => edge.is_only_touched_by(other)))
+    if arriving.size < here.count(edge => edge.segment.from != stop) {
+      here.retain(edge => not own.all(other => edge.depth_of(other) == :outside))
     }
 
-    expect edges_of(junction.arriving) == here.filter(edge => edge.segment.from != stop)
-    expect edges_of(junction.leaving) == here.filter(edge => edge.segment.to != stop)
+    expect arriving == here.filter(edge => edge.segment.from != stop)
+    expect edges_of(junction.leaving, piled) == here.filter(edge => edge.segment.to != stop)
     found.append(crossings(here))
   }
 
@@ -60,6 +63,6 @@ fn Edge.has(self, point: Point) -> Bool {
   @segment.side_of(point) == :on and @segment.from <= point <= @segment.to
 }
 
-fn edges_of(strands: [Strand]) -> List<Edge> {
-  strands.map(strand => strand.edge).sorted_by(edge => edge.polygon)
+fn edges_of(strands: [Strand], piled: [Edge]) -> List<Edge> {
+  (strands.map(strand => strand.edge) + piled).sorted_by(edge => edge.polygon)
 }
