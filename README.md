@@ -128,7 +128,8 @@ A refusal takes longer than a map would, since a plain sweep on one core has to 
 
 ### The forgiving build
 Polygons that fit get the same map as from `new`, in the same time. Otherwise:
-- Building takes about O((n + k) log n) time, for k crossings and clashing pairs, mostly on one core. Polygons that only touch or lie close add nothing to k. But a corner that touches a pile of polygons' edges from inside adds one for each of them, as does a point where two rings of a polygon touch under a pile.
+- Building takes about O((n + k) log n) time, for k crossings and clashing pairs, mostly on one core. Polygons that only touch or lie close add nothing to k, whichever way they face, and nor do one polygon's many touches under a pile.
+- There's one limit. Where many polygons of one pile each have many touches, with the others' borders or between their own rings, a touch can cost a step for each polygon that its own clashes with. So 500 copies of a polygon with 250 flat teeth, in 500 copies of a box that has a corner at each end of each tooth, take about 18 s for their million corners.
 - The map takes O(n) space, and a lookup takes O(log n) time for each layer. There's at most one more layer than the most polygons that any one clashes with, and often far fewer.
 
 bench/untidy.stet measured these on four cores. The machine was slower than for the tables above: `new` took 55 ms to build the tidy country, and 35 ns for a lookup.
@@ -143,6 +144,8 @@ bench/untidy.stet measured these on four cores. The machine was slower than for 
 | 1,000 copies of a box, which 250,000 others touch | 1 million | 500,000 | 1.2 s | 11 µs | 240 MB |
 | 1,000 rings inside one another | 1 million | 500,000 | 2.4 s | 7 µs | 110 MB |
 | 1,000 large triangles at random | 3,000 | 319,000 | 2.1 s | 17 µs | 50 MB |
+
+A fan of 40,000 triangles takes about 0.2 s, and a polygon with 50,000 teeth or holes that touch under 1,000 copies of a box takes under a second (tests/large_cases.tests).
 
 ### Closed polygons
 `close`, `reopen` and `is_closed` take constant time. The map has one more byte for each polygon, which a lookup reads for each polygon that it finds, so it does the same work however many are closed. bench/closed.stet measured these, on the same slower machine:
@@ -165,7 +168,7 @@ The extra 10 ns at half comes from branching on whether there's a label, which t
 
 A forgiving build tries that first. If the polygons don't fit (src/forgiving.stet):
 1. Each is swept alone, and the broken ones are left out (src/broken.stet).
-2. One sweep, whose edges may cross, finds every pair of the rest that clash (src/clashes.stet, src/weave.stet).
+2. One sweep, whose edges may cross, finds every pair of the rest that clash (src/clashes.stet, src/weave.stet). Under a deep pile, it handles edges that coincide as one (src/piles.stet), and remembers which polygons each has been found under (src/recall.stet).
 3. The polygons are shared among layers so that no two in a layer clash (src/colouring.stet), and each layer is built as above. No edge is cut at a crossing, so nothing is rounded.
 4. A lookup asks every layer, and takes the earliest open polygon (src/layers.stet).
 
@@ -203,7 +206,7 @@ Of the steps of building:
 Of the steps of a forgiving build:
 - Given the pairs that clash, the two of each pair get different layers. A polygon's layer, counting from 0, is at most the number of earlier ones that it clashes with. Finding the pairs is only tested.
 - Each crossing is placed exactly among the corners, over the whole range.
-- The set of polygons over a piece of ground gains or loses just the one whose edge is crossed, and lists just its members.
+- The set of polygons over a piece of ground gains or loses just the one whose edge is crossed, and lists just its members. It's only tested that the sweep misses none when it skips those that it has listed before.
 
 Each proof about `PointMap` is checked with one type of label, `Text` or `Int`. Its code is the same for other types.
 
@@ -227,6 +230,8 @@ For a forgiving build, it's only tested that the report is right, that the sweep
 - On small random piles, some stretched over the whole range, answers are compared with the model under several shuffles. So are the report's names, faults, order and places, and the shuffle doesn't change it.
 - The reports of 50,000 tiny piles name just what `new` refuses, alone or in pairs (test/small_piles.stet).
 - Every kind of mess in the table above has its report's names checked in full, and samples of its answers, with the two countries at their full size (test/untidy.stet). The work of building and of lookups, and building's memory, grow as they should on each (test/work.sh).
+- So do the work and the memory of building on 13 layouts of shared corners and of touches under a pile, each facing all eight ways (test/touches.sh). Five larger ones have their reports and some answers checked, and a limit on their work (test/large_cases.sh).
+- On small random piles, handling edges that coincide as one changes no entry, except for which crossing it's `near`, among those with the same x.
 
 For closing, the costs are only tested, as is the position that a `NoSuchPolygon` holds:
 - The three calls take no more work in a map of 64,000 corners than in one of 4,000, and a lookup takes at most 5% more with every polygon closed (test/work.sh).
