@@ -10,7 +10,7 @@
 4. `PointMap.new` refuses polygons that cross or overlap, and the ones that are named really are at fault.
 5. Neighbours that only touch are never refused or reported.
 6. A lookup always ends, and never crashes my program.
-7. Averaged over shuffles, lookups take logarithmic time, storage is linear and building takes n log n, whatever the shapes and their order, so long as they fit. If they don't, a forgiving build may slow with the crossings and the clashing pairs, but not with polygons that only touch or lie close, whichever way they face, nor with one polygon's many touches under a pile. There's one limit. Where many polygons of one pile each have many touches, with the others' borders or between their own rings, a touch can cost a step for each polygon that its own clashes with. Its lookups may slow in proportion to the most polygons that any one clashes with.
+7. Averaged over shuffles, lookups take logarithmic time, storage is linear and building takes n log n, whatever the shapes and their order, so long as they fit. If they don't, a forgiving build may slow with the crossings and the clashing pairs, but not with polygons that only touch or lie close, whichever way they face, nor with one polygon's many touches under a pile. Touches have one limit. Where many polygons of one pile each have many touches, with the others' borders or between their own rings, a touch can cost a step for each polygon that its own clashes with. A forgiving map's lookups may slow in proportion to the most polygons that any one clashes with.
 8. A forgiving map gives the answer that I'd get by testing my sound, open polygons one by one, in order, and stopping at the first that contains the nudged point. A polygon is sound unless it would be refused alone, which makes it broken.
 9. The report names every broken polygon and every clashing pair, once each, and nothing else. Two sound polygons clash if those two would be refused together.
 10. No lookup ever returns a closed polygon.

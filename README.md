@@ -129,7 +129,8 @@ A refusal takes longer than a map would, since a plain sweep on one core has to 
 ### The forgiving build
 Polygons that fit get the same map as from `new`, in the same time. Otherwise:
 - Building takes about O((n + k) log n) time, for k crossings and clashing pairs, mostly on one core. Polygons that only touch or lie close add nothing to k, whichever way they face, and nor do one polygon's many touches under a pile.
-- There's one limit. Where many polygons of one pile each have many touches, with the others' borders or between their own rings, a touch can cost a step for each polygon that its own clashes with. So 500 copies of a polygon with 250 flat teeth, in 500 copies of a box that has a corner at each end of each tooth, take about 18 s for their million corners.
+- Two polygons alone can have a quadratic number of crossings, though they get one entry. Two combs of 8,003 corners each, laid across each other, take seconds, and twice the corners take four times as long. No seed helps with that, so limit how many corners a stranger may send.
+- Touches have one limit. Where many polygons of one pile each have many touches, with the others' borders or between their own rings, a touch can cost a step for each polygon that its own clashes with. So 500 copies of a polygon with 250 flat teeth, in 500 copies of a box that has a corner at each end of each tooth, take about 18 s for their million corners.
 - The map takes O(n) space, and a lookup takes O(log n) time for each layer. There's at most one more layer than the most polygons that any one clashes with, and often far fewer.
 
 bench/untidy.stet measured these on four cores. The machine was slower than for the tables above: `new` took 55 ms to build the tidy country, and 35 ns for a lookup.

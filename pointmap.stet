@@ -43,6 +43,10 @@ pub type PointMap<Label: Owned> { labels: List<Label>, closed: List<Bool>, layer
 // Builds a map, in expected n log n time for n corners. Polygons may touch in any way, but mustn't
 // overlap. The random numbers affect only the map's speed and size, and never an answer or a
 // refusal.
+//
+// If strangers supply the polygons, use a seed that they can't guess, as in
+// `random.new(Random.bytes(8).load_le64(0))`. Polygons that are made to suit a known shuffle can
+// take quadratic time and memory.
 pub fn PointMap.new(take polygons: List<Polygon<Label>>, edit rng: random.Rng) -> PointMap<Label>
     fails Refusal {
   claim if succeeds {
@@ -71,6 +75,14 @@ pub fn PointMap.new(take polygons: List<Polygon<Label>>, edit rng: random.Rng) -
 // The report has that refusal for each of those, and an entry for each pair of the others that
 // `new` would refuse together. It's sorted by their positions. The random numbers never affect an
 // answer or the report.
+//
+// If strangers supply the polygons, use a seed that they can't guess, as in
+// `random.new(Random.bytes(8).load_le64(0))`. Polygons that are made to suit a known shuffle can
+// take quadratic time and memory.
+//
+// Whatever the seed, building also takes time for each crossing of two edges, and each pair in the
+// report. Two polygons alone can have a quadratic number of crossings, as two combs do when they're
+// laid across each other, so limit how many corners a stranger may send.
 pub fn PointMap.new_forgiving(
   take polygons: List<Polygon<Label>>,
   edit rng: random.Rng,
