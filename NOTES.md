@@ -1,7 +1,7 @@
 # Notes
 
 ## Open questions about the spec
-- Does "reports stay as they are" cover which crossing an entry is `near`, where a pair's westernmost crossings are less than a unit apart in x? The choice between those falls out of the order of the sweep's work. It's kept in every map, except one that has so many corners on a pile's edges that it used to be slow, and whose pile is also crossed. There an entry may name another of those crossings, with the same x. Keeping that too would mean going through the pile at each touch.
+- Does "reports stay as they are" cover which crossing an entry is `near`, where a pair's westernmost crossings are less than a unit apart in x? The choice between those falls out of the order of the sweep's work. It's kept, except in a map with so many corners on a pile's edges that going through the pile at each would take over 100,000 extra steps. There an entry may name another of those crossings, with the same x. Its polygons and its fault are the same. The alternative is to leave such maps slow.
 
 ## Rules that must always hold
 1. A lookup gives the answer that I'd get by testing my open polygons one by one, anywhere in the coordinate range.

@@ -53,6 +53,8 @@ fn Recall.list(edit self, asker: Asker, name: Name, edit found: List<Size>) {
   if name < 0 { found.push(-1 - name) }
   if name > 0 and @listed.add((asker, name)) {
     (even, odd) = @forks.key_at(name - 1)
+
+    // allow(may-not-terminate): as in a cover, each level takes one bit off a position.
     @list(asker, even, edit found)
     @list(asker, odd, edit found)
   }
