@@ -78,7 +78,7 @@ A polygon is *broken* if `new` would refuse it alone, and otherwise *sound*. Two
 - **A point's owner** is the earliest sound, open polygon in your list that contains it, once it's nudged. A broken or closed polygon owns nothing and hides nothing, and a later polygon shows through an earlier one's hole.
 - **The report** is a list of `Refusal`s, sorted by their first position and then their second. It's empty exactly when `new` would accept the polygons.
 - **A broken polygon** gets one entry, which is the refusal that it would get alone. No other entry names it.
-- **A pair that clash** get one entry, even if other polygons hide them. It's `:edges_cross` if an edge of each meet at a single point that's an end of neither, and otherwise `:interiors_overlap`.
+- **A pair that clash** get one entry, even if other polygons hide them. It's `:edges_cross` if an edge of each meet at a single point that's an end of neither, and otherwise `:interiors_overlap`. An entry for edges that cross is `near` one of that pair's crossings, and there's no promise of which.
 
 ## Closing a polygon
 When a store shuts or a road floods, close its zone on the map that you have, and reopen it later. That works on a map from either build, if it's a `var`.
