@@ -169,7 +169,7 @@ The extra 10 ns at half comes from branching on whether there's a label, which t
 
 A forgiving build tries that first. If the polygons don't fit (src/forgiving.stet):
 1. Each is swept alone, and the broken ones are left out (src/broken.stet).
-2. One sweep, whose edges may cross, finds every pair of the rest that clash (src/clashes.stet, src/weave.stet). Under a deep pile, it handles edges that coincide as one (src/piles.stet), and remembers which polygons each has been found under (src/recall.stet).
+2. One sweep, whose edges may cross, finds every pair of the rest that clash (src/clashes.stet, src/weave.stet). Under a deep pile, it handles edges that coincide as one (src/bundles.stet), and remembers which polygons each has been found under (src/recall.stet).
 3. The polygons are shared among layers so that no two in a layer clash (src/colouring.stet), and each layer is built as above. No edge is cut at a crossing, so nothing is rounded.
 4. A lookup asks every layer, and takes the earliest open polygon (src/layers.stet).
 

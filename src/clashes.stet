@@ -14,7 +14,7 @@ import ./ring { Ring }
 import ./sweep { Corner }
 import ./weave { Depth, Edge, Junction, Strand, Weave }
 
-// Piling edges up can change which of a pair's crossings is found first, among those that are less
+// Bundling edges can change which of a pair's crossings is found first, among those that are less
 // than a unit apart in x. So it waits for this many steps, and is kept for maps that would be slow.
 const usual_patience = 100_000
 
@@ -96,14 +96,14 @@ fn Survey.inspect(edit self, stop: Point, take junction: Junction) {
   @find_crossed_edges(passing)
 
   // Most stops are only a bend in one border.
-  if junction.arriving.size == 1 and junction.leaving.size == 1 and junction.piles.is_empty() {
+  if junction.arriving.size == 1 and junction.leaving.size == 1 and junction.bundles.is_empty() {
     return
   }
 
   var spokes = take junction.arriving
   spokes.reverse()
   spokes.append(take junction.leaving)
-  @find_overlaps(stop, spokes, junction.piles)
+  @find_overlaps(stop, spokes, junction.bundles)
 }
 
 // Edges that pass through a stop cross there, unless they're in line. Those in line are together.
@@ -116,7 +116,7 @@ fn Survey.find_crossed_edges(edit self, passing: [Edge]) {
 }
 
 // Goes once round the strands at a stop. Borders that only touch there nest like brackets.
-fn Survey.find_overlaps(edit self, stop: Point, spokes: [Strand], piles: [(Edge, Cover)]) {
+fn Survey.find_overlaps(edit self, stop: Point, spokes: [Strand], bundles: [(Edge, Cover)]) {
   var open = List<Edge>()
   for spoke in spokes {
     (edge, polygon) = (spoke.edge, spoke.edge.polygon)
@@ -129,8 +129,8 @@ fn Survey.find_overlaps(edit self, stop: Point, spokes: [Strand], piles: [(Edge,
         for other in spoke.above.polygons() { @note_overlap(polygon, other, stop) }
       }
 
-      for (pile, polygons) in piles {
-        if crossed(:outside, pile.depth_of(edge)) is some(share) {
+      for (bundle, polygons) in bundles {
+        if crossed(:outside, bundle.depth_of(edge)) is some(share) {
           @note_all(polygon, polygons, share, stop)
         }
       }
@@ -139,8 +139,8 @@ fn Survey.find_overlaps(edit self, stop: Point, spokes: [Strand], piles: [(Edge,
         else panic("it was opened at this stop")
       for other in open[at + 1..] { @note_overlap(polygon, other.polygon, stop) }
       first = open.remove(at)
-      for (pile, polygons) in piles {
-        if crossed(pile.depth_of(first), pile.depth_of(edge)) is some(share) {
+      for (bundle, polygons) in bundles {
+        if crossed(bundle.depth_of(first), bundle.depth_of(edge)) is some(share) {
           @note_all(polygon, polygons, share, stop)
         }
       }
@@ -151,8 +151,8 @@ fn Survey.find_overlaps(edit self, stop: Point, spokes: [Strand], piles: [(Edge,
   }
 }
 
-// Says which of a pile's edges a border crosses between two depths. Along the pile, it's inside the
-// earlier polygons and outside the later ones.
+// Says which of a bundle's edges a border crosses between two depths. Along the bundle, it's inside
+// the earlier polygons and outside the later ones.
 table crossed(from: Depth, to: Depth) -> Share? {
   :outside           | :outside           => none
   :along             | :along             => none

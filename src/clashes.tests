@@ -78,15 +78,15 @@ fn polygons_with_piles(edit rng: random.Rng) -> List<Polygon<Int>> {
   polygons
 }
 
-test "piling edges up changes nothing, except which of a pair's crossings is named" (seed: u64) {
+test "bundling edges changes nothing, except which of a pair's crossings is named" (seed: u64) {
   var rng = random.new(seed)
   polygons = polygons_with_piles(edit rng)
   apart = clashes_of(polygons)
 
-  // With the least patience, every stop piles its edges up. With none, only some do.
-  piled = clashes_of(polygons, each(Int.min_value(), 0))
-  expect piled.size == apart.size
-  for at, clash in piled {
+  // With the least patience, every stop bundles its edges. With none, only some do.
+  bundled = clashes_of(polygons, each(Int.min_value(), 0))
+  expect bundled.size == apart.size
+  for at, clash in bundled {
     expect clash.polygons == apart[at].polygons and clash.fault == apart[at].fault
     expect clash.near?.x == apart[at].near?.x
     expect clash == apart[at]

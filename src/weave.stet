@@ -5,7 +5,7 @@
 // Edges that coincide are ordered as if each polygon had shrunk very slightly, and a later one by
 // more. So neighbours have a gap between them, and a polygon's copy lies inside it.
 
-part piles
+part bundles
 
 import random
 import ./cover { Cover }
@@ -39,19 +39,23 @@ pub type Weave {
   slots: List<Slot> = [Slot {}],
   swaps: Heap<Swap> = Heap(),
   serials: Int = 0,
-  piles: Map<Size, Pile> = Map(),
-  piles_made: Size = 0,
+  bundles: Map<Size, Bundle> = Map(),
+  bundles_made: Size = 0,
   patience: Int,
 }
 
 // The strands at one stop, from the lowest up. An edge that passes through is in both lists, or is
-// in one of the `piles`, or may be in none if the corners there only touch it from outside its
-// polygon. The piles are in line with all that pass through, and none of their polygons has a
-// corner there. They're missing from the cover above a strand that's along their pile.
-pub data Junction { arriving: List<Strand>, leaving: List<Strand>, piles: List<(Edge, Cover)> = [] }
+// in one of the `bundles`, or may be in none if the corners there only touch it from outside its
+// polygon. The bundles are in line with all that pass through, and none of their polygons has a
+// corner there. They're missing from the cover above a strand that's along their bundle.
+pub data Junction {
+  arriving: List<Strand>,
+  leaving: List<Strand>,
+  bundles: List<(Edge, Cover)> = [],
+}
 
 // Edges that coincide are kept apart for as long as that's cheap. `patience` is how many steps may
-// go on them, beyond a few for each corner, before the ones at a stop are piled up.
+// go on them, beyond a few for each corner, before the ones at a stop are bundled.
 pub fn Weave.new(edge_count: Size, patience: Int) -> Weave {
   var line = SkipList.new()
   line.reset(edge_count)
@@ -69,9 +73,9 @@ pub fn Weave.advance(edit self, stop: Point, note: fn(Edge, Edge)) {
     (under, lower) = (@slots[slot].under, @strand(slot).edge)
     Strand { edge: upper, above } = copy @strand(@line.after(slot))
     var between = @cover_over(under)
-    each_edge(@piles, upper, high => {
+    each_edge(@bundles, upper, high => {
       between = between.across(high.polygon, edit @serials)
-      each_edge(@piles, lower, low => note(low, high))
+      each_edge(@bundles, lower, low => note(low, high))
     })
 
     @lay_over(under, [Strand { edge: upper, above: between }, Strand { edge: lower, above }])
@@ -83,7 +87,7 @@ fn is_sooner(a: Swap, b: Swap) -> Bool { a.due < b.due }
 // Moves the line past a stop, given the edges that start or end there. The random numbers only keep
 // the line balanced.
 pub fn Weave.pass(edit self, stop: Point, own: [Edge], edit rng: random.Rng) -> Junction {
-  // Many corners may touch the same deep pile of edges, so those are left alone, unless a swap is
+  // Many corners may touch the same edges of a deep pile, so those are left alone, unless a swap is
   // due here, which can put them out of order. If one crosses another here, they're swapped later.
   is_in_order = @swaps.peek()?.due != stop
   flanks = if own.size > few_edges { outermost(stop, own)[..] } else { own }
@@ -91,7 +95,7 @@ pub fn Weave.pass(edit self, stop: Point, own: [Edge], edit rng: random.Rng) -> 
     @gather(stop, edge => is_in_order and flanks.all(flank => edge.depth_of(flank) == :outside))
 
   (ground, slot_count) = (@cover_over(@line.before_cursor()), arriving.size)
-  if arriving.any(strand => strand.edge.is_pile()) {
+  if arriving.any(strand => strand.edge.is_bundle()) {
     arriving = @loosen(stop, own, ground, arriving)
   }
 
@@ -102,17 +106,19 @@ pub fn Weave.pass(edit self, stop: Point, own: [Edge], edit rng: random.Rng) -> 
   var leaving = @with_covers(edges, ground, arriving)
 
   excess = (edges.size - starting - few_passing) * own.size
-  if excess <= @patience and not edges.any(edge => edge.is_pile()) {
+  if excess <= @patience and not edges.any(edge => edge.is_bundle()) {
     @patience -= excess
     @replace(slot_count, leaving, edit rng)
     return Junction { arriving, leaving }
   }
 
-  piles = edges.filter(edge => edge.is_pile()).map(pile => (pile, @piles[pile.polygon].polygons))
-  @replace(slot_count, @pile_up(leaving), edit rng)
-  arriving.retain(strand => not strand.edge.is_pile())
-  leaving.retain(strand => not strand.edge.is_pile())
-  Junction { arriving, leaving, piles }
+  bundles = edges
+    .filter(edge => edge.is_bundle())
+    .map(bundle => (bundle, @bundles[bundle.polygon].polygons))
+  @replace(slot_count, @tie(leaving), edit rng)
+  arriving.retain(strand => not strand.edge.is_bundle())
+  leaving.retain(strand => not strand.edge.is_bundle())
+  Junction { arriving, leaving, bundles }
 }
 
 // Returns the edges of the strands that go on past a stop which they've reached.
@@ -128,7 +134,7 @@ fn Weave.with_covers(edit self, edges: [Edge], ground: Cover, arriving: [Strand]
     // The highest has the same ground over it as the highest that arrived.
     above = if at == edges.size - 1 {
       copy (arriving.last()?.above else ground)
-    } else if edge.is_pile() {
+    } else if edge.is_bundle() {
       @cover_past(edge, arriving, edges[..at])
     } else {
       (strands.last()?.above else ground).across(edge.polygon, edit @serials)

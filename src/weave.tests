@@ -33,15 +33,15 @@ test "each crossing is swapped once or met at a stop, and each stop finds its ed
 
     own = edges.filter(edge => edge.segment.from == stop or edge.segment.to == stop)
     junction = weave.pass(stop, own, edit rng)
-    piled = junction.piles.flat_map(((_, polygons)) => polygons.polygons()).map(at => edges[at])
-    arriving = edges_of(junction.arriving, piled)
+    bundled = junction.bundles.flat_map(((_, polygons)) => polygons.polygons()).map(at => edges[at])
+    arriving = edges_of(junction.arriving, bundled)
     var here = edges.filter(edge => edge.has(stop))
     if arriving.size < here.count(edge => edge.segment.from != stop) {
       here.retain(edge => not own.all(other => edge.depth_of(other) == :outside))
     }
 
     expect arriving == here.filter(edge => edge.segment.from != stop)
-    expect edges_of(junction.leaving, piled) == here.filter(edge => edge.segment.to != stop)
+    expect edges_of(junction.leaving, bundled) == here.filter(edge => edge.segment.to != stop)
     found.append(crossings(here))
   }
 
@@ -63,6 +63,6 @@ fn Edge.has(self, point: Point) -> Bool {
   @segment.side_of(point) == :on and @segment.from <= point <= @segment.to
 }
 
-fn edges_of(strands: [Strand], piled: [Edge]) -> List<Edge> {
-  (strands.map(strand => strand.edge) + piled).sorted_by(edge => edge.polygon)
+fn edges_of(strands: [Strand], bundled: [Edge]) -> List<Edge> {
+  (strands.map(strand => strand.edge) + bundled).sorted_by(edge => edge.polygon)
 }

@@ -1,26 +1,27 @@
 // Lets edges that coincide, with their polygons on the same side, share one slot of the line. A
-// corner that touches such a pile then needn't go through all of its edges.
+// corner that touches such a bundle then needn't go through all of its edges.
 //
-// A pile's own edge is as long as the one of them that goes furthest. In place of a polygon it has
-// the pile's number, which is later than any position, so it lies inside the loose edges along it.
+// A bundle's own edge is as long as the one of them that goes furthest. In place of a polygon it
+// has the bundle's number, which is later than any position, so it lies inside the loose edges
+// along it.
 
 part of weave
 
-const first_pile = 1 << 48
+const first_bundle = 1 << 48
 
 // `edges` is by polygon, and `polygons` has the same keys.
-type Pile { edges: Map<Size, Edge> = Map(), polygons: Cover = :bare }
+type Bundle { edges: Map<Size, Edge> = Map(), polygons: Cover = :bare }
 
-fn Edge.is_pile(self) -> Bool { @polygon >= first_pile }
+fn Edge.is_bundle(self) -> Bool { @polygon >= first_bundle }
 
-// Calls `visit` with each edge of a pile, or with the edge itself if it isn't one.
-inline fn each_edge(piles: Map<Size, Pile>, edge: Edge, visit: fn(Edge)) {
-  if not edge.is_pile() { return visit(edge) }
-  for _, member in piles[edge.polygon].edges { visit(member) }
+// Calls `visit` with each edge of a bundle, or with the edge itself if it isn't one.
+inline fn each_edge(bundles: Map<Size, Bundle>, edge: Edge, visit: fn(Edge)) {
+  if not edge.is_bundle() { return visit(edge) }
+  for _, member in bundles[edge.polygon].edges { visit(member) }
 }
 
 // Returns the strands that reach a stop, once the polygons that have a corner there have been taken
-// out of their piles. Where edges cross, they all are, as the crossings cost that much anyway.
+// out of their bundles. Where edges cross, they all are, as the crossings cost that much anyway.
 fn Weave.loosen(
   edit self,
   stop: Point,
@@ -34,20 +35,20 @@ fn Weave.loosen(
   var loosened = List<Strand>()
   for strand in strands {
     edge = strand.edge
-    if not edge.is_pile() {
+    if not edge.is_bundle() {
       loosened.push(strand)
       continue
     }
 
     is_whole = is_crossed or edge.segment.to == stop
     polygons = if is_whole {
-      @piles[edge.polygon].edges.keys()
+      @bundles[edge.polygon].edges.keys()
     } else {
       own.map(one => one.polygon)
     }
 
     loose = @take_out(edge.polygon, polygons)
-    is_left = @piles.has(edge.polygon)
+    is_left = @bundles.has(edge.polygon)
 
     var above = loosened.last()?.above else ground
     if is_left and not edge.is_floor {
@@ -66,26 +67,26 @@ fn Weave.loosen(
   loosened
 }
 
-// Removes whichever of these polygons a pile has, and returns their edges from the lowest up.
+// Removes whichever of these polygons a bundle has, and returns their edges from the lowest up.
 fn Weave.take_out(edit self, number: Size, polygons: [Size]) -> List<Edge> {
-  edit pile = @piles[number]
+  edit bundle = @bundles[number]
   var loose = List<Edge>()
   for polygon in polygons {
-    loose.push(pile.edges.swap_remove(polygon) else continue)
-    pile.polygons = pile.polygons.across(polygon, edit @serials)
+    loose.push(bundle.edges.swap_remove(polygon) else continue)
+    bundle.polygons = bundle.polygons.across(polygon, edit @serials)
   }
 
-  if pile.edges.is_empty() { @piles.swap_remove(number) }
+  if bundle.edges.is_empty() { @bundles.swap_remove(number) }
   loose.sort_by_int(edge => edge.lift())
   loose
 }
 
-// Returns the cover over a pile as it leaves a stop, given the edges that leave under it. It goes
-// round by the loose edges, from where the pile arrived.
-fn Weave.cover_past(edit self, pile: Edge, arriving: [Strand], beneath: [Edge]) -> Cover {
-  at = arriving.find_where(strand => strand.edge == pile) else panic("a pile has arrived")
+// Returns the cover over a bundle as it leaves a stop, given the edges that leave under it. It goes
+// round by the loose edges, from where the bundle arrived.
+fn Weave.cover_past(edit self, bundle: Edge, arriving: [Strand], beneath: [Edge]) -> Cover {
+  at = arriving.find_where(strand => strand.edge == bundle) else panic("a bundle has arrived")
   between = arriving[..at].map(strand => strand.edge) + beneath
-  @across_all(arriving[at].above, between.filter(edge => not edge.is_pile()))
+  @across_all(arriving[at].above, between.filter(edge => not edge.is_bundle()))
 }
 
 fn Weave.across_all(edit self, take cover: Cover, edges: [Edge]) -> Cover {
@@ -94,7 +95,7 @@ fn Weave.across_all(edit self, take cover: Cover, edges: [Edge]) -> Cover {
 }
 
 // Joins the strands that leave a stop along each other, with their polygons on the same side.
-fn Weave.pile_up(edit self, strands: [Strand]) -> List<Strand> {
+fn Weave.tie(edit self, strands: [Strand]) -> List<Strand> {
   var joined = List<Strand>(), first = 0
   for at, strand in strands {
     if strands.get(at + 1) is some(next) and strand.edge.depth_of(next.edge) == :along { continue }
@@ -107,20 +108,20 @@ fn Weave.pile_up(edit self, strands: [Strand]) -> List<Strand> {
   joined
 }
 
-// Adds edges to the pile that's among them, or to a new one, and returns the pile's edge.
+// Adds edges to the bundle that's among them, or to a new one, and returns the bundle's edge.
 fn Weave.join(edit self, edges: [Edge]) -> Edge {
-  number = edges.first_where(edge => edge.is_pile())?.polygon else {
-    @piles_made += 1
-    first_pile + @piles_made
+  number = edges.first_where(edge => edge.is_bundle())?.polygon else {
+    @bundles_made += 1
+    first_bundle + @bundles_made
   }
 
-  edit pile = @piles.get_or_insert_by(number, () => Pile {})
+  edit bundle = @bundles.get_or_insert_by(number, () => Bundle {})
   var longest = edges[0]
   for edge in edges {
     if longest.segment.to < edge.segment.to { longest = edge }
-    if edge.is_pile() { continue }
-    pile.edges[edge.polygon] = edge
-    pile.polygons = pile.polygons.across(edge.polygon, edit @serials)
+    if edge.is_bundle() { continue }
+    bundle.edges[edge.polygon] = edge
+    bundle.polygons = bundle.polygons.across(edge.polygon, edit @serials)
   }
 
   Edge { ..longest, polygon: number }
