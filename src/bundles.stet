@@ -12,11 +12,11 @@ const first_bundle = 1 << 48
 // `edges` is by polygon, and `polygons` has the same keys.
 type Bundle { edges: Map<Size, Edge> = Map(), polygons: Cover = :bare }
 
-fn Edge.is_bundle(self) -> Bool { @polygon >= first_bundle }
+fn is_bundle(edge: Edge) -> Bool { edge.polygon >= first_bundle }
 
 // Calls `visit` with each edge of a bundle, or with the edge itself if it isn't one.
 inline fn each_edge(bundles: Map<Size, Bundle>, edge: Edge, visit: fn(Edge)) {
-  if not edge.is_bundle() { return visit(edge) }
+  if not is_bundle(edge) { return visit(edge) }
   for _, member in bundles[edge.polygon].edges { visit(member) }
 }
 
@@ -35,7 +35,7 @@ fn Weave.loosen(
   var loosened = List<Strand>()
   for strand in strands {
     edge = strand.edge
-    if not edge.is_bundle() {
+    if not is_bundle(edge) {
       loosened.push(strand)
       continue
     }
@@ -86,7 +86,7 @@ fn Weave.take_out(edit self, number: Size, polygons: [Size]) -> List<Edge> {
 fn Weave.cover_past(edit self, bundle: Edge, arriving: [Strand], beneath: [Edge]) -> Cover {
   at = arriving.find_where(strand => strand.edge == bundle) else panic("a bundle has arrived")
   between = arriving[..at].map(strand => strand.edge) + beneath
-  @across_all(arriving[at].above, between.filter(edge => not edge.is_bundle()))
+  @across_all(arriving[at].above, between.filter(edge => not is_bundle(edge)))
 }
 
 fn Weave.across_all(edit self, take cover: Cover, edges: [Edge]) -> Cover {
@@ -110,7 +110,7 @@ fn Weave.tie(edit self, strands: [Strand]) -> List<Strand> {
 
 // Adds edges to the bundle that's among them, or to a new one, and returns the bundle's edge.
 fn Weave.join(edit self, edges: [Edge]) -> Edge {
-  number = edges.first_where(edge => edge.is_bundle())?.polygon else {
+  number = edges.first_where(edge => is_bundle(edge))?.polygon else {
     @bundles_made += 1
     first_bundle + @bundles_made
   }
@@ -119,7 +119,7 @@ fn Weave.join(edit self, edges: [Edge]) -> Edge {
   var longest = edges[0]
   for edge in edges {
     if longest.segment.to < edge.segment.to { longest = edge }
-    if edge.is_bundle() { continue }
+    if is_bundle(edge) { continue }
     bundle.edges[edge.polygon] = edge
     bundle.polygons = bundle.polygons.across(edge.polygon, edit @serials)
   }

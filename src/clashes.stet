@@ -6,17 +6,19 @@
 
 import random
 import ./cover { Cover }
+import ./edges { Depth, Edge }
 import ./geometry { Point, Segment }
 import ./intersection
+import ./patience { Patience }
 import ./recall { Recall }
 import ./refusal { Fault, Refusal }
 import ./ring { Ring }
 import ./sweep { Corner }
-import ./weave { Depth, Edge, Junction, Strand, Weave }
+import ./weave { Junction, Strand, Weave }
 
 // Bundling edges can change which of a pair's crossings is found first, among those that are less
 // than a unit apart in x. So it waits for this many steps, and is kept for maps that would be slow.
-const usual_patience = 100_000
+const usual_patience = Patience { steps: 100_000 }
 
 data Clash { fault: Fault, near: Point }
 
@@ -43,7 +45,7 @@ pub fn find(
   polygon_count: Size,
   rings: [Ring],
   edit rng: random.Rng,
-  patience: Int = usual_patience,
+  patience: Patience = usual_patience,
 ) -> List<Refusal> {
   all_corners = sweep.sorted_corners(rings)
   var line = Weave.new(all_corners.size, patience)

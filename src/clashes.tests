@@ -6,7 +6,7 @@ import /tests/mosaic { random_mosaic }
 import /tests/near
 import /tests/shapes { at, box, numbered, points }
 
-fn clashes_of(polygons: [Polygon<Int>], patience: Int = usual_patience) -> List<Refusal> {
+fn clashes_of(polygons: [Polygon<Int>], patience: Patience = usual_patience) -> List<Refusal> {
   var rng = random.new(1)
   find(polygons.size, rings_of(polygons), edit rng, patience).sorted_by(clash => clash.polygons)
 }
@@ -84,7 +84,7 @@ test "bundling edges changes nothing, except which of a pair's crossings is name
   apart = clashes_of(polygons)
 
   // With the least patience, every stop bundles its edges. With none, only some do.
-  bundled = clashes_of(polygons, each(Int.min_value(), 0))
+  bundled = clashes_of(polygons, Patience { steps: each(Int.min_value(), 0) })
   expect bundled.size == apart.size
   for at, clash in bundled {
     expect clash.polygons == apart[at].polygons and clash.fault == apart[at].fault

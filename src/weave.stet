@@ -1,29 +1,19 @@
 // A sweep line whose edges may cross and coincide, and which knows who covers each gap between them
 // (Bentley and Ottmann). It stops only at corners. The crossings between two stops are swapped in
 // any order, as in a bubble sort, so no two of their fractions ever have to be compared.
-//
-// Edges that coincide are ordered as if each polygon had shrunk very slightly, and a later one by
-// more. So neighbours have a gap between them, and a polygon's copy lies inside it.
 
 part bundles
 
 import random
 import ./cover { Cover }
-import ./geometry { Point, Segment, Side, turn }
+import ./edges { Edge, leaves_lower, outermost }
+import ./geometry { Point }
 import ./intersection
+import ./patience { Patience }
 import ./skip_list { SkipList, end }
 
 // With no more edges than this at a stop, it's quicker to try them all than to find the outermost.
 const few_edges = 8
-
-// A stop with no more edges through it than this adds to the line's patience.
-const few_passing = 4
-
-// Going up across an edge, we enter its polygon if it's a floor, and otherwise leave it.
-pub data Edge { segment: Segment, polygon: Size, is_floor: Bool }
-
-// An edge is `along` another if they coincide, and their polygons are on the same side.
-pub type Depth = outside | along | inside
 
 pub data Strand { edge: Edge, above: Cover }
 
@@ -41,7 +31,7 @@ pub type Weave {
   serials: Int = 0,
   bundles: Map<Size, Bundle> = Map(),
   bundles_made: Size = 0,
-  patience: Int,
+  patience: Patience,
 }
 
 // The strands at one stop, from the lowest up. An edge that passes through is in both lists, or is
@@ -54,9 +44,7 @@ pub data Junction {
   bundles: List<(Edge, Cover)> = [],
 }
 
-// Edges that coincide are kept apart for as long as that's cheap. `patience` is how many steps may
-// go on them, beyond a few for each corner, before the ones at a stop are bundled.
-pub fn Weave.new(edge_count: Size, patience: Int) -> Weave {
+pub fn Weave.new(edge_count: Size, patience: Patience) -> Weave {
   var line = SkipList.new()
   line.reset(edge_count)
   Weave { line, patience }
@@ -87,37 +75,25 @@ fn is_sooner(a: Swap, b: Swap) -> Bool { a.due < b.due }
 // Moves the line past a stop, given the edges that start or end there. The random numbers only keep
 // the line balanced.
 pub fn Weave.pass(edit self, stop: Point, own: [Edge], edit rng: random.Rng) -> Junction {
-  // Many corners may touch the same edges of a deep pile, so those are left alone, unless a swap is
-  // due here, which can put them out of order. If one crosses another here, they're swapped later.
-  is_in_order = @swaps.peek()?.due != stop
-  flanks = if own.size > few_edges { outermost(stop, own)[..] } else { own }
-  var arriving =
-    @gather(stop, edge => is_in_order and flanks.all(flank => edge.depth_of(flank) == :outside))
-
+  var arriving = @gather(stop, own)
   (ground, slot_count) = (@cover_over(@line.before_cursor()), arriving.size)
-  if arriving.any(strand => strand.edge.is_bundle()) {
+  if arriving.any(strand => is_bundle(strand.edge)) {
     arriving = @loosen(stop, own, ground, arriving)
   }
 
-  var edges = own.filter(edge => edge.segment.from == stop)
-  starting = edges.size
-  edges.append(passing(arriving, stop))
-  edges.sort_with((a, b) => leaves_lower(stop, a, b))
-  var leaving = @with_covers(edges, ground, arriving)
-
-  excess = (edges.size - starting - few_passing) * own.size
-  if excess <= @patience and not edges.any(edge => edge.is_bundle()) {
-    @patience -= excess
+  var leaving = @strands_leaving(stop, own, ground, arriving)
+  through = passing(arriving, stop)
+  bundles = through
+    .filter(edge => is_bundle(edge))
+    .map(bundle => (bundle, @bundles[bundle.polygon].polygons))
+  if bundles.is_empty() and @patience.pay(own.size, through.size) {
     @replace(slot_count, leaving, edit rng)
     return Junction { arriving, leaving }
   }
 
-  bundles = edges
-    .filter(edge => edge.is_bundle())
-    .map(bundle => (bundle, @bundles[bundle.polygon].polygons))
   @replace(slot_count, @tie(leaving), edit rng)
-  arriving.retain(strand => not strand.edge.is_bundle())
-  leaving.retain(strand => not strand.edge.is_bundle())
+  arriving.retain(strand => not is_bundle(strand.edge))
+  leaving.retain(strand => not is_bundle(strand.edge))
   Junction { arriving, leaving, bundles }
 }
 
@@ -126,15 +102,25 @@ pub fn passing(arriving: [Strand], stop: Point) -> List<Edge> {
   arriving.filter_map(strand => if strand.edge.segment.to != stop { strand.edge } else { none })
 }
 
-// Returns the strands of the edges that leave a stop, given the cover under them.
-fn Weave.with_covers(edit self, edges: [Edge], ground: Cover, arriving: [Strand]) -> List<Strand> {
+// Returns the strands that leave a stop, from the lowest up, given the cover under them.
+fn Weave.strands_leaving(
+  edit self,
+  stop: Point,
+  own: [Edge],
+  ground: Cover,
+  arriving: [Strand],
+) -> List<Strand> {
+  var edges = own.filter(edge => edge.segment.from == stop)
+  edges.append(passing(arriving, stop))
+  edges.sort_with((a, b) => leaves_lower(stop, a, b))
+
   var strands = List<Strand>()
   strands.reserve_exact(edges.size)
   for at, edge in edges {
     // The highest has the same ground over it as the highest that arrived.
     above = if at == edges.size - 1 {
       copy (arriving.last()?.above else ground)
-    } else if edge.is_bundle() {
+    } else if is_bundle(edge) {
       @cover_past(edge, arriving, edges[..at])
     } else {
       (strands.last()?.above else ground).across(edge.polygon, edit @serials)
@@ -164,9 +150,19 @@ fn Weave.replace(edit self, count: Size, strands: [Strand], edit rng: random.Rng
   @lay_over(under, strands)
 }
 
-// Returns the strands that reach a stop, and puts the cursor under them. It leaves out the lowest
-// ceilings and the highest floors, as far as `is_left_alone` allows.
-fn Weave.gather(edit self, stop: Point, is_left_alone: fn(Edge) -> Bool) -> List<Strand> {
+// Returns the strands that reach a stop, and puts the cursor under them. It leaves alone those that
+// the stop's own edges only graze from outside, since many corners may graze the same deep pile.
+// If one of those crosses another edge here, they're swapped later.
+fn Weave.gather(edit self, stop: Point, own: [Edge]) -> List<Strand> {
+  // The grazed ones are the lowest ceilings and the highest floors, unless a swap is due here.
+  if @swaps.peek()?.due == stop { return @gather_all_but(stop, _ => false) }
+
+  flanks = if own.size > few_edges { outermost(stop, own)[..] } else { own }
+  @gather_all_but(stop, edge => flanks.all(flank => edge.depth_of(flank) == :outside))
+}
+
+// Leaves out the lowest ceilings and the highest floors, as far as `is_left_alone` allows.
+fn Weave.gather_all_but(edit self, stop: Point, is_left_alone: fn(Edge) -> Bool) -> List<Strand> {
   @line.seek(slot => {
     edge = strand_in(@slots[slot]).edge
     side = edge.segment.side_of(stop)
@@ -182,47 +178,6 @@ fn Weave.gather(edit self, stop: Point, is_left_alone: fn(Edge) -> Bool) -> List
   }
 
   strands
-}
-
-// Says how far another edge, which meets this one, goes into its polygon there.
-pub fn Edge.depth_of(self, other: Edge) -> Depth {
-  inside: Side = if @is_floor { :above } else { :below }
-  (from, to) = (@segment.side_of(other.segment.from), @segment.side_of(other.segment.to))
-  if from == :on and to == :on and other.is_floor == @is_floor { return :along }
-  if from == inside or to == inside { :inside } else { :outside }
-}
-
-// Returns the lowest and highest of the edges that end at a stop, and of those that start there. If
-// these keep to one side of a line through the stop, so do all the rest.
-fn outermost(stop: Point, own: [Edge]) -> List<Edge> {
-  extremes(own.filter(edge => edge.segment.to == stop), (a, b) => arrives_lower(stop, a, b))
-    + extremes(own.filter(edge => edge.segment.from == stop), (a, b) => leaves_lower(stop, a, b))
-}
-
-fn extremes(edges: [Edge], is_lower: fn(Edge, Edge) -> Bool) -> List<Edge> {
-  var lowest = edges.first() else return []
-  var highest = lowest
-  for edge in edges {
-    if is_lower(edge, lowest) { lowest = edge }
-    if is_lower(highest, edge) { highest = edge }
-  }
-
-  [lowest, highest]
-}
-
-fn arrives_lower(stop: Point, a: Edge, b: Edge) -> Bool {
-  area = turn(stop, a.segment.from, b.segment.from)
-  area < 0 or (area == 0 and a.lift() < b.lift())
-}
-
-fn leaves_lower(stop: Point, a: Edge, b: Edge) -> Bool {
-  area = turn(stop, a.segment.to, b.segment.to)
-  area > 0 or (area == 0 and a.lift() < b.lift())
-}
-
-// Says how far an edge moves up when its polygon shrinks.
-fn Edge.lift(self) -> Int {
-  if @is_floor { 1 + @polygon } else { -1 - @polygon }
 }
 
 // Puts strands that won't cross each other in the slots over one.

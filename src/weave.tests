@@ -1,4 +1,5 @@
 import /tests/shapes { at }
+import ./geometry { Segment }
 
 // Each is numbered by its polygon. In a small span, many of them touch or coincide.
 fn random_edges(edit rng: random.Rng) -> List<Edge> {
@@ -24,7 +25,8 @@ test "each crossing is swapped once or met at a stop, and each stop finds its ed
   var stops = edges.flat_map(edge => [edge.segment.from, edge.segment.to]).sorted()
   stops.dedup()
 
-  var weave = Weave.new(edges.size, each(Int.min_value(), 1_000_000)), found = List<(Size, Size)>()
+  patience = Patience { steps: each(Int.min_value(), 1_000_000) }
+  var weave = Weave.new(edges.size, patience), found = List<(Size, Size)>()
   for stop in stops {
     weave.advance(
       stop,
