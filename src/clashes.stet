@@ -6,15 +6,16 @@
 
 import random
 import ./cover { Cover }
-import ./edges { Depth, Edge }
+import ./edges { Edge }
 import ./geometry { Point, Segment }
 import ./intersection
+import ./junction { Junction, Share }
 import ./patience { Patience }
 import ./recall { Recall }
 import ./refusal { Fault, Refusal }
 import ./ring { Ring }
 import ./sweep { Corner }
-import ./weave { Junction, Strand, Weave }
+import ./weave { Weave }
 
 // Bundling edges can change which of a pair's crossings is found first, among those that are less
 // than a unit apart in x. So it waits for this many steps, and is kept for maps that would be slow.
@@ -28,9 +29,6 @@ type Role = first_corner | rings_touch | one_ring
 
 // What's known of a polygon at the latest stop that it has been at.
 data Visit { stop: Point? = none, role: Role = :one_ring, is_open: Bool = false }
-
-// Some of a set's polygons, by where they come in the list compared with one that isn't in it.
-type Share = all | earlier | later
 
 // `visits` is by polygon.
 type Survey {
@@ -92,20 +90,10 @@ fn Survey.visit(edit self, polygon: Size, stop: Point) {
   @visits[polygon] = Visit { stop, role }
 }
 
-fn Survey.inspect(edit self, stop: Point, take junction: Junction) {
-  passing = weave.passing(junction.arriving, stop)
-  for edge in passing { @visit(edge.polygon, stop) }
-  @find_crossed_edges(passing)
-
-  // Most stops are only a bend in one border.
-  if junction.arriving.size == 1 and junction.leaving.size == 1 and junction.bundles.is_empty() {
-    return
-  }
-
-  var spokes = take junction.arriving
-  spokes.reverse()
-  spokes.append(take junction.leaving)
-  @find_overlaps(stop, spokes, junction.bundles)
+fn Survey.inspect(edit self, stop: Point, junction: Junction) {
+  for edge in junction.passing { @visit(edge.polygon, stop) }
+  @find_crossed_edges(junction.passing)
+  @find_overlaps(stop, junction)
 }
 
 // Edges that pass through a stop cross there, unless they're in line. Those in line are together.
@@ -118,9 +106,9 @@ fn Survey.find_crossed_edges(edit self, passing: [Edge]) {
 }
 
 // Goes once round the strands at a stop. Borders that only touch there nest like brackets.
-fn Survey.find_overlaps(edit self, stop: Point, spokes: [Strand], bundles: [(Edge, Cover)]) {
+fn Survey.find_overlaps(edit self, stop: Point, junction: Junction) {
   var open = List<Edge>()
-  for spoke in spokes {
+  for spoke in junction.spokes {
     (edge, polygon) = (spoke.edge, spoke.edge.polygon)
     role = @visits[polygon].role
     if role != :one_ring {
@@ -131,21 +119,21 @@ fn Survey.find_overlaps(edit self, stop: Point, spokes: [Strand], bundles: [(Edg
         for other in spoke.above.polygons() { @note_overlap(polygon, other, stop) }
       }
 
-      for (bundle, polygons) in bundles {
-        if crossed(:outside, bundle.depth_of(edge)) is some(share) {
-          @note_all(polygon, polygons, share, stop)
-        }
-      }
+      junction.each_bundle_crossed(
+        none,
+        edge,
+        (others, share) => @note_all(polygon, others, share, stop),
+      )
     } else if @visits[polygon].is_open {
       at = open.find_last_where(other => other.polygon == polygon)
         else panic("it was opened at this stop")
       for other in open[at + 1..] { @note_overlap(polygon, other.polygon, stop) }
       first = open.remove(at)
-      for (bundle, polygons) in bundles {
-        if crossed(bundle.depth_of(first), bundle.depth_of(edge)) is some(share) {
-          @note_all(polygon, polygons, share, stop)
-        }
-      }
+      junction.each_bundle_crossed(
+        first,
+        edge,
+        (others, share) => @note_all(polygon, others, share, stop),
+      )
     } else {
       @visits[polygon].is_open = true
       open.push(edge)
@@ -153,24 +141,11 @@ fn Survey.find_overlaps(edit self, stop: Point, spokes: [Strand], bundles: [(Edg
   }
 }
 
-// Says which of a bundle's edges a border crosses between two depths. Along the bundle, it's inside
-// the earlier polygons and outside the later ones.
-table crossed(from: Depth, to: Depth) -> Share? {
-  :outside           | :outside           => none
-  :along             | :along             => none
-  :inside            | :inside            => none
-  :outside or :along | :outside or :along => :earlier
-  :along or :inside  | :along or :inside  => :later
-  _                  | _                  => :all
-}
-
 // Notes that a polygon overlaps a share of some others, without going through the same ones again.
 fn Survey.note_all(edit self, polygon: Size, others: Cover, share: Share, near: Point) {
   @recall.keep_within(2 * (@corner_count + @clashes.size))
   for other in @recall.news((polygon, share), others) {
-    if share == :all or (other < polygon) == (share == :earlier) {
-      @note_overlap(polygon, other, near)
-    }
+    if share.has(other, polygon) { @note_overlap(polygon, other, near) }
   }
 }
 

@@ -9,13 +9,14 @@ import ./cover { Cover }
 import ./edges { Edge, leaves_lower, outermost }
 import ./geometry { Point }
 import ./intersection
+import ./junction { Bundled, Junction, Spoke }
 import ./patience { Patience }
 import ./skip_list { SkipList, end }
 
 // With no more edges than this at a stop, it's quicker to try them all than to find the outermost.
 const few_edges = 8
 
-pub data Strand { edge: Edge, above: Cover }
+data Strand { edge: Edge, above: Cover }
 
 // A place on the line. `due` is the floor of the point where its strand will cross the next one up.
 data Slot { strand: Strand? = none, under: u32 = end, due: Point? = none }
@@ -32,16 +33,6 @@ pub type Weave {
   bundles: Map<Size, Bundle> = Map(),
   bundles_made: Size = 0,
   patience: Patience,
-}
-
-// The strands at one stop, from the lowest up. An edge that passes through is in both lists, or is
-// in one of the `bundles`, or may be in none if the corners there only touch it from outside its
-// polygon. The bundles are in line with all that pass through, and none of their polygons has a
-// corner there. They're missing from the cover above a strand that's along their bundle.
-pub data Junction {
-  arriving: List<Strand>,
-  leaving: List<Strand>,
-  bundles: List<(Edge, Cover)> = [],
 }
 
 pub fn Weave.new(edge_count: Size, patience: Patience) -> Weave {
@@ -72,8 +63,8 @@ pub fn Weave.advance(edit self, stop: Point, note: fn(Edge, Edge)) {
 
 fn is_sooner(a: Swap, b: Swap) -> Bool { a.due < b.due }
 
-// Moves the line past a stop, given the edges that start or end there. The random numbers only keep
-// the line balanced.
+// Moves the line past a stop, given the edges that start or end there, and returns all that meet
+// there, apart from some that those only graze. The random numbers only keep the line balanced.
 pub fn Weave.pass(edit self, stop: Point, own: [Edge], edit rng: random.Rng) -> Junction {
   var arriving = @gather(stop, own)
   (ground, slot_count) = (@cover_over(@line.before_cursor()), arriving.size)
@@ -82,23 +73,37 @@ pub fn Weave.pass(edit self, stop: Point, own: [Edge], edit rng: random.Rng) -> 
   }
 
   var leaving = @strands_leaving(stop, own, ground, arriving)
-  through = passing(arriving, stop)
-  bundles = through
-    .filter(edge => is_bundle(edge))
-    .map(bundle => (bundle, @bundles[bundle.polygon].polygons))
-  if bundles.is_empty() and @patience.pay(own.size, through.size) {
-    @replace(slot_count, leaving, edit rng)
-    return Junction { arriving, leaving }
+  found = @junction_of(stop, arriving, leaving)
+  stays_loose = found.bundles.is_empty() and @patience.pay(own.size, found.passing.size)
+  if not stays_loose { leaving = @tie(leaving) }
+  @replace(slot_count, leaving, edit rng)
+  found
+}
+
+fn Weave.junction_of(self, stop: Point, arriving: [Strand], leaving: [Strand]) -> Junction {
+  var found = Junction {}
+  found.spokes.reserve_exact(arriving.size + leaving.size)
+  for strand in arriving {
+    Strand { edge, above } = strand
+    if is_bundle(edge) {
+      found.bundles.push(Bundled { edge, polygons: @bundles[edge.polygon].polygons })
+    } else {
+      found.spokes.push(Spoke { edge, above })
+      if edge.segment.to != stop { found.passing.push(edge) }
+    }
   }
 
-  @replace(slot_count, @tie(leaving), edit rng)
-  arriving.retain(strand => not is_bundle(strand.edge))
-  leaving.retain(strand => not is_bundle(strand.edge))
-  Junction { arriving, leaving, bundles }
+  found.spokes.reverse()
+  for strand in leaving {
+    Strand { edge, above } = strand
+    if not is_bundle(edge) { found.spokes.push(Spoke { edge, above }) }
+  }
+
+  found
 }
 
 // Returns the edges of the strands that go on past a stop which they've reached.
-pub fn passing(arriving: [Strand], stop: Point) -> List<Edge> {
+fn passing(arriving: [Strand], stop: Point) -> List<Edge> {
   arriving.filter_map(strand => if strand.edge.segment.to != stop { strand.edge } else { none })
 }
 

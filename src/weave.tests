@@ -34,16 +34,21 @@ test "each crossing is swapped once or met at a stop, and each stop finds its ed
     )
 
     own = edges.filter(edge => edge.segment.from == stop or edge.segment.to == stop)
-    junction = weave.pass(stop, own, edit rng)
-    bundled = junction.bundles.flat_map(((_, polygons)) => polygons.polygons()).map(at => edges[at])
-    arriving = edges_of(junction.arriving, bundled)
+    met = weave.pass(stop, own, edit rng)
+    bundled = met.bundles.flat_map(bundle => bundle.polygons.polygons()).map(at => edges[at])
+
+    // The spokes of the edges that arrive come first.
+    west = met.spokes.count(spoke => spoke.edge.segment.to == stop) + met.passing.size
+    arriving = edges_of(met.spokes[..west], bundled)
     var here = edges.filter(edge => edge.has(stop))
     if arriving.size < here.count(edge => edge.segment.from != stop) {
       here.retain(edge => not own.all(other => edge.depth_of(other) == :outside))
     }
 
     expect arriving == here.filter(edge => edge.segment.from != stop)
-    expect edges_of(junction.leaving, bundled) == here.filter(edge => edge.segment.to != stop)
+    expect edges_of(met.spokes[west..], bundled) == here.filter(edge => edge.segment.to != stop)
+    expect (met.passing + bundled).sorted_by(edge => edge.polygon)
+      == here.filter(edge => not own.has(edge))
     found.append(crossings(here))
   }
 
@@ -65,6 +70,6 @@ fn Edge.has(self, point: Point) -> Bool {
   @segment.side_of(point) == :on and @segment.from <= point <= @segment.to
 }
 
-fn edges_of(strands: [Strand], bundled: [Edge]) -> List<Edge> {
-  (strands.map(strand => strand.edge) + bundled).sorted_by(edge => edge.polygon)
+fn edges_of(spokes: [Spoke], bundled: [Edge]) -> List<Edge> {
+  (spokes.map(spoke => spoke.edge) + bundled).sorted_by(edge => edge.polygon)
 }
