@@ -6,7 +6,7 @@
 
 import random
 import ./cover { Cover }
-import ./edges { Edge }
+import ./edges { Course, Edge }
 import ./geometry { Point, Segment }
 import ./intersection
 import ./junction { Junction, Share }
@@ -69,7 +69,8 @@ fn edges_at(corners: [Corner], rings: [Ring]) -> List<Edge> {
   for corner in corners {
     for (from, to) in [(corner.previous, corner.at), (corner.at, corner.next)] {
       segment = if from < to { Segment { from, to } } else { Segment { from: to, to: from } }
-      edges.push(Edge { segment, polygon: rings[corner.ring].polygon, is_floor: from < to })
+      course = Course { segment, is_floor: from < to }
+      edges.push(Edge { course, polygon: rings[corner.ring].polygon })
     }
   }
 
@@ -101,7 +102,10 @@ fn Survey.inspect(edit self, stop: Point, junction: Junction) {
 fn Survey.find_crossed_edges(edit self, passing: [Edge]) {
   var first_in_line = 0
   for at, edge in passing {
-    if passing[first_in_line].segment.side_of(edge.segment.to) != :on { first_in_line = at }
+    if passing[first_in_line].course.segment.side_of(edge.course.segment.to) != :on {
+      first_in_line = at
+    }
+
     for lower in passing[..first_in_line] { @note_crossing(lower, edge) }
   }
 }
@@ -175,7 +179,7 @@ fn Survey.note_crossing(edit self, lower: Edge, upper: Edge) {
   if @clashes.get(pair)?.fault == :edges_cross { return }
   @clashes[pair] = Clash {
     fault: :edges_cross,
-    near: intersection.near(lower.segment, upper.segment),
+    near: intersection.near(lower.course.segment, upper.course.segment),
   }
 }
 

@@ -1,8 +1,11 @@
 // What the sweep for clashes finds at one stop: the edges that meet there, and who covers the
 // ground between them.
 
+import ./bundles { Bundles }
 import ./cover { Cover }
-import ./edges { Depth, Edge }
+import ./edges { Course, Depth, Edge }
+import ./geometry { Point }
+import ./strand { Strand }
 
 pub data Junction {
   spokes: List<Spoke> = [],     // In order round the stop, anticlockwise from the north.
@@ -14,7 +17,35 @@ pub data Junction {
 pub data Spoke { edge: Edge, above: Cover }
 
 // The edges of some polygons, which coincide. None of them ends here, or crosses another edge.
-pub data Bundled { edge: Edge, polygons: Cover }
+pub data Bundled { course: Course, polygons: Cover }
+
+// Each list of strands goes from the lowest up.
+pub fn Junction.of(
+  stop: Point,
+  arriving: [Strand],
+  leaving: [Strand],
+  bundles: Bundles,
+) -> Junction {
+  var met = Junction {}
+  met.spokes.reserve_exact(arriving.size + leaving.size)
+  for strand in reverse arriving { met.add_spoke(strand) }
+  for strand in leaving { met.add_spoke(strand) }
+  for strand in arriving {
+    if not strand.passes(stop) { continue }
+    course = strand.course
+    match strand.load {
+      :loose(polygon) => met.passing.push(Edge { course, polygon })
+      :bundle(id) => met.bundles.push(Bundled { course, polygons: bundles.polygons(id) })
+    }
+  }
+
+  met
+}
+
+fn Junction.add_spoke(edit self, strand: Strand) {
+  :loose(polygon) = strand.load else return
+  @spokes.push(Spoke { edge: Edge { course: strand.course, polygon }, above: strand.above })
+}
 
 // Some of a set's polygons, by where they come in the list compared with one that isn't in it.
 pub type Share = all | earlier | later
@@ -31,8 +62,10 @@ pub fn Share.has(self, member: Size, other: Size) -> Bool {
 // polygons and the share of them that's crossed. With no `from`, it starts outside them all.
 pub inline fn Junction.each_bundle_crossed(self, from: Edge?, to: Edge, visit: fn(Cover, Share)) {
   for bundle in @bundles {
-    start: Depth = if from is some(edge) { bundle.edge.depth_of(edge) } else { :outside }
-    if crossed(start, bundle.edge.depth_of(to)) is some(share) { visit(bundle.polygons, share) }
+    start: Depth = if from is some(edge) { bundle.course.depth_of(edge.course) } else { :outside }
+    if crossed(start, bundle.course.depth_of(to.course)) is some(share) {
+      visit(bundle.polygons, share)
+    }
   }
 }
 

@@ -2,21 +2,19 @@
 // (Bentley and Ottmann). It stops only at corners. The crossings between two stops are swapped in
 // any order, as in a bubble sort, so no two of their fractions ever have to be compared.
 
-part bundles
-
 import random
+import ./bundles { Bundles }
 import ./cover { Cover }
-import ./edges { Edge, leaves_lower, outermost }
+import ./edges { Course, Edge, outermost }
 import ./geometry { Point }
 import ./intersection
-import ./junction { Bundled, Junction, Spoke }
+import ./junction { Junction }
 import ./patience { Patience }
 import ./skip_list { SkipList, end }
+import ./strand { Strand }
 
 // With no more edges than this at a stop, it's quicker to try them all than to find the outermost.
 const few_edges = 8
-
-data Strand { edge: Edge, above: Cover }
 
 // A place on the line. `due` is the floor of the point where its strand will cross the next one up.
 data Slot { strand: Strand? = none, under: u32 = end, due: Point? = none }
@@ -30,8 +28,7 @@ pub type Weave {
   slots: List<Slot> = [Slot {}],
   swaps: Heap<Swap> = Heap(),
   serials: Int = 0,
-  bundles: Map<Size, Bundle> = Map(),
-  bundles_made: Size = 0,
+  bundles: Bundles = Bundles.new(),
   patience: Patience,
 }
 
@@ -49,15 +46,15 @@ pub fn Weave.advance(edit self, stop: Point, note: fn(Edge, Edge)) {
     @swaps.pop(is_sooner)
     if @slots[slot].due != due { continue }
 
-    (under, lower) = (@slots[slot].under, @strand(slot).edge)
-    Strand { edge: upper, above } = copy @strand(@line.after(slot))
+    under = @slots[slot].under
+    (lower, upper) = (copy @strand(slot), copy @strand(@line.after(slot)))
     var between = @cover_over(under)
-    each_edge(@bundles, upper, high => {
+    @bundles.each_edge(upper, high => {
       between = between.across(high.polygon, edit @serials)
-      each_edge(@bundles, lower, low => note(low, high))
+      @bundles.each_edge(lower, low => note(low, high))
     })
 
-    @lay_over(under, [Strand { edge: upper, above: between }, Strand { edge: lower, above }])
+    @lay_over(under, [Strand { ..upper, above: between }, Strand { ..lower, above: upper.above }])
   }
 }
 
@@ -68,73 +65,48 @@ fn is_sooner(a: Swap, b: Swap) -> Bool { a.due < b.due }
 pub fn Weave.pass(edit self, stop: Point, own: [Edge], edit rng: random.Rng) -> Junction {
   var arriving = @gather(stop, own)
   (ground, slot_count) = (@cover_over(@line.before_cursor()), arriving.size)
-  if arriving.any(strand => is_bundle(strand.edge)) {
-    arriving = @loosen(stop, own, ground, arriving)
-  }
+  @bundles.loosen(edit arriving, stop, own, ground, edit @serials)
+  var leaving = strands_leaving(stop, own, arriving)
+  @add_covers(edit leaving, arriving, ground)
 
-  var leaving = @strands_leaving(stop, own, ground, arriving)
-  found = @junction_of(stop, arriving, leaving)
-  stays_loose = found.bundles.is_empty() and @patience.pay(own.size, found.passing.size)
-  if not stays_loose { leaving = @tie(leaving) }
+  met = Junction.of(stop, arriving, leaving, @bundles)
+  stays_loose = met.bundles.is_empty() and @patience.pay(own.size, met.passing.size)
+  if not stays_loose { leaving = @bundles.tie(leaving, edit @serials) }
   @replace(slot_count, leaving, edit rng)
-  found
+  met
 }
 
-fn Weave.junction_of(self, stop: Point, arriving: [Strand], leaving: [Strand]) -> Junction {
-  var found = Junction {}
-  found.spokes.reserve_exact(arriving.size + leaving.size)
-  for strand in arriving {
-    Strand { edge, above } = strand
-    if is_bundle(edge) {
-      found.bundles.push(Bundled { edge, polygons: @bundles[edge.polygon].polygons })
-    } else {
-      found.spokes.push(Spoke { edge, above })
-      if edge.segment.to != stop { found.passing.push(edge) }
-    }
-  }
-
-  found.spokes.reverse()
-  for strand in leaving {
-    Strand { edge, above } = strand
-    if not is_bundle(edge) { found.spokes.push(Spoke { edge, above }) }
-  }
-
-  found
-}
-
-// Returns the edges of the strands that go on past a stop which they've reached.
-fn passing(arriving: [Strand], stop: Point) -> List<Edge> {
-  arriving.filter_map(strand => if strand.edge.segment.to != stop { strand.edge } else { none })
-}
-
-// Returns the strands that leave a stop, from the lowest up, given the cover under them.
-fn Weave.strands_leaving(
-  edit self,
-  stop: Point,
-  own: [Edge],
-  ground: Cover,
-  arriving: [Strand],
-) -> List<Strand> {
-  var edges = own.filter(edge => edge.segment.from == stop)
-  edges.append(passing(arriving, stop))
-  edges.sort_with((a, b) => leaves_lower(stop, a, b))
-
+// Returns the strands that leave a stop, from the lowest up. They have no covers yet.
+fn strands_leaving(stop: Point, own: [Edge], arriving: [Strand]) -> List<Strand> {
   var strands = List<Strand>()
-  strands.reserve_exact(edges.size)
-  for at, edge in edges {
-    // The highest has the same ground over it as the highest that arrived.
-    above = if at == edges.size - 1 {
-      copy (arriving.last()?.above else ground)
-    } else if is_bundle(edge) {
-      @cover_past(edge, arriving, edges[..at])
-    } else {
-      (strands.last()?.above else ground).across(edge.polygon, edit @serials)
-    }
-
-    strands.push(Strand { edge, above })
+  for edge in own {
+    if edge.course.segment.from == stop { strands.push(Strand.of(edge)) }
   }
 
+  for strand in arriving {
+    if strand.passes(stop) {
+      strands.push(Strand { course: strand.course, load: strand.load })
+    }
+  }
+
+  strands.sort_with((a, b) => a.leaves_under(b, stop))
   strands
+}
+
+// Works out the cover over each strand that leaves a stop, going up from the `ground` under them.
+fn Weave.add_covers(edit self, edit leaving: [Strand], arriving: [Strand], ground: Cover) {
+  if leaving.is_empty() { return }
+
+  highest = leaving.size - 1
+  for at in 0..highest {
+    leaving[at].above = match leaving[at].load {
+      :loose(polygon) => (leaving[..at].last()?.above else ground).across(polygon, edit @serials)
+      :bundle(id) => bundles.cover_past(id, arriving, leaving[..at], edit @serials)
+    }
+  }
+
+  // It has the same ground over it as the highest that arrived.
+  leaving[highest].above = arriving.last()?.above else ground
 }
 
 // Puts strands in place of the `count` that are after the cursor.
@@ -163,21 +135,21 @@ fn Weave.gather(edit self, stop: Point, own: [Edge]) -> List<Strand> {
   if @swaps.peek()?.due == stop { return @gather_all_but(stop, _ => false) }
 
   flanks = if own.size > few_edges { outermost(stop, own)[..] } else { own }
-  @gather_all_but(stop, edge => flanks.all(flank => edge.depth_of(flank) == :outside))
+  @gather_all_but(stop, course => flanks.all(flank => course.depth_of(flank.course) == :outside))
 }
 
 // Leaves out the lowest ceilings and the highest floors, as far as `is_left_alone` allows.
-fn Weave.gather_all_but(edit self, stop: Point, is_left_alone: fn(Edge) -> Bool) -> List<Strand> {
+fn Weave.gather_all_but(edit self, stop: Point, is_left_alone: fn(Course) -> Bool) -> List<Strand> {
   @line.seek(slot => {
-    edge = strand_in(@slots[slot]).edge
-    side = edge.segment.side_of(stop)
-    side == :above or (side == :on and not edge.is_floor and is_left_alone(edge))
+    course = strand_in(@slots[slot]).course
+    side = course.segment.side_of(stop)
+    side == :above or (side == :on and not course.is_floor and is_left_alone(course))
   })
 
   var strands = List<Strand>(), next = @line.after_cursor()
   while next != end {
-    edge = @strand(next).edge
-    if edge.segment.side_of(stop) != :on or (edge.is_floor and is_left_alone(edge)) { break }
+    course = @strand(next).course
+    if course.segment.side_of(stop) != :on or (course.is_floor and is_left_alone(course)) { break }
     strands.push(@strand(next))
     next = @line.after(next)
   }
@@ -205,7 +177,7 @@ fn Weave.watch(edit self, slot: u32) {
   over = @line.after(slot)
   if slot == end or over == end { return }
 
-  (lower, upper) = (@strand(slot).edge.segment, @strand(over).edge.segment)
+  (lower, upper) = (@strand(slot).course.segment, @strand(over).course.segment)
   if upper.side_of(lower.to) == :above and lower.crosses(upper) {
     due = intersection.floor(lower, upper)
     @slots[slot].due = due

@@ -1,5 +1,6 @@
 import /tests/shapes { at }
 import ./geometry { Segment }
+import ./junction { Spoke }
 
 // Each is numbered by its polygon. In a small span, many of them touch or coincide.
 fn random_edges(edit rng: random.Rng) -> List<Edge> {
@@ -8,11 +9,8 @@ fn random_edges(edit rng: random.Rng) -> List<Edge> {
   while edges.size < 40 {
     (a, b) = (at(rng.below(span), rng.below(span)), at(rng.below(span), rng.below(span)))
     if a < b {
-      edges.push(Edge {
-        segment: Segment { from: a, to: b },
-        polygon: edges.size,
-        is_floor: rng.chance(0.5),
-      })
+      course = Course { segment: Segment { from: a, to: b }, is_floor: rng.chance(0.5) }
+      edges.push(Edge { course, polygon: edges.size })
     }
   }
 
@@ -22,7 +20,7 @@ fn random_edges(edit rng: random.Rng) -> List<Edge> {
 test "each crossing is swapped once or met at a stop, and each stop finds its edges" (seed: u64) {
   var rng = random.new(seed)
   edges = random_edges(edit rng)
-  var stops = edges.flat_map(edge => [edge.segment.from, edge.segment.to]).sorted()
+  var stops = edges.flat_map(edge => [edge.course.segment.from, edge.course.segment.to]).sorted()
   stops.dedup()
 
   patience = Patience { steps: each(Int.min_value(), 1_000_000) }
@@ -33,20 +31,21 @@ test "each crossing is swapped once or met at a stop, and each stop finds its ed
       (a, b) => found.push((min(a.polygon, b.polygon), max(a.polygon, b.polygon))),
     )
 
-    own = edges.filter(edge => edge.segment.from == stop or edge.segment.to == stop)
+    own = edges.filter(edge => edge.course.segment.from == stop or edge.course.segment.to == stop)
     met = weave.pass(stop, own, edit rng)
     bundled = met.bundles.flat_map(bundle => bundle.polygons.polygons()).map(at => edges[at])
 
     // The spokes of the edges that arrive come first.
-    west = met.spokes.count(spoke => spoke.edge.segment.to == stop) + met.passing.size
+    west = met.spokes.count(spoke => spoke.edge.course.segment.to == stop) + met.passing.size
     arriving = edges_of(met.spokes[..west], bundled)
     var here = edges.filter(edge => edge.has(stop))
-    if arriving.size < here.count(edge => edge.segment.from != stop) {
-      here.retain(edge => not own.all(other => edge.depth_of(other) == :outside))
+    if arriving.size < here.count(edge => edge.course.segment.from != stop) {
+      here.retain(edge => not own.all(other => edge.course.depth_of(other.course) == :outside))
     }
 
-    expect arriving == here.filter(edge => edge.segment.from != stop)
-    expect edges_of(met.spokes[west..], bundled) == here.filter(edge => edge.segment.to != stop)
+    expect arriving == here.filter(edge => edge.course.segment.from != stop)
+    expect edges_of(met.spokes[west..], bundled)
+      == here.filter(edge => edge.course.segment.to != stop)
     expect (met.passing + bundled).sorted_by(edge => edge.polygon)
       == here.filter(edge => not own.has(edge))
     found.append(crossings(here))
@@ -59,7 +58,7 @@ fn crossings(edges: [Edge]) -> List<(Size, Size)> {
   var pairs = List<(Size, Size)>()
   for at, a in edges {
     for b in edges[at + 1..] {
-      if a.segment.crosses(b.segment) { pairs.push((a.polygon, b.polygon)) }
+      if a.course.segment.crosses(b.course.segment) { pairs.push((a.polygon, b.polygon)) }
     }
   }
 
@@ -67,7 +66,7 @@ fn crossings(edges: [Edge]) -> List<(Size, Size)> {
 }
 
 fn Edge.has(self, point: Point) -> Bool {
-  @segment.side_of(point) == :on and @segment.from <= point <= @segment.to
+  @course.segment.side_of(point) == :on and @course.segment.from <= point <= @course.segment.to
 }
 
 fn edges_of(spokes: [Spoke], bundled: [Edge]) -> List<Edge> {
