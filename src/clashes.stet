@@ -92,6 +92,9 @@ fn Survey.visit(edit self, polygon: Size, stop: Point) {
 }
 
 fn Survey.inspect(edit self, stop: Point, junction: Junction) {
+  // Most stops are only a bend, where nothing can clash.
+  if junction.is_bend() { return }
+
   for edge in junction.passing { @visit(edge.polygon, stop) }
   @find_crossed_edges(junction.passing)
   @find_crossed_borders(stop, junction)
@@ -113,55 +116,52 @@ fn Survey.find_crossed_edges(edit self, passing: [Edge]) {
 // Goes once round the spokes of the polygons that have just one ring at a stop. Borders that only
 // touch there nest like brackets, so a border crosses each that opened after it and is still open.
 fn Survey.find_crossed_borders(edit self, stop: Point, junction: Junction) {
-  // Most stops are only a bend in one border.
-  if junction.spokes.size == 2 and junction.bundles.is_empty() { return }
-
   var open = List<Edge>()
-  for spoke in junction.spokes {
-    (edge, polygon) = (spoke.edge, spoke.edge.polygon)
-    if @visits[polygon].role != :one_ring { continue }
+  junction.each_spoke((edge, _) => {
+    polygon = edge.polygon
+    if @visits[polygon].role != :one_ring { return }
     if not @visits[polygon].is_open {
       @visits[polygon].is_open = true
       open.push(edge)
-      continue
+      return
     }
 
     at = open.find_last_where(other => other.polygon == polygon)
       else panic("it was opened at this stop")
     for other in open[at + 1..] { @note_overlap(polygon, other.polygon, stop) }
     @note_bundles(junction, open.remove(at), edge, stop)
-  }
+  })
 }
 
 // Where a piece of a polygon may be inside another, notes every polygon that its spokes lie in.
 // That finds all that the brackets would, but is too slow for every corner of a deep pile.
 fn Survey.find_covered_pieces(edit self, stop: Point, junction: Junction) {
-  for spoke in junction.spokes {
-    polygon = spoke.edge.polygon
+  junction.each_spoke((edge, above) => {
+    polygon = edge.polygon
     match @visits[polygon].role {
-      :one_ring => continue
+      :one_ring => return
 
       // A polygon has just one first corner, so remembering this cover would be wasted work.
-      :first_corner => for other in spoke.above.polygons() { @note_overlap(polygon, other, stop) }
+      :first_corner => for other in above.polygons() { @note_overlap(polygon, other, stop) }
 
       // Its rings may touch again and again, under much the same cover.
-      :rings_touch => @note_all(polygon, spoke.above, :all, stop)
+      :rings_touch => @note_all(polygon, above, :all, stop)
     }
 
     // A spoke along a bundle lies in its earlier polygons, though the ground over it doesn't.
-    @note_bundles(junction, none, spoke.edge, stop)
-  }
+    @note_bundles(junction, none, edge, stop)
+  })
 }
 
 // Notes the bundled polygons whose edges a border crosses, on its way round the stop to an edge.
-fn Survey.note_bundles(edit self, junction: Junction, from: Edge?, to: Edge, stop: Point) {
+inline fn Survey.note_bundles(edit self, junction: Junction, from: Edge?, to: Edge, stop: Point) {
   junction.each_bundle_crossed(from, to, (others, share) => {
     @note_all(to.polygon, others, share, stop)
   })
 }
 
 // Notes that a polygon overlaps a share of some others, without going through the same ones again.
-fn Survey.note_all(edit self, polygon: Size, others: Cover, share: Share, near: Point) {
+inline fn Survey.note_all(edit self, polygon: Size, others: Cover, share: Share, near: Point) {
   @recall.keep_within(@room_for_recall())
   for other in @recall.news((polygon, share), others) {
     if share.has(other, polygon) { @note_overlap(polygon, other, near) }

@@ -7,30 +7,25 @@ import ./edges { Course, Depth, Edge }
 import ./geometry { Point }
 import ./strand { Strand }
 
-pub data Junction {
-  spokes: List<Spoke> = [],     // In order round the stop, anticlockwise from the north.
-  passing: List<Edge> = [],     // The edges that have a spoke on each side, as they arrive.
-  bundles: List<Bundled> = [],  // These pass through too, but have no spokes.
+// Each list goes from the lowest up.
+pub type Junction {
+  pub readonly arriving: List<Strand>,
+  pub readonly leaving: List<Strand>,
+  pub readonly passing: List<Edge> = [],     // The loose edges that both arrive and leave.
+  pub readonly bundles: List<Bundled> = [],  // The bundles that do.
 }
-
-// An edge on one side of the stop, and the polygons that cover the ground just over it there.
-pub data Spoke { edge: Edge, above: Cover }
 
 // The edges of some polygons, which coincide. None of them ends here, or crosses another edge.
 pub data Bundled { course: Course, polygons: Cover }
 
-// Each list of strands goes from the lowest up.
 pub fn Junction.of(
   stop: Point,
-  arriving: [Strand],
-  leaving: [Strand],
+  take arriving: List<Strand>,
+  take leaving: List<Strand>,
   bundles: Bundles,
 ) -> Junction {
-  var met = Junction {}
-  met.spokes.reserve_exact(arriving.size + leaving.size)
-  for strand in reverse arriving { met.add_spoke(strand) }
-  for strand in leaving { met.add_spoke(strand) }
-  for strand in arriving {
+  var met = Junction { arriving, leaving }
+  for strand in met.arriving {
     if not strand.passes(stop) { continue }
     course = strand.course
     match strand.load {
@@ -42,9 +37,14 @@ pub fn Junction.of(
   met
 }
 
-fn Junction.add_spoke(edit self, strand: Strand) {
-  :loose(polygon) = strand.load else return
-  @spokes.push(Spoke { edge: Edge { course: strand.course, polygon }, above: strand.above })
+// Says whether there's only a corner of one border here.
+pub fn Junction.is_bend(self) -> Bool { @arriving.size == 1 and @leaving.size == 1 }
+
+// Goes once round the stop, and calls `visit` with each spoke and the cover just over it. A spoke
+// is a loose edge on one side of the stop, so one that passes through makes two.
+pub inline fn Junction.each_spoke(self, visit: fn(Edge, Cover)) {
+  for strand in reverse @arriving { visit(strand.loose_edge() else continue, strand.above) }
+  for strand in @leaving { visit(strand.loose_edge() else continue, strand.above) }
 }
 
 // Some of a set's polygons, by where they come in the list compared with one that isn't in it.

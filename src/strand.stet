@@ -19,6 +19,10 @@ pub fn Strand.of(edge: Edge) -> Strand {
   Strand { course: edge.course, load: :loose(edge.polygon) }
 }
 
+pub fn Strand.loose_edge(self) -> Edge? {
+  if @load is :loose(polygon) { Edge { course: @course, polygon } } else { none }
+}
+
 // Says whether it goes on past a stop that it has reached.
 pub fn Strand.passes(self, stop: Point) -> Bool { @course.segment.to != stop }
 

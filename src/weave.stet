@@ -70,9 +70,12 @@ pub fn Weave.pass(edit self, stop: Point, own: [Edge], edit rng: random.Rng) -> 
   @add_covers(edit leaving, arriving, ground)
 
   met = Junction.of(stop, arriving, leaving, @bundles)
-  stays_loose = met.bundles.is_empty() and @patience.pay(own.size, met.passing.size)
-  if not stays_loose { leaving = @bundles.tie(leaving, edit @serials) }
-  @replace(slot_count, leaving, edit rng)
+  if met.bundles.is_empty() and @patience.pay(own.size, met.passing.size) {
+    @replace(slot_count, met.leaving, edit rng)
+  } else {
+    @replace(slot_count, @bundles.tie(met.leaving, edit @serials), edit rng)
+  }
+
   met
 }
 
@@ -139,7 +142,11 @@ fn Weave.gather(edit self, stop: Point, own: [Edge]) -> List<Strand> {
 }
 
 // Leaves out the lowest ceilings and the highest floors, as far as `is_left_alone` allows.
-fn Weave.gather_all_but(edit self, stop: Point, is_left_alone: fn(Course) -> Bool) -> List<Strand> {
+inline fn Weave.gather_all_but(
+  edit self,
+  stop: Point,
+  is_left_alone: fn(Course) -> Bool,
+) -> List<Strand> {
   @line.seek(slot => {
     course = strand_in(@slots[slot]).course
     side = course.segment.side_of(stop)

@@ -1,6 +1,5 @@
 import /tests/shapes { at }
 import ./geometry { Segment }
-import ./junction { Spoke }
 
 // Each is numbered by its polygon. In a small span, many of them touch or coincide.
 fn random_edges(edit rng: random.Rng) -> List<Edge> {
@@ -34,18 +33,14 @@ test "each crossing is swapped once or met at a stop, and each stop finds its ed
     own = edges.filter(edge => edge.course.segment.from == stop or edge.course.segment.to == stop)
     met = weave.pass(stop, own, edit rng)
     bundled = met.bundles.flat_map(bundle => bundle.polygons.polygons()).map(at => edges[at])
-
-    // The spokes of the edges that arrive come first.
-    west = met.spokes.count(spoke => spoke.edge.course.segment.to == stop) + met.passing.size
-    arriving = edges_of(met.spokes[..west], bundled)
+    arriving = edges_of(met.arriving, bundled)
     var here = edges.filter(edge => edge.has(stop))
     if arriving.size < here.count(edge => edge.course.segment.from != stop) {
       here.retain(edge => not own.all(other => edge.course.depth_of(other.course) == :outside))
     }
 
     expect arriving == here.filter(edge => edge.course.segment.from != stop)
-    expect edges_of(met.spokes[west..], bundled)
-      == here.filter(edge => edge.course.segment.to != stop)
+    expect edges_of(met.leaving, bundled) == here.filter(edge => edge.course.segment.to != stop)
     expect (met.passing + bundled).sorted_by(edge => edge.polygon)
       == here.filter(edge => not own.has(edge))
     found.append(crossings(here))
@@ -69,6 +64,6 @@ fn Edge.has(self, point: Point) -> Bool {
   @course.segment.side_of(point) == :on and @course.segment.from <= point <= @course.segment.to
 }
 
-fn edges_of(spokes: [Spoke], bundled: [Edge]) -> List<Edge> {
-  (spokes.map(spoke => spoke.edge) + bundled).sorted_by(edge => edge.polygon)
+fn edges_of(strands: [Strand], bundled: [Edge]) -> List<Edge> {
+  (strands.filter_map(strand => strand.loose_edge()) + bundled).sorted_by(edge => edge.polygon)
 }
