@@ -1,5 +1,5 @@
 import /bench/layouts { Layout }
-import /tests/shapes { forgiving_map_of, map_of }
+import /tests/maps { forgiving_map_of, map_of }
 
 // An input that's made for a known shuffle can take quadratic time, so the shuffle has to come from
 // the caller's random numbers.

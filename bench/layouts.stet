@@ -2,6 +2,7 @@
 
 import pointmap { Point, Polygon }
 import random
+import /tests/shapes { at, box, numbered }
 
 // - patchwork: four-sided patches of uneven shape, like a map of zones.
 // - bricks: courses of boxes whose corners touch the middles of their neighbours' edges.
@@ -23,16 +24,10 @@ pub fn Layout.polygons(self, corners: Int, edit rng: random.Rng) -> List<Polygon
     :comb => [comb(corners / 2)]
   }
 
-  List.filled_by(outlines.size, label => Polygon<Int> { label, outline: outlines[label] })
+  numbered(outlines)
 }
 
 pub fn random_point(edit rng: random.Rng) -> Point { at(rng.below(width), rng.below(width)) }
-
-pub fn at(x: Int, y: Int) -> Point { Point { x: i32(x), y: i32(y) } }
-
-pub fn box(left: Int, bottom: Int, right: Int, top: Int) -> List<Point> {
-  [at(left, bottom), at(right, bottom), at(right, top), at(left, top)]
-}
 
 fn patchwork(across: Int, edit rng: random.Rng) -> List<List<Point>> {
   row = across + 1

@@ -2,7 +2,8 @@
 
 import pointmap { Point, Polygon }
 import random
-import ./layouts { Layout, at, box, width }
+import /tests/shapes { at, box, numbered, renumbered }
+import ./layouts { Layout, width }
 import ./region { Region, country }
 
 // - slips: a country in which one zone in thirty has a corner that's out by about a foot.
@@ -26,18 +27,20 @@ pub fn Mess.polygons(self, size: Int, edit rng: random.Rng) -> List<Polygon<Int>
       fan[fan.size / 2].outline[2].y += 1
       fan
     }
-    :blanket => with_more(Layout.patchwork.polygons(size / 2, edit rng), [blanket(size / 2)])
+    :blanket =>
+      renumbered(Layout.patchwork.polygons(size / 2, edit rng) + numbered([blanket(size / 2)]))
     :skewers => {
       comb = Layout.comb.polygons(size / 3, edit rng)
       tips = comb[0].outline.filter(corner => corner.x > width / 2)
-      with_more(comb, tips.map(tip => box(tip.x - 9, tip.y - 9, tip.x + 9, tip.y + 9)))
+      boxes = tips.map(tip => box(tip.x - 9, tip.y - 9, tip.x + 9, tip.y + 9))
+      renumbered(comb + numbered(boxes))
     }
-    :stack => with_more([], stack(size.isqrt(), size / 8))
-    :contours => with_more([], contours(size.isqrt()))
+    :stack => numbered(stack(size.isqrt(), size / 8))
+    :contours => numbered(contours(size.isqrt()))
     :drawing => {
       triangles =
         List.filled_by(size.isqrt(), _ => List.filled_by(3, _ => layouts.random_point(edit rng)))
-      with_more([], triangles)
+      numbered(triangles)
     }
   }
 }
@@ -46,11 +49,6 @@ pub fn Mess.polygons(self, size: Int, edit rng: random.Rng) -> List<Polygon<Int>
 pub fn Mess.points(self, count: Int, edit rng: random.Rng) -> List<Point> {
   if self is :slips | :simplified { return country.customers(count, edit rng) }
   List.filled_by(count, _ => layouts.random_point(edit rng))
-}
-
-fn with_more(take polygons: List<Polygon<Int>>, outlines: [List<Point>]) -> List<Polygon<Int>> {
-  for outline in outlines { polygons.push(Polygon { label: polygons.size, outline }) }
-  polygons
 }
 
 // A smaller country has fewer zones, with borders that are just as long.

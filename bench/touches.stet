@@ -1,7 +1,7 @@
 // Large sets of polygons whose borders touch at many places, for the forgiving build's tests.
 
 import pointmap { Point, Polygon }
-import ./layouts { at, box }
+import /tests/shapes { at, box, numbered }
 
 // - fan: thin triangles that share a corner.
 // - spindle: thin darts that share two.
@@ -41,38 +41,38 @@ pub type Facing = Int where 0 <= it < 8
 pub fn Touches.polygons(self, size: Int, facing: Facing) -> List<Polygon<Int>> {
   (count, depth, wall) = (size / 4, size.isqrt(), box(0, -9, 9, 9))
   polygons = match self {
-    :fan => solid(fan(count))
-    :spindle => solid(spindle(count))
-    :wheel => solid(sectors(count))
-    :shingles => solid(fan(count).map(ring => [ring[0], ring[1], at(ring[2].x, ring[2].y + 1)]))
-    :on_edge => solid(fan(count) + [wall])
-    :on_pile => solid(fan(count) + List.filled(depth, wall) + [[at(0, 0), at(5, 0), at(5, 5)]])
+    :fan => numbered(fan(count))
+    :spindle => numbered(spindle(count))
+    :wheel => numbered(sectors(count))
+    :shingles => numbered(fan(count).map(ring => [ring[0], ring[1], at(ring[2].x, ring[2].y + 1)]))
+    :on_edge => numbered(fan(count) + [wall])
+    :on_pile => numbered(fan(count) + List.filled(depth, wall) + [[at(0, 0), at(5, 0), at(5, 5)]])
     :petals => {
       holes = sectors(2 * count).chunks(2).map(pair => copy pair[0])
       reach = holes[0][1].x + 1
       [Polygon { label: 0, outline: box(-reach, -reach, reach, reach), holes }]
     }
-    :saw => solid(List.filled(depth, box(0, 0, 4 * count + 2, 10)) + [saw(2 * count)])
+    :saw => numbered(List.filled(depth, box(0, 0, 4 * count + 2, 10)) + [saw(2 * count)])
     :battlements => {
       half = List.filled(depth / 2, box(0, 0, 4 * count + 2, 10))
-      solid(half + [battlements(count)] + half)
+      numbered(half + [battlements(count)] + half)
     }
     :staggered => {
       boxes = List.filled_by(depth, i => box(-i * depth, 0, size - i * depth / 2, 10))
-      solid([saw(count)] + boxes)
+      numbered([saw(count)] + boxes)
     }
     :chequered =>
-      solid(List.filled(depth, box(-2, -2, depth, depth))) + [chequered(depth / 2, depth - 2)]
+      numbered(List.filled(depth, box(-2, -2, depth, depth))) + [chequered(depth / 2, depth - 2)]
     :two_piles => {
       boxes = List.filled_by(2 * depth, i => box(-2, i % 2 * 4 - 2, count, i % 2 * 4 + 2))
-      solid(boxes) + [chequered(count / 2, 4)]
+      numbered(boxes) + [chequered(count / 2, 4)]
     }
     :boards => List.filled(depth, chequered(depth / 8, 4))
   }
 
   // Boxes at a fixed distance would give each size a grid of another shape, and so other costs.
   south = polygons.flat_map(polygon => polygon.outline.map(corner => corner.y)).min() else 0
-  all = polygons + solid([box(0, south - 4, 2, south - 2), box(1, south - 3, 3, south - 1)])
+  all = polygons + numbered([box(0, south - 4, 2, south - 2), box(1, south - 3, 3, south - 1)])
   List.filled_by(all.size, label => Polygon<Int> {
     label,
     outline: turned(all[label].outline, facing),
@@ -86,10 +86,6 @@ pub fn turned(ring: [Point], facing: Facing) -> List<Point> {
     y = if facing / 2 % 2 == 0 { corner.y } else { -corner.y }
     if facing < 4 { at(x, y) } else { at(y, x) }
   })
-}
-
-fn solid(outlines: [List<Point>]) -> List<Polygon<Int>> {
-  outlines.map(outline => Polygon<Int> { label: 0, outline })
 }
 
 // Thin triangles that share their eastern corner.

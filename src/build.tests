@@ -4,7 +4,7 @@ import /bench/region { Region, city }
 import /tests/crowded { random_layout, stretched, stretched_polygon, zoomed }
 import /tests/growth { rings_of }
 import /tests/model { extent }
-import /tests/shapes { at, box, high, low, numbered }
+import /tests/shapes { at, box, high, low, nearest_in_range, numbered }
 import ./grid { cells_across, cells_up }
 import ./sweep
 
@@ -37,9 +37,9 @@ test "so do points near borders that span the coordinate range and many tiles" (
   for _ in 0..1000 {
     centre = stretched(at(rng.between(0, extent), rng.between(0, extent)))
     reach = 1 << rng.below(29)
-    x = (centre.x + rng.between(-reach, reach)).clamp(low, high)
-    y = (centre.y + rng.between(-reach, reach)).clamp(low, high)
-    expect_owner(map, polygons, at(x, y))
+    x = centre.x + rng.between(-reach, reach)
+    y = centre.y + rng.between(-reach, reach)
+    expect_owner(map, polygons, nearest_in_range(x, y))
   }
 }
 

@@ -11,28 +11,27 @@ fn clashes_of(polygons: [Polygon<Int>], patience: Patience = usual_patience) -> 
   find(polygons.size, rings_of(polygons), edit rng, patience).sorted_by(clash => clash.polygons)
 }
 
-fn faults_either_way(a: Polygon<Int>, b: Polygon<Int>) -> List<Fault> {
-  expect model.is_valid(a) and model.is_valid(b)
-  faults = clashes_of([a, b]).map(clash => clash.fault)
-  expect faults == clashes_of([b, a]).map(clash => clash.fault)
+fn faults_either_way(pair: [Polygon<Int>]) -> List<Fault> {
+  expect pair.all(model.is_valid)
+  faults = clashes_of(pair).map(clash => clash.fault)
+  expect faults == clashes_of(pair.reversed()).map(clash => clash.fault)
   faults
 }
 
-fn solid(outline: [Point]) -> Polygon<Int> { Polygon { label: 0, outline } }
-
 test "borders that cross only at corners are an overlap" {
-  dart = solid(points([(0, 12), (6, 9), (9, 3), (12, 9), (18, 12)]))
-  expect faults_either_way(solid(box(3, 0, 15, 9)), dart) == [:interiors_overlap]
+  dart = points([(0, 12), (6, 9), (9, 3), (12, 9), (18, 12)])
+  expect faults_either_way(numbered([box(3, 0, 15, 9), dart])) == [:interiors_overlap]
 }
 
 test "a polygon overlaps a piece of another that a hole cuts off" {
   diamond = points([(0, 6), (6, 0), (12, 6), (6, 12)])
-  frame = Polygon<Int> { label: 0, outline: box(0, 0, 12, 12), holes: [diamond] }
-  expect faults_either_way(frame, solid(diamond)) == []
+  var pair = numbered([box(0, 0, 12, 12), diamond])
+  pair[0].holes.push(diamond)
+  expect faults_either_way(pair) == []
 
   far = each(12, 18)
-  corner = solid(points([(12, 6), (far, far), (6, 12)]))
-  expect faults_either_way(frame, corner) == [:interiors_overlap]
+  pair[1].outline = points([(12, 6), (far, far), (6, 12)])
+  expect faults_either_way(pair) == [:interiors_overlap]
 }
 
 test "a crossing outranks an overlap that shows before it" {

@@ -1,4 +1,4 @@
-fn at(x: i32, y: i32) -> Point { Point { x, y } }
+import /tests/shapes { at, high, low }
 
 test "a crossing is the same from both ends of its edge" {
   (a, b) = (at(-7, 0), at(3, 4))
@@ -10,8 +10,7 @@ test "a crossing is the same from both ends of its edge" {
 }
 
 test "the longest edges are told apart" {
-  (low, high) = (i32.min_value(), i32.max_value())
-  steeper = Crossing.under(Int(low) + 1, at(low, low), at(high - 1, high))
-  flatter = Crossing.under(Int(low) + 1, at(low, low), at(high, high))
+  steeper = Crossing.under(low + 1, at(low, low), at(high - 1, high))
+  flatter = Crossing.under(low + 1, at(low, low), at(high, high))
   expect steeper.compare(flatter) < 0 and flatter.rounded_up() == low + 1
 }

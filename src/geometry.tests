@@ -1,9 +1,6 @@
-const low: i32 = -2_147_483_648
-const high: i32 = 2_147_483_647
+import /tests/shapes { at, high, low }
 
-fn at(x: i32, y: i32) -> Point { Point { x, y } }
-
-fn segment(x1: i32, y1: i32, x2: i32, y2: i32) -> Segment {
+fn segment(x1: Int, y1: Int, x2: Int, y2: Int) -> Segment {
   Segment { from: at(x1, y1), to: at(x2, y2) }
 }
 

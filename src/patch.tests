@@ -1,11 +1,11 @@
+import /tests/shapes { at, points }
 import ./grid { Extent, Grid }
 import ./runs
 
 test "a patch has each run's corners, and knows who owns its south-east corner" {
-  corners: List<Point> =
-    [(10, 10), (40, 10), (10, 30)].map(((x, y)) => Point { x: i32(x), y: i32(y) })
+  corners = points([(10, 10), (40, 10), (10, 30)])
   rings = [Ring.outline(6, corners)]
-  tiles = Grid.with_tiles(Extent.of([Point { x: 0, y: 0 }, Point { x: 63, y: 47 }]), 2, 2)
+  tiles = Grid.with_tiles(Extent.of([at(0, 0), at(63, 47)]), 2, 2)
   var all = List<Run>(), patch = Patch {}
   runs.cut(tiles, 0, corners, edit all)
 
@@ -19,8 +19,6 @@ test "a patch has each run's corners, and knows who owns its south-east corner" 
   patch.paths[0].exit = :east
   expect patch.next_ground(nobody, owners_of(rings)) == 7
 }
-
-fn at(x: i32, y: i32) -> Point { Point { x, y } }
 
 test "neighbours' runs along one border become one path, which is turned to go across" {
   border = [at(20, 0), at(12, 26), at(25, 30), at(15, 40), at(20, 71)]

@@ -1,7 +1,6 @@
 import random
+import /tests/shapes { at }
 import ./grid { Extent }
-
-fn at(x: Int, y: Int) -> Point { Point { x: i32(x), y: i32(y) } }
 
 // Its tiles are 32 units square.
 fn small_grid() -> Grid { Grid.with_tiles(Extent.of([at(0, 0), at(127, 127)]), 4, 4) }

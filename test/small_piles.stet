@@ -4,10 +4,10 @@
 import parallel
 import pointmap { Fault, PointMap, Polygon, Refusal }
 import random
-import /bench/layouts { at }
 import /tests/model { spacing }
 import /tests/mosaic { random_mosaic }
 import /tests/near
+import /tests/shapes { at, numbered, renumbered }
 
 const piles = 50_000
 
@@ -17,21 +17,22 @@ const piles_per_mosaic = 20
 fn draw(seed: Int) -> List<Polygon<Int>> {
   var rng = random.new(seed)
   span = rng.between(2, 6)
-  var pile = List.filled_by(rng.between(2, 8), _ => Polygon<Int> {
-    label: 0,
-    outline: List.filled_by(
-      rng.between(3, 5),
-      _ => at(spacing * rng.between(0, span), spacing * rng.between(0, span)),
-    ),
-  })
+  var pile = numbered(
+    List.filled_by(
+      rng.between(2, 8),
+      _ => List.filled_by(
+        rng.between(3, 5),
+        _ => at(spacing * rng.between(0, span), spacing * rng.between(0, span)),
+      ),
+    )
+  )
 
   if seed % piles_per_mosaic == 0 {
     pile.append(random_mosaic(edit rng) + random_mosaic(edit rng))
   }
 
   rng.shuffle(edit pile)
-  for label, edit polygon in pile { polygon.label = label }
-  pile
+  renumbered(pile)
 }
 
 fn refusal_of(take polygons: List<Polygon<Int>>, edit rng: random.Rng) -> Refusal? {

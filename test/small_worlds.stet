@@ -3,7 +3,7 @@
 // would panic, and whatever they accept has to answer like the model.
 
 import parallel
-import pointmap { Point, Polygon }
+import pointmap { Polygon }
 import random
 import /src/atlas { Atlas }
 import /src/build
@@ -12,6 +12,7 @@ import /src/ring { Given, Ring }
 import /src/sweep
 import /tests/model
 import /tests/mosaic { random_mosaic }
+import /tests/shapes { at, low, nearest_in_range }
 
 const worlds = 1_000_000
 
@@ -23,12 +24,6 @@ const worlds_per_mosaic = 50
 const worlds_per_giant = 7
 
 data World { polygons: List<Polygon<Int>>, grid: Grid }
-
-// Keeps the point in the coordinate range.
-fn at(x: Int, y: Int) -> Point {
-  (low, high) = (Int(i32.min_value()), Int(i32.max_value()))
-  Point { x: i32(x.clamp(low, high)), y: i32(y.clamp(low, high)) }
-}
 
 fn World.draw(seed: Int) -> World {
   var rng = random.new(seed)
@@ -49,11 +44,11 @@ fn World.draw(seed: Int) -> World {
     }
   }) else panic("there are two axes")
 
-  (origin, slip) = if is_giant { (Int(i32.min_value()), rng.below(2)) } else { (0, 0) }
+  (origin, slip) = if is_giant { (low, rng.below(2)) } else { (0, 0) }
   polygons = small.map(
     polygon => model.mapped(
       polygon,
-      corner => at(
+      corner => nearest_in_range(
         origin + corner.x * across + rng.between(0, slip),
         origin + corner.y * up + rng.between(0, slip),
       ),
@@ -61,8 +56,8 @@ fn World.draw(seed: Int) -> World {
   )
 
   extent = Extent.of([
-    at(origin - rng.below(cells_across), origin - rng.below(cells_up)),
-    at(
+    nearest_in_range(origin - rng.below(cells_across), origin - rng.below(cells_up)),
+    nearest_in_range(
       origin + span * across + rng.between(1, cells_across),
       origin + span * up + rng.between(1, cells_up),
     ),
@@ -124,7 +119,7 @@ fn World.is_answered_by(self, map: Atlas, edit rng: random.Rng) -> Bool {
     (from, to) = rng.choice(edges) else return true
     (dx, dy) = (Int(to.x) - from.x, Int(to.y) - from.y)
     (along, reach) = (rng.between(0, 12), 1 + (max(dx.abs(), dy.abs()) >> rng.below(32)))
-    point = at(
+    point = nearest_in_range(
       from.x + dx * along / 12 + rng.between(-reach, reach),
       from.y + dy * along / 12 + rng.between(-reach, reach),
     )

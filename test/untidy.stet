@@ -5,10 +5,10 @@
 import parallel
 import pointmap { PointMap, Polygon }
 import random
-import /bench/layouts { at }
 import /bench/messes { Mess }
 import /src/grid { Extent }
 import /tests/model
+import /tests/shapes { at }
 
 fn is_refused(take polygons: List<Polygon<Int>>) -> Bool {
   var rng = random.new(1)

@@ -4,10 +4,11 @@
 import pointmap { Fault, NoSuchPolygon, Point, PointMap, Polygon, Refusal }
 import random
 import ./crowded { fits, random_layout, random_polygon, random_ring, stretched, stretched_polygon }
+import ./maps { forgiving_map_of, map_of }
 import ./model { extent }
 import ./mosaic { random_mosaic }
 import ./near
-import ./shapes { at, box, forgiving_map_of, high, low, map_of, numbered }
+import ./shapes { at, box, nearest_in_range, numbered, renumbered }
 
 fn refusal_of(polygons: [Polygon<Int>], seed: u64) -> Refusal? {
   _ = map_of(polygons, seed) catch refusal { return refusal }
@@ -72,10 +73,7 @@ test "every point has the model's owner, whatever the shuffle" (seed: u64) {
 // Returns a point that's on or beside one of the stretched grid's.
 fn random_stretched_point(edit rng: random.Rng) -> Point {
   centre = stretched(at(rng.between(0, extent), rng.between(0, extent)))
-  at(
-    (centre.x + rng.between(-1, 1)).clamp(low, high),
-    (centre.y + rng.between(-1, 1)).clamp(low, high),
-  )
+  nearest_in_range(centre.x + rng.between(-1, 1), centre.y + rng.between(-1, 1))
 }
 
 test "so do points on and beside borders that span the coordinate range" (seed: u64) {
@@ -167,8 +165,7 @@ fn random_pile(edit rng: random.Rng) -> List<Polygon<Int>> {
 
   if rng.chance(0.5) and not pile.is_empty() { pile.push(pile[rng.below(pile.size)]) }
   rng.shuffle(edit pile)
-  for label, edit polygon in pile { polygon.label = label }
-  pile
+  renumbered(pile)
 }
 
 // A broken polygon's entry is its refusal, but for its position. A pair's is the model's.

@@ -2,7 +2,8 @@
 
 import pointmap { NoSuchPolygon, PointMap, Polygon }
 import random
-import ./shapes { box, expect_owner, forgiving_map_of, numbered, points }
+import ./maps { expect_owner, forgiving_map_of }
+import ./shapes { box, numbered, points }
 
 // A test that calls this runs once with each build.
 fn either_map_of<Label: Owned>(take polygons: List<Polygon<Label>>) -> PointMap<Label> {

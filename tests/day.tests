@@ -1,7 +1,8 @@
 import random
 import /bench/region { city }
+import ./maps { map_of }
 import ./model
-import ./shapes { at, map_of }
+import ./shapes { at }
 
 test "a city of wiggly zones agrees with the model, beside its borders and at its customers" {
   var rng = random.new(1)

@@ -1,6 +1,7 @@
 import pointmap { Point, PointMap, Polygon, Refusal }
 import random
-import ./shapes { at, box, high, low, map_of, numbered, points }
+import ./maps { map_of }
+import ./shapes { at, box, high, low, numbered, points }
 
 test "an empty map finds nothing" { expect map_of([]).label_at(at(0, 0)) is none }
 

@@ -1,7 +1,8 @@
 // Examples of the finer points, each through the public calls.
 
 import pointmap { Polygon, Refusal }
-import ./shapes { at, box, expect_owner, forgiving_map_of, high, low, map_of, numbered, points }
+import ./maps { expect_owner, forgiving_map_of, map_of }
+import ./shapes { at, box, high, low, numbered, points }
 
 fn printed_refusal(polygons: [Polygon<Int>]) -> Text {
   _ = map_of(polygons) catch refusal { return "{refusal}" }

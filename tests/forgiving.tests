@@ -1,7 +1,8 @@
 // Examples of the forgiving build.
 
 import pointmap { Fault, Refusal }
-import ./shapes { at, box, expect_owner, forgiving_map_of, high, low, map_of, numbered, points }
+import ./maps { expect_owner, forgiving_map_of, map_of }
+import ./shapes { at, box, high, low, numbered, points }
 
 fn faults(report: [Refusal]) -> List<(List<Size>, Fault)> {
   report.map(entry => (entry.polygons, entry.fault))

@@ -3,7 +3,8 @@
 
 import pointmap { PointMap, Polygon }
 import /bench/touches
-import ./shapes { box, expect_owner, forgiving_map_of, numbered }
+import ./maps { expect_owner, forgiving_map_of }
+import ./shapes { box, numbered }
 
 // The last two polygons have to be the only ones at fault.
 fn map_with_one_crossing(polygons: [Polygon<Int>]) -> PointMap<Int> {

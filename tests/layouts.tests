@@ -1,7 +1,8 @@
 import random
 import /bench/layouts { Layout }
+import ./maps { map_of }
 import ./model
-import ./shapes { at, map_of }
+import ./shapes { at }
 
 test "large layouts agree with the model, at corners, beside them and anywhere" {
   var rng = random.new(each(1, 2))

@@ -2,9 +2,10 @@ import pointmap { Polygon, Refusal }
 import random
 import /bench/messes { Mess }
 import /bench/touches { Facing, Touches }
+import ./maps { forgiving_map_of, map_of }
 import ./model
 import ./near
-import ./shapes { at, forgiving_map_of, map_of }
+import ./shapes { at }
 
 fn is_refused(polygons: [Polygon<Int>]) -> Bool {
   _ = map_of(polygons) catch _ { return true }

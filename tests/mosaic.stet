@@ -5,6 +5,7 @@
 import pointmap { Point, Polygon }
 import random
 import ./model { Edge, extent, spacing }
+import ./shapes
 
 pub fn random_mosaic(edit rng: random.Rng) -> List<Polygon<Int>> {
   var borders = List.filled(rng.between(2, 3), List<Edge>())
@@ -28,7 +29,7 @@ pub fn random_mosaic(edit rng: random.Rng) -> List<Polygon<Int>> {
 // Moves a corner to a point of the grid that's next to it.
 fn slip(edit ring: [Point], edit rng: random.Rng) {
   edit corner = ring[rng.below(ring.size)]
-  corner = at(
+  corner = grid_point(
     (corner.x / spacing + rng.between(-1, 1)).clamp(0, extent / spacing),
     (corner.y / spacing + rng.between(-1, 1)).clamp(0, extent / spacing),
   )
@@ -39,7 +40,12 @@ fn triangles(columns: Int, rows: Int) -> List<List<Point>> {
   var found = List<List<Point>>()
   for x in 0..columns {
     for y in 0..rows {
-      square = [at(x, y), at(x + 1, y), at(x + 1, y + 1), at(x, y + 1)]
+      square = [
+        grid_point(x, y),
+        grid_point(x + 1, y),
+        grid_point(x + 1, y + 1),
+        grid_point(x, y + 1),
+      ]
       for first in [x + y, x + y + 2] {
         found.push(List.filled_by(3, k => square[(first + k) % 4]))
       }
@@ -49,7 +55,7 @@ fn triangles(columns: Int, rows: Int) -> List<List<Point>> {
   found
 }
 
-fn at(x: Int, y: Int) -> Point { Point { x: i32(x * spacing), y: i32(y * spacing) } }
+fn grid_point(x: Int, y: Int) -> Point { shapes.at(x * spacing, y * spacing) }
 
 // Walks along the edges, turning any way at each fork, and cuts off each loop that it makes.
 fn trace(take edges: List<Edge>, edit rng: random.Rng) -> List<List<Point>> {

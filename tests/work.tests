@@ -7,7 +7,8 @@ import /bench/layouts { Layout }
 import /bench/messes { Mess }
 import /bench/region { Region, city }
 import /bench/touches { Facing, Touches }
-import ./shapes { at, forgiving_map_of, map_of }
+import ./maps { forgiving_map_of, map_of }
+import ./shapes { at }
 
 pub type Job = make | build | look_up | refuse
 
