@@ -2,8 +2,8 @@ import pointmap { Polygon }
 import /bench/layouts { Layout }
 import /bench/region { Region, city }
 import /tests/crowded { random_layout, stretched, stretched_polygon, zoomed }
-import /tests/growth { rings_of }
 import /tests/model { extent }
+import /tests/rings { rings_of }
 import /tests/shapes { at, box, high, low, nearest_in_range, numbered }
 import ./grid { cells_across, cells_up }
 import ./sweep

@@ -1,9 +1,9 @@
 import pointmap { Polygon }
 import /tests/crowded { random_polygon }
-import /tests/growth { rings_of }
 import /tests/model
 import /tests/mosaic { random_mosaic }
 import /tests/near
+import /tests/rings { rings_of }
 import /tests/shapes { at, box, numbered, points }
 
 fn clashes_of(polygons: [Polygon<Int>], patience: Patience = usual_patience) -> List<Refusal> {

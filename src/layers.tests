@@ -1,4 +1,4 @@
-import /tests/growth { rings_of }
+import /tests/rings { rings_of }
 import /tests/shapes { at, box, numbered }
 import ./clashes
 

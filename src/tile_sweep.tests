@@ -1,20 +1,15 @@
 import pointmap { Polygon }
 import /tests/crowded { random_layout, random_polygon, zoomed }
-import /tests/growth { rings_of, whole_tile }
+import /tests/growth { whole_tile }
+import /tests/rings { fit_in_plain_sweep, rings_of }
 import /tests/shapes { at, box, numbered, points }
 import ./build
 import ./grid { Extent, Grid }
-import ./ring { Given, Ring }
+import ./ring { Ring }
 import ./runs { Run }
-import ./sweep
 
 fn fit_in_every_tile(rings: [Ring], tiles: Grid, edit rng: random.Rng) -> Bool {
   _ = build.atlas_on(tiles, rings.size, rings, edit rng) catch _ { return false }
-  true
-}
-
-fn fit_in_plain_sweep(rings: [Ring], edit rng: random.Rng) -> Bool {
-  sweep.check(rings, edit rng) catch _ { return false }
   true
 }
 

@@ -4,6 +4,7 @@
 import parallel
 import pointmap { Fault, PointMap, Polygon, Refusal }
 import random
+import /tests/maps { refusal_of }
 import /tests/model { spacing }
 import /tests/mosaic { random_mosaic }
 import /tests/near
@@ -35,13 +36,8 @@ fn draw(seed: Int) -> List<Polygon<Int>> {
   renumbered(pile)
 }
 
-fn refusal_of(take polygons: List<Polygon<Int>>, edit rng: random.Rng) -> Refusal? {
-  _ = PointMap<Int>.new(polygons, edit rng) catch refusal { return refusal }
-  none
-}
-
 fn is_reported_right(pile: [Polygon<Int>], edit rng: random.Rng) -> Bool {
-  alone = pile.map(polygon => refusal_of([polygon], edit rng))
+  alone = pile.map(polygon => refusal_of([polygon], rng.next()))
   var expected = List<(List<Size>, Fault)>()
   for a in 0..pile.size {
     if alone[a] is some(refusal) {
@@ -50,7 +46,7 @@ fn is_reported_right(pile: [Polygon<Int>], edit rng: random.Rng) -> Bool {
     }
 
     for b in a + 1..pile.size {
-      if alone[b] is none and refusal_of([pile[a], pile[b]], edit rng) is not none {
+      if alone[b] is none and refusal_of([pile[a], pile[b]], rng.next()) is not none {
         crosses = model.edges_cross(pile[a], pile[b])
         expected.push(([a, b], if crosses { :edges_cross } else { :interiors_overlap }))
       }

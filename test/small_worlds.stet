@@ -8,10 +8,9 @@ import random
 import /src/atlas { Atlas }
 import /src/build
 import /src/grid { Extent, Grid, cells_across, cells_up }
-import /src/ring { Given, Ring }
-import /src/sweep
 import /tests/model
 import /tests/mosaic { random_mosaic }
+import /tests/rings { fit_in_plain_sweep, rings_of }
 import /tests/shapes { at, low, nearest_in_range }
 
 const worlds = 1_000_000
@@ -86,30 +85,13 @@ fn scribble(span: Int, edit rng: random.Rng) -> List<Polygon<Int>> {
   polygons
 }
 
-fn World.rings(self) -> List<Ring> {
-  var given = List<Given>()
-  for polygon in @polygons {
-    given.push(Given { polygon: polygon.label, corners: polygon.outline })
-    for corners in polygon.holes {
-      given.push(Given { polygon: polygon.label, corners, is_hole: true })
-    }
-  }
-
-  ring.tidy_all(given)
-}
-
 fn World.is_built_right(self, edit rng: random.Rng) -> Bool {
-  rings = @rings() catch _ { return true }
+  rings = rings_of(@polygons) catch _ { return true }
   map = build.atlas_on(@grid, @polygons.size, rings, edit rng) catch _ {
-    return not fit(rings, edit rng)
+    return not fit_in_plain_sweep(rings, edit rng)
   }
 
-  fit(rings, edit rng) and @is_answered_by(map, edit rng)
-}
-
-fn fit(rings: [Ring], edit rng: random.Rng) -> Bool {
-  sweep.check(rings, edit rng) catch _ { return false }
-  true
+  fit_in_plain_sweep(rings, edit rng) and @is_answered_by(map, edit rng)
 }
 
 // Tries points at all distances from the edges.

@@ -7,14 +7,9 @@ import pointmap { PointMap, Polygon }
 import random
 import /bench/messes { Mess }
 import /src/grid { Extent }
+import /tests/maps { is_refused }
 import /tests/model
 import /tests/shapes { at }
-
-fn is_refused(take polygons: List<Polygon<Int>>) -> Bool {
-  var rng = random.new(1)
-  _ = PointMap<Int>.new(polygons, edit rng) catch _ { return true }
-  false
-}
 
 fn are_apart(a: Extent, b: Extent) -> Bool {
   a.high.x < b.low.x or b.high.x < a.low.x or a.high.y < b.low.y or b.high.y < a.low.y

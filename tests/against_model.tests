@@ -4,16 +4,11 @@
 import pointmap { Fault, NoSuchPolygon, Point, PointMap, Polygon, Refusal }
 import random
 import ./crowded { fits, random_layout, random_polygon, random_ring, stretched, stretched_polygon }
-import ./maps { forgiving_map_of, map_of }
+import ./maps { forgiving_map_of, map_of, refusal_of }
 import ./model { extent }
 import ./mosaic { random_mosaic }
 import ./near
 import ./shapes { at, box, nearest_in_range, numbered, renumbered }
-
-fn refusal_of(polygons: [Polygon<Int>], seed: u64) -> Refusal? {
-  _ = map_of(polygons, seed) catch refusal { return refusal }
-  none
-}
 
 fn is_deserved(refusal: Refusal, polygons: [Polygon<Int>]) -> Bool {
   blames_rightly(refusal, polygons)

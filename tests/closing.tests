@@ -2,7 +2,8 @@
 
 import pointmap { NoSuchPolygon, PointMap, Polygon }
 import random
-import ./maps { expect_owner, forgiving_map_of }
+import ./answers { expect_owner }
+import ./maps { forgiving_map_of }
 import ./shapes { box, numbered, points }
 
 // A test that calls this runs once with each build.

@@ -1,12 +1,12 @@
 // Examples of the finer points, each through the public calls.
 
 import pointmap { Polygon, Refusal }
-import ./maps { expect_owner, forgiving_map_of, map_of }
+import ./answers { expect_owner }
+import ./maps { forgiving_map_of, map_of, refusal_of }
 import ./shapes { at, box, high, low, numbered, points }
 
 fn printed_refusal(polygons: [Polygon<Int>]) -> Text {
-  _ = map_of(polygons) catch refusal { return "{refusal}" }
-  "accepted"
+  if refusal_of(polygons) is some(refusal) { "{refusal}" } else { "accepted" }
 }
 
 fn printed(report: [Refusal]) -> List<Text> { report.map(entry => "{entry}") }

@@ -1,7 +1,8 @@
 // Examples of the forgiving build.
 
 import pointmap { Fault, Refusal }
-import ./maps { expect_owner, forgiving_map_of, map_of }
+import ./answers { expect_owner }
+import ./maps { forgiving_map_of, map_of }
 import ./shapes { at, box, high, low, numbered, points }
 
 fn faults(report: [Refusal]) -> List<(List<Size>, Fault)> {

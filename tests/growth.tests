@@ -6,23 +6,11 @@ import /bench/layouts { Layout }
 import /src/chains { Chains }
 import /src/grid { Extent, Grid }
 import /src/patch { Patch, nobody }
-import /src/ring { Given, Ring }
 import /src/runs { Run }
 import /src/tile_sweep { TileSweep }
+import ./rings { rings_of }
 
 pub const shuffles = 4
-
-pub fn rings_of(polygons: [Polygon<Int>]) -> List<Ring> {
-  var given = List<Given>()
-  for position, polygon in polygons {
-    given.push(Given { polygon: position, corners: polygon.outline })
-    for corners in polygon.holes {
-      given.push(Given { polygon: position, corners, is_hole: true })
-    }
-  }
-
-  ring.tidy_all(given)
-}
 
 // Puts all the polygons in one tile, and returns its chains and the points that they refer to.
 pub fn whole_tile(polygons: [Polygon<Int>], edit rng: random.Rng) -> (Chains, List<Point>) {

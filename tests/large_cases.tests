@@ -3,7 +3,8 @@
 
 import pointmap { PointMap, Polygon }
 import /bench/touches
-import ./maps { expect_owner, forgiving_map_of }
+import ./answers { expect_owner }
+import ./maps { forgiving_map_of }
 import ./shapes { box, numbered }
 
 // The last two polygons have to be the only ones at fault.

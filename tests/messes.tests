@@ -1,16 +1,10 @@
-import pointmap { Polygon, Refusal }
 import random
 import /bench/messes { Mess }
 import /bench/touches { Facing, Touches }
-import ./maps { forgiving_map_of, map_of }
+import ./maps { forgiving_map_of, is_refused }
 import ./model
 import ./near
 import ./shapes { at }
-
-fn is_refused(polygons: [Polygon<Int>]) -> Bool {
-  _ = map_of(polygons) catch _ { return true }
-  false
-}
 
 test "a large mess agrees with the model, and its report with what's refused" {
   var rng = random.new(1)

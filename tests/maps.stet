@@ -1,8 +1,7 @@
-// Builds maps for the tests, and checks their answers.
+// Builds maps for the tests, through the public calls, and without using up the polygons.
 
 import pointmap { PointMap, Polygon, Refusal }
 import random
-import ./shapes { points }
 
 pub fn map_of(polygons: [Polygon<Int>], seed: u64 = 1) -> PointMap<Int> {
   var rng = random.new(seed)
@@ -17,9 +16,9 @@ pub fn forgiving_map_of<Label: Owned + Copy>(
   PointMap<Label>.new_forgiving(copy polygons, edit rng)
 }
 
-// The polygons have to be labelled with their positions.
-pub fn expect_owner(map: PointMap<Int>, owner: Size?, places: [(Int, Int)]) {
-  for point in points(places) {
-    expect map.position_at(point) == owner and map.label_at(point) == owner.map(one => Int(one))
-  }
+pub fn refusal_of(polygons: [Polygon<Int>], seed: u64 = 1) -> Refusal? {
+  _ = map_of(polygons, seed) catch refusal { return refusal }
+  none
 }
+
+pub fn is_refused(polygons: [Polygon<Int>]) -> Bool { refusal_of(polygons) is not none }
