@@ -2,9 +2,9 @@
 // meet at one point. Each report has to name just what's refused, alone or in pairs.
 
 import parallel
-import pointmap { Fault, PointMap, Polygon, Refusal }
+import pointmap { Polygon, Refusal }
 import random
-import /tests/maps { refusal_of }
+import /tests/maps { forgiving_map_of, names_in, refusals_alone_and_in_pairs }
 import /tests/model { spacing }
 import /tests/mosaic { random_mosaic }
 import /tests/near
@@ -37,29 +37,23 @@ fn draw(seed: Int) -> List<Polygon<Int>> {
 }
 
 fn is_reported_right(pile: [Polygon<Int>], edit rng: random.Rng) -> Bool {
-  alone = pile.map(polygon => refusal_of([polygon], rng.next()))
-  var expected = List<(List<Size>, Fault)>()
-  for a in 0..pile.size {
-    if alone[a] is some(refusal) {
-      expected.push(([a], refusal.fault))
-      continue
+  refusals = refusals_alone_and_in_pairs(pile, rng.next(), (_, _) => true)
+  (_, report) = forgiving_map_of(pile, rng.next())
+  if names_in(report) != names_in(refusals) { return false }
+
+  for number, entry in report {
+    is_right = match entry.polygons {
+      [a, b] if model.edges_cross(pile[a], pile[b]) =>
+        entry.fault == :edges_cross and near.is_a_crossing(entry, pile)
+      [_, _] => entry.fault == :interiors_overlap
+        and near.is_a_faulty_corner(entry, just_named(entry, pile))
+      else => entry == refusals[number]
     }
 
-    for b in a + 1..pile.size {
-      if alone[b] is none and refusal_of([pile[a], pile[b]], rng.next()) is not none {
-        crosses = model.edges_cross(pile[a], pile[b])
-        expected.push(([a, b], if crosses { :edges_cross } else { :interiors_overlap }))
-      }
-    }
+    if not is_right { return false }
   }
 
-  (_, report) = PointMap<Int>.new_forgiving(copy pile, edit rng)
-  report.map(entry => (entry.polygons, entry.fault)) == expected
-    and report.all(entry => match entry.fault {
-      :edges_cross => near.is_a_crossing(entry, pile)
-      :interiors_overlap => near.is_a_faulty_corner(entry, just_named(entry, pile))
-      else => entry.near == alone[entry.polygons[0]]?.near
-    })
+  true
 }
 
 // Empties the polygons that an entry doesn't name, so that their corners don't count as its place.

@@ -7,7 +7,7 @@ import pointmap { PointMap, Polygon }
 import random
 import /bench/messes { Mess }
 import /src/grid { Extent }
-import /tests/maps { is_refused }
+import /tests/maps { names_in, refusals_alone_and_in_pairs }
 import /tests/model
 import /tests/shapes { at }
 
@@ -15,25 +15,13 @@ fn are_apart(a: Extent, b: Extent) -> Bool {
   a.high.x < b.low.x or b.high.x < a.low.x or a.high.y < b.low.y or b.high.y < a.low.y
 }
 
-// Tries each zone alone, and then each pair of sound ones whose boxes meet.
+// There are too many pairs to try, apart from those whose boxes meet.
 fn refused_zones(zones: [Polygon<Int>]) -> List<List<Size>> {
-  is_broken = parallel.filled_by(zones.size, zone => is_refused([zones[zone]]))
   boxes = zones.map(zone => Extent.of(zone.outline))
-  by_zone = parallel.filled_by(zones.size, a => {
-    var refused = List<List<Size>>()
-    if is_broken[a] { refused.push([a]) }
-    for b in a + 1..zones.size {
-      if is_broken[a] or is_broken[b] or are_apart(boxes[a], boxes[b]) { continue }
-      if is_refused([zones[a], zones[b]]) { refused.push([a, b]) }
-    }
-
-    refused
-  })
-
-  by_zone.join([])
+  names_in(refusals_alone_and_in_pairs(zones, 1, (a, b) => not are_apart(boxes[a], boxes[b])))
 }
 
-// The others have too many pairs to try, but are made so that we know which clash.
+// Some messes have too many even of those, but are made so that we know which clash.
 fn expected_names(mess: Mess, polygons: [Polygon<Int>]) -> List<List<Size>> {
   (middle, last) = (polygons.size / 2, polygons.size - 1)
   match mess {
@@ -55,7 +43,7 @@ fn main() -> u8 {
 
     polygons = mess.polygons(size, edit rng)
     var (map, report) = PointMap<Int>.new_forgiving(polygons, edit rng)
-    if report.map(entry => entry.polygons) != expected_names(mess, polygons) {
+    if names_in(report) != expected_names(mess, polygons) {
       Log.line("{mess.name}: the report names the wrong polygons")
       return 1
     }

@@ -1,7 +1,7 @@
 import random
 import /bench/messes { Mess }
 import /bench/touches { Facing, Touches }
-import ./maps { forgiving_map_of, is_refused }
+import ./maps { forgiving_map_of, is_refused, names_in, refusals_alone_and_in_pairs }
 import ./model
 import ./near
 import ./shapes { at }
@@ -14,7 +14,7 @@ test "a large mess agrees with the model, and its report with what's refused" {
   sound = polygons.filter(polygon => not is_refused([polygon]))
   expect report.count(entry => entry.polygons.size == 1) == polygons.size - sound.size
 
-  named = Set.of(report.map(entry => entry.polygons))
+  named = Set.of(names_in(report))
   for one in rng.sample(sound, 2) {
     for other in sound.filter(other => other.label != one.label) {
       pair: List<Size> = [min(one.label, other.label), max(one.label, other.label)]
@@ -38,13 +38,7 @@ test "a large mess agrees with the model, and its report with what's refused" {
 
 test "polygons that touch at many places are reported just when they're refused together" {
   polygons = each(Touches.all).polygons(100, Facing(each(0..8)))
-  var expected = List<List<Size>>()
-  for a, one in polygons {
-    expect not is_refused([one])
-    for b in a + 1..polygons.size {
-      if is_refused([one, polygons[b]]) { expected.push([a, b]) }
-    }
-  }
-
-  expect forgiving_map_of(polygons).1.map(entry => entry.polygons) == expected
+  expected = names_in(refusals_alone_and_in_pairs(polygons, 1, (_, _) => true))
+  expect expected.all(names => names.size == 2)
+  expect names_in(forgiving_map_of(polygons).1) == expected
 }
