@@ -34,7 +34,8 @@ pub type Touches =
   | boards
 
 // A layout can face four ways, and so can its mirror image.
-pub type Facing = Int where 0 <= it < 8
+pub const facings = 8
+pub type Facing = Int where 0 <= it < facings
 
 // Returns polygons that are labelled with their positions, and have about `size` corners. No more
 // pairs than that clash. Two boxes cross beside them, so that the polygons never all fit.

@@ -37,7 +37,7 @@ test "a large mess agrees with the model, and its report with what's refused" {
 }
 
 test "polygons that touch at many places are reported just when they're refused together" {
-  polygons = each(Touches.all).polygons(100, Facing(each(0..8)))
+  polygons = each(Touches.all).polygons(100, Facing(each(0..touches.facings)))
   expected = names_in(refusals_alone_and_in_pairs(polygons, 1, (_, _) => true))
   expect expected.all(names => names.size == 2)
   expect names_in(forgiving_map_of(polygons).1) == expected
