@@ -1,11 +1,18 @@
-// Large examples of polygons that touch. They're too slow for plain tests, so test/large_cases.sh
-// runs them, and limits their work.
-
 import pointmap { PointMap, Polygon }
 import /bench/touches
-import ./answers { expect_owner }
-import ./maps { forgiving_map_of }
-import ./shapes { box, numbered }
+import /tests/answers { expect_owner }
+import /tests/maps { forgiving_map_of }
+import /tests/shapes { box, numbered }
+
+fn LargeCase.run(self) {
+  match self {
+    :fan_that_faces_west => fan_that_faces_west()
+    :darts_that_lie_flat => darts_that_share_two_corners(is_transposed: false)
+    :darts_that_stand_up => darts_that_share_two_corners(is_transposed: true)
+    :saw_under_a_pile => saw_under_a_pile()
+    :chequerboard_under_a_pile => chequerboard_under_a_pile()
+  }
+}
 
 // The last two polygons have to be the only ones at fault.
 fn map_with_one_crossing(polygons: [Polygon<Int>]) -> PointMap<Int> {
@@ -15,12 +22,12 @@ fn map_with_one_crossing(polygons: [Polygon<Int>]) -> PointMap<Int> {
   map
 }
 
-pub fn fan_that_faces_west() {
+fn fan_that_faces_west() {
   polygons = numbered(touches.fan(40_000) + [box(0, -20, 10, -10), box(5, -15, 15, -5)])
   expect_owner(map_with_one_crossing(polygons), 20, [(-500_000, 10)])
 }
 
-pub fn darts_that_share_two_corners(is_transposed: Bool) {
+fn darts_that_share_two_corners(is_transposed: Bool) {
   outlines = touches.spindle(40_000) + [box(-20, 0, -10, 10), box(-15, 5, -5, 15)]
   polygons = numbered(outlines.map(ring => touches.turned(ring, if is_transposed { 4 } else { 0 })))
   place = if is_transposed { (100, 1_000_000_000) } else { (1_000_000_000, 100) }
@@ -36,7 +43,7 @@ fn map_of_pile(polygons: [Polygon<Int>]) -> PointMap<Int> {
   map
 }
 
-pub fn saw_under_a_pile() {
+fn saw_under_a_pile() {
   var map =
     map_of_pile(numbered(List.filled(1_000, box(0, 0, 100_002, 10)) + [touches.saw(50_000)]))
   expect_owner(map, 0, [(2, 1)])
@@ -46,7 +53,7 @@ pub fn saw_under_a_pile() {
   expect_owner(map, none, [(2, 0), (3, 1)])
 }
 
-pub fn chequerboard_under_a_pile() {
+fn chequerboard_under_a_pile() {
   board = Polygon { ..touches.chequered(316, 316), label: 1_000 }
   var map = map_of_pile(numbered(List.filled(1_000, box(-2, -2, 318, 318))) + [board])
   expect_owner(map, 0, [(0, 1)])
