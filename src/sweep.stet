@@ -76,7 +76,7 @@ pub fn sorted_corners(rings: [Ring]) -> List<Corner> {
     }
   }
 
-  corners.sort_with((a, b) => a.at < b.at)
+  corners.sort_by_int(corner => corner.at.rank())
   corners
 }
 
