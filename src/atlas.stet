@@ -4,7 +4,8 @@
 import ./cells { Cells }
 import ./geometry { Point }
 import ./grid { Grid, cells_across, cells_up }
-import ./search { Search, is_link }
+import ./owners { answer_for, is_link, is_test, position_in }
+import ./search { Search }
 
 // `tiles` has a position in `cells` for each tile, a row at a time. Those with no edges share their
 // owner's cells. Building has to meet these rules, which are checked once.
@@ -27,7 +28,7 @@ pub inline fn Atlas.find(self, point: Point) -> Size? {
   claim every row in 0..@grid.y.tiles() {
     every column in 0..@grid.x.tiles() {
       if @grid.tile(column, row).has(point) {
-        -2 - (result else -1) == @answer_in(@cells[@tiles[row * @columns + column]], point)
+        answer_for(result) == @answer_in(@cells[@tiles[row * @columns + column]], point)
       }
     }
   }
@@ -38,12 +39,12 @@ pub inline fn Atlas.find(self, point: Point) -> Size? {
   (across, up) = (@grid.x.cell_of(point.x, cells_across), @grid.y.cell_of(point.y, cells_up))
   cells = @cells[@tiles[tile]]
   var link = cells.link_at(across, up)
-  if link >= 0 {
+  if is_test(link) {
     @search.prefetch(link, cells.first_point)
     link = @search.find(link, point)
   }
 
-  if link == search.outside { none } else { -2 - Int(link) }
+  position_in(link)
 }
 
 spec fn Atlas.answer_in(self, cells: Cells, point: Point) -> Int {

@@ -4,12 +4,13 @@
 import random
 import ./buckets { Buckets }
 import ./cells { Cells, mixed }
-import ./draft { Draft, goes_east, owned_by }
+import ./draft { Draft, goes_east }
 import ./grid { Grid }
-import ./patch { Owner, Patch, Path, nobody }
+import ./owners { Link, Owner, nobody, owned_by }
+import ./patch { Patch, Path }
 import ./ring { Ring }
 import ./runs { Run }
-import ./search { Link, max_edges }
+import ./search { max_edges }
 import ./tile_sweep { Misfit, TileSweep }
 import ./trapezoids { Decomposition }
 

@@ -11,6 +11,7 @@ import ./cells { Cells, mixed }
 import ./draft { Draft }
 import ./geometry { Point }
 import ./grid { Extent, Grid }
+import ./owners { is_answer, owner_in }
 import ./patch
 import ./ring { Ring }
 import ./runs { Run }
@@ -23,7 +24,7 @@ const least_batch = 1_000
 const bands_per_wave = 24
 const max_bands = 640
 
-// The bands that have been built so far, in flat lists. Each owner's cells come first.
+// The bands that have been built so far, in flat lists. `cells` starts with those of each Owner.
 type Joined { tiles: List<u32>, cells: List<Cells>, search: Draft }
 
 pub fn atlas(polygon_count: Size, rings: [Ring], edit rng: random.Rng) -> Atlas fails Misfit {
@@ -130,7 +131,7 @@ fn Joined.append_all(edit self, bands: [Band]) {
   for band in bands {
     first = i32(@cells.size)
     for tile in band.tiles {
-      @tiles.push(u32(if tile < 0 { -1 - tile } else { first + tile }))
+      @tiles.push(if is_answer(tile) { owner_in(tile) } else { u32(first + tile) })
     }
 
     points = @search.point_count()

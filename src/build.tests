@@ -6,6 +6,7 @@ import /tests/model { extent }
 import /tests/rings { rings_of }
 import /tests/shapes { at, box, high, low, nearest_in_range, numbered }
 import ./grid { cells_across, cells_up }
+import ./owners { is_test }
 import ./sweep
 
 fn expect_owner(map: Atlas, polygons: [Polygon<Int>], point: Point) {
@@ -111,7 +112,7 @@ test "a city's cells answer nine lookups in ten" {
   map = atlas(rings.size, rings, edit rng)
   for number in map.tiles {
     for cell in 0..cells_across * cells_up {
-      searched += Int(map.cells[number].link_at(cell % cells_across, cell / cells_across) >= 0)
+      searched += Int(is_test(map.cells[number].link_at(cell % cells_across, cell / cells_across)))
     }
   }
 
@@ -124,7 +125,7 @@ test "in a tile with three owners, only the cells that an edge touches are searc
   map = atlas_on(Grid.with_tiles(Extent.of([at(0, 0), at(159, 109)]), 1, 1), 2, rings, edit rng)
   for row in 1..cells_up - 1 {
     for column in 1..cells_across - 1 {
-      is_searched = map.cells[map.tiles[0]].link_at(column, row) >= 0
+      is_searched = is_test(map.cells[map.tiles[0]].link_at(column, row))
       expect is_searched == (column == 7 or (column > 7 and row == 5))
     }
   }

@@ -3,11 +3,10 @@
 
 part proofs/cells
 
-import ./draft { owned_by }
 import ./geometry { Point }
 import ./grid { Grid, cells_across, cells_up }
-import ./patch { Owner, Patch, Path, nobody }
-import ./search { Link }
+import ./owners { Link, Owner, nobody, outside, owned_by }
+import ./patch { Patch, Path }
 
 // The code of a cell that has to be searched, because an edge touches it or its owner has no code.
 pub const mixed = 3
@@ -122,10 +121,7 @@ pub simd fn Cells.draw(
     rows[k] = codes[k] | touched[k]
   }
 
-  Cells {
-    rows,
-    links: [owned_by(coded[0]), owned_by(coded[1]), owned_by(coded[2]), search.outside],
-  }
+  Cells { rows, links: [owned_by(coded[0]), owned_by(coded[1]), owned_by(coded[2]), outside] }
 }
 
 // Chooses the owners that get codes. Any code that's left over goes to nobody.

@@ -3,7 +3,7 @@
 
 import ./draft { goes_east }
 import ./geometry { Point }
-import ./patch { Owner }
+import ./owners { Owner }
 
 // Runs between two vertices, along the patch's points from `first` to `last`, which may count down.
 // Of two chains that a vertical line meets, the upper has the greater `level`.

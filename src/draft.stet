@@ -1,10 +1,8 @@
 // A search that's still being built.
 
 import ./geometry { Point }
-import ./patch { Owner }
-import ./search { Link, Search, Test, is_chain, is_link, is_sound, max_edges }
-
-pub fn owned_by(owner: Owner) -> Link { -1 - i32(owner) }
+import ./owners { Link, Owner, is_answer, is_link, owned_by }
+import ./search { Search, Test, is_chain, is_sound, max_edges }
 
 // A chain whose points are stored from `first` on.
 pub data StoredChain { first: i32, edges: u8 }
@@ -122,7 +120,7 @@ pub fn Draft.append(edit self, other: Draft) -> i32 {
 
 // Returns where a link leads once the tests have moved along. Owners stay where they are.
 pub inline fn moved(link: Link, by: i32) -> Link {
-  link + if link < 0 { 0 } else { by }
+  link + if is_answer(link) { 0 } else { by }
 }
 
 pub fn Draft.point_count(self) -> i32 { i32(@points.size) }

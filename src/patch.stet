@@ -2,14 +2,14 @@
 
 import ./geometry { Point }
 import ./grid { Tile }
+import ./owners { Owner, nobody, owner_at }
 import ./ring { Ring }
 import ./runs { Gate, Run, gate_of }
 
-// A ring's or a polygon's position plus one, so that 0 can stand for none.
+// A ring's position plus one, so that 0 can stand for none.
 pub type RingId = u32
-pub type Owner = u32
 
-pub const nobody: u32 = 0
+pub const no_ring: RingId = 0
 
 // Goes through the patch's points from `first` to `last`, which are as a Run describes. The rings
 // are those whose polygons lie on each side of it.
@@ -32,7 +32,7 @@ pub spec fn Patch.has_real_edges(self) -> Bool {
 
 // Returns the owner for each RingId.
 pub fn owners_of(rings: [Ring]) -> List<Owner> {
-  [nobody] + rings.map(ring => u32(ring.polygon + 1))
+  [nobody] + rings.map(ring => owner_at(ring.polygon))
 }
 
 // Replaces what the patch holds, and keeps its memory. Where two neighbours have the same run, it
@@ -56,7 +56,7 @@ pub fn Patch.load(edit self, tile: Tile, runs: [Run], rings: [Ring]) {
     last = @points.size - 1
     entry = gate_of(tile, @points[first], @points[first + 1])
     exit = gate_of(tile, @points[last], @points[last - 1])
-    @paths.push(Path { first, last, left: ring, right: nobody, entry, exit })
+    @paths.push(Path { first, last, left: ring, right: no_ring, entry, exit })
   }
 }
 
@@ -65,7 +65,7 @@ const max_twin_distance = 8
 
 // Says whether a run goes back along a path of another ring.
 inline fn is_twin(run: Run, corners: [Point], path: Path, points: [Point]) -> Bool {
-  is_free = (path.right == nobody) & (path.left != run.ring + 1)
+  is_free = (path.right == no_ring) & (path.left != run.ring + 1)
   if not is_free or run.size != path.last - path.first + 1 { return false }
 
   var at = Int(run.first)

@@ -13,7 +13,7 @@ test "a patch has each run's corners, and knows who owns its south-east corner" 
   patch.load(tiles.tile(0, 1), all.filter(run => run.tile == 2), rings)
   expect patch.points == [corners[1], corners[2], corners[0]]
   expect patch.paths
-    == [Path { first: 0, last: 2, left: 1, right: nobody, entry: :south, exit: :south }]
+    == [Path { first: 0, last: 2, left: 1, right: no_ring, entry: :south, exit: :south }]
   expect patch.next_ground(nobody, owners_of(rings)) == nobody
 
   patch.paths[0].exit = :east

@@ -5,12 +5,7 @@
 must not panic
 
 import ./geometry { Point, is_left_when_nudged, nudged_area }
-
-// Where a lookup goes next. It's one number, and not a variant, so that a Test takes 16 bytes.
-// From 0 up it's a test's position, -1 is outside every polygon, and from -2 down it's a polygon.
-pub type Link = i32
-
-pub const outside: Link = -1
+import ./owners { Link, is_link, is_test }
 
 // A lookup finds its edge in a chain by halving it this many times.
 const halvings = 5
@@ -49,11 +44,6 @@ pub fn Search.of(polygon_count: Size, take tests: List<Test>, take points: List<
   Search { polygon_count, tests, points }
 }
 
-// Says whether a link leads outside, to a polygon that exists, or to a test before `end`.
-pub inline fn is_link(link: Link, polygon_count: Size, end: Size) -> Bool {
-  -2 - polygon_count < link < end
-}
-
 // Starts loading a tile's points and later tests, so that a lookup waits for memory once.
 pub inline fn Search.prefetch(self, root: Link, first_point: i32) {
   for line in 0..3 { @points.prefetch(Int(first_point) + 8 * line) }
@@ -69,7 +59,7 @@ pub simd fn Search.find(self, root: Link, point: Point) -> Link {
   claim result == @end_of_walk(root, point)
 
   var link = root
-  while link >= 0 {
+  while is_test(link) {
     // What's left of the walk ends where all of it does.
     invariant @end_of_walk(link, point) == @end_of_walk(root, point)
     decreases link

@@ -2,8 +2,9 @@ import random
 import /bench/layouts { Layout }
 import /tests/growth { shuffles, tile_of }
 import /tests/shapes { points }
-import ./draft { Draft, moved, owned_by }
-import ./patch { Owner, Patch }
+import ./draft { Draft, moved }
+import ./owners { Owner, outside, owned_by }
+import ./patch { Patch }
 import ./trapezoids { Decomposition }
 
 test "with no tests, the root is the answer" (point: Point) {
@@ -40,7 +41,7 @@ test "a test that decides nothing isn't stored" {
 
 fn Search.steps_to_find(self, root: Link, point: Point) -> Int {
   var link = root, steps = 0
-  while link >= 0 {
+  while is_test(link) {
     link = @tests[link].follow(@points, point)
     steps += 1
   }

@@ -12,7 +12,8 @@ import ./chains { Chain, Chains, Vertex }
 import ./crossing { Crossing }
 import ./draft { goes_east }
 import ./geometry { Point, Segment, turn }
-import ./patch { Owner, Patch, Path, RingId, nobody }
+import ./owners { Owner }
+import ./patch { Patch, Path, RingId, no_ring }
 import ./runs { Gate }
 import ./search { max_edges }
 import ./skip_list { SkipList, end }
@@ -112,7 +113,8 @@ fn TileSweep.start(edit self, patch: Patch, ground: Owner) {
   @found.chains.clear()
   @found.vertices.clear()
 
-  (origin, no_edge) = (Point { x: 0, y: 0 }, Edge { to: 0, step: 0, below: nobody, above: nobody })
+  (origin, no_edge) =
+    (Point { x: 0, y: 0 }, Edge { to: 0, step: 0, below: no_ring, above: no_ring })
   @strands.push(Strand { from: origin, to: origin, lower: no_edge, upper: no_edge, next_up: end })
   @found.chains.push(Chain { from: 0, to: 0, level: 0, above: ground, first: 0, last: 0 })
   @add_vertex(0)
@@ -151,7 +153,7 @@ inline fn edge_of(path: Path, from: Int, to: Int) -> Edge {
 }
 
 // Where edges coincide, we leave one polygon before we enter the next.
-fn is_ceiling_first(a: Edge, b: Edge) -> Bool { a.above == nobody and b.above != nobody }
+fn is_ceiling_first(a: Edge, b: Edge) -> Bool { a.above == no_ring and b.above != no_ring }
 
 fn is_passed_first(a: Passage, b: Passage) -> Bool {
   order = a.place.compare(b.place)
@@ -366,7 +368,7 @@ inline fn has_ring_twice(edit rings: [RingId]) -> Bool {
   if rings.size == 2 { return rings[0] == rings[1] }
   rings.sort()
   for at in 1..rings.size {
-    if rings[at] != nobody and rings[at] == rings[at - 1] { return true }
+    if rings[at] != no_ring and rings[at] == rings[at - 1] { return true }
   }
 
   false
@@ -397,7 +399,7 @@ fn TileSweep.start_strands(
     if started > 0 and @strands[beneath].side_of(to) == 0 {
       // Edges may coincide only as one ring's ceiling and then another's floor.
       edit shared = @strands[beneath]
-      if edge.below != nobody or edge.above == shared.lower.below { fail Misfit {} }
+      if edge.below != no_ring or edge.above == shared.lower.below { fail Misfit {} }
       shared.upper = edge
       if to < shared.to { shared.to = to }
       @found.chains[beneath].above = owners[edge.above]

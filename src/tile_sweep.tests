@@ -5,6 +5,7 @@ import /tests/rings { fit_in_plain_sweep, rings_of }
 import /tests/shapes { at, box, numbered, points }
 import ./build
 import ./grid { Extent, Grid }
+import ./owners { nobody }
 import ./ring { Ring }
 import ./runs { Run }
 

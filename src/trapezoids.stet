@@ -10,8 +10,8 @@
 import random
 import ./chains { Chain, Chains }
 import ./draft { Draft, StoredChain }
-import ./patch { Owner, Patch }
-import ./search { Link }
+import ./owners { Link, Owner, outside }
+import ./patch { Patch }
 
 // A position in Decomposition.nodes.
 type NodeId = u32
@@ -203,7 +203,7 @@ fn Decomposition.pack(edit self, tile: Chains, patch: Patch, edit found: Draft) 
     @stored.push(found.store_chain(patch.points, chain.first, chain.last))
   }
 
-  @links.grow_to(@nodes.size, search.outside)
+  @links.grow_to(@nodes.size, outside)
   for at, node in reverse @nodes {
     invariant every done in at..@nodes.size { found.has(@links[done]) }
 

@@ -1,8 +1,8 @@
 import /bench/layouts { Layout }
 import /tests/growth { shuffles, tile_of }
 import ./chains { Vertex }
-import ./draft { owned_by }
 import ./geometry { Point, Segment }
+import ./owners { owned_by, owner_at }
 
 // Borders have their ends on a small grid, so that many are vertical, in line or joined. The grid
 // is spread out, so that there are points between them to look up.
@@ -58,7 +58,7 @@ fn as_tile(segments: [Segment]) -> (Chains, List<Point>) {
     to = u32(1 + ends.count(end => end < segments[number].to))
     (tile.vertices[from].level, tile.vertices[to].level) = (level, level)
     first = u32(2 * number)
-    tile.chains.push(Chain { from, to, level, above: u32(number + 1), first, last: first + 1 })
+    tile.chains.push(Chain { from, to, level, above: owner_at(number), first, last: first + 1 })
   }
 
   (tile, points)
@@ -73,7 +73,7 @@ fn owner_by_looking_down(segments: [Segment], point: Point) -> Owner {
     Segment { from, to } = segment
     if not F64(from.x) < x < F64(to.x) { continue }
     height = F64(from.y) + F64(to.y - from.y) * (x - F64(from.x)) / F64(to.x - from.x)
-    if highest < height < y { (owner, highest) = (u32(number + 1), height) }
+    if highest < height < y { (owner, highest) = (owner_at(number), height) }
   }
 
   owner

@@ -5,7 +5,8 @@ import random
 import /bench/layouts { Layout }
 import /src/chains { Chains }
 import /src/grid { Extent, Grid }
-import /src/patch { Patch, nobody }
+import /src/owners { nobody }
+import /src/patch { Patch }
 import /src/runs { Run }
 import /src/tile_sweep { TileSweep }
 import ./rings { rings_of }
