@@ -162,7 +162,7 @@ The extra 10 ns at half comes from branching on whether there's a label, which t
 
 ## How it works
 1. A grid of tiles is laid over the polygons, and their rings are cut into a run for each tile that they go through (src/grid.stet, src/runs.stet).
-2. A sweep of each tile checks that its rings fit, and joins their edges into chains that never turn back (src/tile_sweep.stet). If they don't fit, a sweep of the whole plane says who's to blame (src/sweep.stet).
+2. A sweep of each tile checks that its rings fit, and joins their edges into chains that never turn back (src/tile_sweep.stet). If they don't fit, a sweep of the whole plane says who's to blame (src/blame_sweep.stet).
 3. The chains are shuffled, and added one by one to the tile's trapezoidal decomposition (src/trapezoids.stet). Its history is a graph of "which side of this?" tests (src/search.stet). A tile that one chain goes right across needs just one test (src/band.stet).
 4. Each tile is also drawn as a small picture, whose cells name their owner unless an edge touches them (src/cells.stet).
 5. A lookup reads its cell, and walks the tile's graph if the cell doesn't have the answer (src/atlas.stet).

@@ -6,6 +6,7 @@
 pub module
 
 import random
+import ./src/blame_sweep
 import ./src/broken
 import ./src/build
 import ./src/forgiving
@@ -13,13 +14,13 @@ import ./src/geometry
 import ./src/layers { Layers }
 import ./src/refusal
 import ./src/ring { Given }
-import ./src/sweep
 
 // Has the fields x and y, each an i32. All the geometry is exact over that whole range.
 pub type Point = geometry.Point
 
-// Says why polygons were refused. It has a `fault`, the positions of the `polygons` that are to
-// blame, and a point that's `near` the trouble.
+// Says what's wrong with one polygon or a pair. `PointMap.new` fails with one, and each entry in
+// the report of `PointMap.new_forgiving` is one too. It has a `fault`, the positions of the
+// `polygons` that are to blame, and a point that's `near` the trouble.
 pub type Refusal = refusal.Refusal
 pub type Fault = refusal.Fault
 
@@ -62,8 +63,8 @@ pub fn PointMap.new(take polygons: List<Polygon<Label>>, edit rng: random.Rng) -
   (labels, given) = take_apart(polygons)
   rings = ring.tidy_all(given)
   atlas = build.atlas(labels.size, rings, edit rng) catch _ {
-    sweep.check(rings, edit rng)
-    panic("the plain sweep refuses whatever a tile does")
+    blame_sweep.check(rings, edit rng)
+    panic("the sweep for blame refuses whatever a tile does")
   }
 
   all_open(labels, Layers { base: atlas })

@@ -4,9 +4,9 @@
 import parallel
 import random
 import ./batches
+import ./blame_sweep
 import ./refusal { Refusal }
 import ./ring { Given, Ring }
-import ./sweep
 
 // Fewer corners than this aren't worth a thread of their own.
 const least_batch = 1_000
@@ -26,7 +26,7 @@ pub fn remove_tangled(edit rings: List<Ring>, seed: u64) -> List<Refusal> {
   by_batch = parallel.filled_by(bounds.size - 1, batch => {
     var rng = random.stream(seed, batch), refusals = List<Refusal>()
     for polygon in polygons[bounds[batch]..bounds[batch + 1]] {
-      sweep.check(polygon, edit rng) catch refused { refusals.push(refused) }
+      blame_sweep.check(polygon, edit rng) catch refused { refusals.push(refused) }
     }
 
     refusals

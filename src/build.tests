@@ -5,9 +5,9 @@ import /tests/crowded { random_layout, stretched, stretched_polygon, zoomed }
 import /tests/model { extent }
 import /tests/rings { rings_of }
 import /tests/shapes { at, box, high, low, nearest_in_range, numbered }
+import ./blame_sweep
 import ./grid { cells_across, cells_up }
 import ./owners { is_test }
-import ./sweep
 
 fn expect_owner(map: Atlas, polygons: [Polygon<Int>], point: Point) {
   expect (map.find(point) else -1) == (model.owner(polygons, point) else -1)
@@ -72,7 +72,7 @@ fn spoil(edit zones: List<Polygon<Int>>, edit rng: random.Rng) {
   }
 }
 
-test "wiggly zones with a slip are refused like the plain sweep, or else answer like the model" (
+test "wiggly zones with a slip are refused like the sweep for blame, or else answer like the model" (
   seed: u64,
 ) {
   var rng = random.new(seed)
@@ -82,11 +82,11 @@ test "wiggly zones with a slip are refused like the plain sweep, or else answer 
   corners = rings.flat_map(ring => ring.corners)
   grid = Grid.with_tiles(Extent.of(corners), rng.between(1, 16), rng.between(1, 16))
   map = atlas_on(grid, zones.size, rings, edit rng) catch _ {
-    expect sweep.check(rings, edit rng) fails _
+    expect blame_sweep.check(rings, edit rng) fails _
     return
   }
 
-  sweep.check(rings, edit rng)
+  blame_sweep.check(rings, edit rng)
   for _ in 0..200 {
     (corner, reach) = (corners[rng.below(corners.size)], 1 << rng.below(6))
     expect_owner(

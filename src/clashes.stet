@@ -6,15 +6,14 @@
 
 import random
 import ./cover { Cover }
+import ./edge_crossing
 import ./edges { Course, Edge }
 import ./geometry { Point, Segment }
-import ./intersection
 import ./junction { Junction, Share }
 import ./patience { Patience }
 import ./recall { Recall }
 import ./refusal { Fault, Refusal }
-import ./ring { Ring }
-import ./sweep { Corner }
+import ./ring { Corner, Ring }
 import ./weave { Weave }
 
 // Bundling edges can change which of a pair's crossings is found first, among those that are less
@@ -45,7 +44,7 @@ pub fn find(
   edit rng: random.Rng,
   patience: Patience = usual_patience,
 ) -> List<Refusal> {
-  all_corners = sweep.sorted_corners(rings)
+  all_corners = ring.sorted_corners(rings)
   var line = Weave.new(all_corners.size, patience)
   var survey = Survey {
     corner_count: all_corners.size,
@@ -179,7 +178,7 @@ fn Survey.note_crossing(edit self, lower: Edge, upper: Edge) {
   if @clashes.get(pair)?.fault == :edges_cross { return }
   @clashes[pair] = Clash {
     fault: :edges_cross,
-    near: intersection.near(lower.course.segment, upper.course.segment),
+    near: edge_crossing.near(lower.course.segment, upper.course.segment),
   }
 }
 

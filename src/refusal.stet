@@ -1,4 +1,5 @@
-// Why a set of polygons was refused.
+// What's wrong with some polygons. The strict build fails with one Refusal, and each entry of a
+// forgiving build's report is one too.
 
 import ./geometry { Point }
 
@@ -10,9 +11,9 @@ pub table Fault     | complaint: Str {
   interiors_overlap | "overlap"
 }
 
-// `polygons` has the positions of the one or two that are at fault, in ascending order. `near` is a
-// corner at which the fault shows, or a crossing rounded to whole numbers. An empty ring has
-// neither.
+// One fault, as a refusal or as a report's entry. `polygons` has the positions of the one or two
+// that are at fault, in ascending order. `near` is a corner at which the fault shows, or a crossing
+// rounded to whole numbers. An empty ring has neither.
 pub data Refusal { fault: Fault, polygons: List<Size>, near: Point? }
 
 Refusal is Shown {

@@ -108,6 +108,23 @@ simd fn find_least(corners: [Point]) -> Size {
 }
 
 // Returns the corners before and after one.
-pub fn neighbours(corners: [Point], at: Size) -> (Point, Point) {
+fn neighbours(corners: [Point], at: Size) -> (Point, Point) {
   (corners[(at + corners.size - 1) % corners.size], corners[(at + 1) % corners.size])
+}
+
+// `ring` is its ring's position in a list of them.
+pub data Corner { at: Point, previous: Point, next: Point, ring: Size }
+
+// Returns every corner in the order that a sweep from west to east meets them.
+pub fn sorted_corners(rings: [Ring]) -> List<Corner> {
+  var corners = List<Corner>()
+  for number, each_ring in rings {
+    for index, at in each_ring.corners {
+      (previous, next) = neighbours(each_ring.corners, index)
+      corners.push(Corner { at, previous, next, ring: number })
+    }
+  }
+
+  corners.sort_by_int(corner => corner.at.rank())
+  corners
 }

@@ -3,15 +3,15 @@
 // A line sweeps from west to east. It stops at each corner, and wherever an edge crosses the tile's
 // south or north side. At each stop it checks that the edges which it's over are still in order,
 // and edges that are in order at every stop can't cross in between. It only says whether there's a
-// fault. Naming one is the job of sweep.stet, which refuses exactly the same polygons.
+// fault. Naming one is the job of blame_sweep.stet, which refuses exactly the same polygons.
 
 part proofs/tile_sweep
 
 import random
 import ./chains { Chain, Chains, Vertex }
-import ./crossing { Crossing }
 import ./draft { goes_east }
 import ./geometry { Point, Segment, turn }
+import ./intercept { Intercept }
 import ./owners { Owner }
 import ./patch { Patch, Path, RingId, no_ring }
 import ./runs { Gate }
@@ -26,7 +26,7 @@ data Edge { to: u32, step: i32, below: RingId, above: RingId }
 data Corner { rank: Int, at: u32, path: u32 }
 
 // An edge's way into or out of the tile.
-data Passage { place: Crossing, edge: Edge, gate: Gate, is_entry: Bool }
+data Passage { place: Intercept, edge: Edge, gate: Gate, is_entry: Bool }
 
 // The part of a chain that the line is over. Where two neighbours' edges coincide, `lower` is the
 // ceiling of one and `upper` is the floor of the other. Otherwise they're the same edge.
@@ -136,14 +136,14 @@ inline fn TileSweep.add_passage(
   edge = if is_entry { edge_of(path, outer, inner) } else { edge_of(path, inner, outer) }
   if gate == :west {
     @western.push(Passage {
-      place: Crossing.west_of(patch.tile.west, from, to),
+      place: Intercept.west_of(patch.tile.west, from, to),
       edge,
       gate,
       is_entry,
     })
   } else {
     y = if gate == :south { patch.tile.south } else { patch.tile.north }
-    @passages.push(Passage { place: Crossing.under(y, from, to), edge, gate, is_entry })
+    @passages.push(Passage { place: Intercept.under(y, from, to), edge, gate, is_entry })
   }
 }
 

@@ -1,7 +1,7 @@
 import pointmap { Polygon }
 import /tests/crowded { random_layout, random_polygon, zoomed }
 import /tests/growth { whole_tile }
-import /tests/rings { fit_in_plain_sweep, rings_of }
+import /tests/rings { fit_in_blame_sweep, rings_of }
 import /tests/shapes { at, box, numbered, points }
 import ./build
 import ./grid { Extent, Grid }
@@ -14,7 +14,9 @@ fn fit_in_every_tile(rings: [Ring], tiles: Grid, edit rng: random.Rng) -> Bool {
   true
 }
 
-test "wherever the tiles' sides fall, the tiles refuse just what the plain sweep does" (seed: u64) {
+test "wherever the tiles' sides fall, the tiles refuse just what the sweep for blame does" (
+  seed: u64,
+) {
   var rng = random.new(seed)
   layout = random_layout(edit rng)
   for _ in 0..20 {
@@ -26,7 +28,7 @@ test "wherever the tiles' sides fall, the tiles refuse just what the plain sweep
       at(18 * zoom + rng.below(16), 18 * zoom + rng.below(12)),
     ])
     tiles = Grid.with_tiles(extent, rng.between(1, 9), rng.between(1, 12))
-    expect fit_in_every_tile(rings, tiles, edit rng) == fit_in_plain_sweep(rings, edit rng)
+    expect fit_in_every_tile(rings, tiles, edit rng) == fit_in_blame_sweep(rings, edit rng)
   }
 }
 

@@ -5,9 +5,9 @@
 import random
 import ./bundles { Bundles }
 import ./cover { Cover }
+import ./edge_crossing
 import ./edges { Course, Edge, outermost }
 import ./geometry { Point }
-import ./intersection
 import ./junction { Junction }
 import ./patience { Patience }
 import ./skip_list { SkipList, end }
@@ -186,7 +186,7 @@ fn Weave.watch(edit self, slot: u32) {
 
   (lower, upper) = (@strand(slot).course.segment, @strand(over).course.segment)
   if upper.side_of(lower.to) == :above and lower.crosses(upper) {
-    due = intersection.floor(lower, upper)
+    due = edge_crossing.floor(lower, upper)
     @slots[slot].due = due
     @swaps.push(Swap { due, slot }, is_sooner)
   }

@@ -1,6 +1,6 @@
 // Builds a great many tiny layouts, most of which don't fit, to reach the faults that only one of a
-// tile's checks can notice. The tiles have to refuse just what the plain sweep does, or building
-// would panic, and whatever they accept has to answer like the model.
+// tile's checks can notice. The tiles have to refuse just what the sweep for blame does, or
+// building would panic, and whatever they accept has to answer like the model.
 
 import parallel
 import pointmap { Polygon }
@@ -10,7 +10,7 @@ import /src/build
 import /src/grid { Extent, Grid, cells_across, cells_up }
 import /tests/model
 import /tests/mosaic { random_mosaic }
-import /tests/rings { fit_in_plain_sweep, rings_of }
+import /tests/rings { fit_in_blame_sweep, rings_of }
 import /tests/shapes { at, low, nearest_in_range }
 
 const worlds = 1_000_000
@@ -88,10 +88,10 @@ fn scribble(span: Int, edit rng: random.Rng) -> List<Polygon<Int>> {
 fn World.is_built_right(self, edit rng: random.Rng) -> Bool {
   rings = rings_of(@polygons) catch _ { return true }
   map = build.atlas_on(@grid, @polygons.size, rings, edit rng) catch _ {
-    return not fit_in_plain_sweep(rings, edit rng)
+    return not fit_in_blame_sweep(rings, edit rng)
   }
 
-  fit_in_plain_sweep(rings, edit rng) and @is_answered_by(map, edit rng)
+  fit_in_blame_sweep(rings, edit rng) and @is_answered_by(map, edit rng)
 }
 
 // Tries points at all distances from the edges.

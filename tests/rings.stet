@@ -2,8 +2,8 @@
 
 import pointmap { Polygon }
 import random
+import /src/blame_sweep
 import /src/ring { Given, Ring }
-import /src/sweep
 
 pub fn rings_of(polygons: [Polygon<Int>]) -> List<Ring> {
   var given = List<Given>()
@@ -17,7 +17,7 @@ pub fn rings_of(polygons: [Polygon<Int>]) -> List<Ring> {
   ring.tidy_all(given)
 }
 
-pub fn fit_in_plain_sweep(rings: [Ring], edit rng: random.Rng) -> Bool {
-  sweep.check(rings, edit rng) catch _ { return false }
+pub fn fit_in_blame_sweep(rings: [Ring], edit rng: random.Rng) -> Bool {
+  blame_sweep.check(rings, edit rng) catch _ { return false }
   true
 }

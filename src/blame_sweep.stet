@@ -7,13 +7,11 @@
 // borders that become adjacent (Shamos and Hoey). What it finds doesn't depend on random numbers.
 
 import random
+import ./edge_crossing
 import ./geometry { Point, Segment, turn }
-import ./intersection
 import ./refusal { Refusal }
-import ./ring { Ring }
+import ./ring { Corner, Ring }
 import ./sequence { Sequence }
-
-pub data Corner { at: Point, previous: Point, next: Point, ring: Size }
 
 // The part of a ring's edge that's still ahead of the sweep line. Going up across it, we enter its
 // polygon if it's a floor, and otherwise leave it.
@@ -63,21 +61,8 @@ fn sweep_rings(rings: [Ring], edit rng: random.Rng) fails Refusal {
     last_vertex: List<Point?>.filled(rings.size, none),
   }
 
-  all_corners = sorted_corners(rings)
+  all_corners = ring.sorted_corners(rings)
   for corners in all_corners.chunks_by(corner => corner.at) { sweep.pass(corners, edit rng) }
-}
-
-pub fn sorted_corners(rings: [Ring]) -> List<Corner> {
-  var corners = List<Corner>()
-  for number, each_ring in rings {
-    for index, at in each_ring.corners {
-      (previous, next) = ring.neighbours(each_ring.corners, index)
-      corners.push(Corner { at, previous, next, ring: number })
-    }
-  }
-
-  corners.sort_by_int(corner => corner.at.rank())
-  corners
 }
 
 // Moves the line past one vertex, given all the corners that are there.
@@ -195,7 +180,7 @@ fn check_apart(lower: Strand?, upper: Strand?) fails Refusal {
       a.polygon(),
       b.polygon(),
       :edges_cross,
-      intersection.near(a.segment, b.segment),
+      edge_crossing.near(a.segment, b.segment),
     )
   }
 }

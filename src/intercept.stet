@@ -1,32 +1,32 @@
-// Where an edge crosses the line along a tile's side, as an exact fraction.
+// Where an edge meets the line along a tile's side, as an exact fraction.
 
 import ./geometry { Point }
 
 // The distance along the line is `numerator / denominator`, and the denominator is positive.
-pub data Crossing { numerator: i128, denominator: Int }
+pub data Intercept { numerator: i128, denominator: Int }
 
 // Returns the x at which an edge meets the line that's half a unit south of `y`. It has to meet it.
-pub inline fn Crossing.under(y: Int, from: Point, to: Point) -> Crossing {
+pub inline fn Intercept.under(y: Int, from: Point, to: Point) -> Intercept {
   denominator = 2 * (Int(to.y) - from.y).abs()
   part = (2 * (y - from.y) - 1).abs()
-  Crossing { numerator: i128(from.x) * denominator + i128(Int(to.x) - from.x) * part, denominator }
+  Intercept { numerator: i128(from.x) * denominator + i128(Int(to.x) - from.x) * part, denominator }
 }
 
 // Returns the y at which an edge meets the line that's half a unit west of `x`.
-pub inline fn Crossing.west_of(x: Int, from: Point, to: Point) -> Crossing {
-  Crossing.under(x, from.transposed(), to.transposed())
+pub inline fn Intercept.west_of(x: Int, from: Point, to: Point) -> Intercept {
+  Intercept.under(x, from.transposed(), to.transposed())
 }
 
 // Returns a number with the sign of this distance less the other.
-pub inline fn Crossing.compare(self, other: Crossing) -> i128 {
+pub inline fn Intercept.compare(self, other: Intercept) -> i128 {
   @numerator * other.denominator - other.numerator * @denominator
 }
 
-pub inline fn Crossing.compare_whole(self, whole: i32) -> i128 {
+pub inline fn Intercept.compare_whole(self, whole: i32) -> i128 {
   @numerator - i128(whole) * @denominator
 }
 
-pub fn Crossing.rounded_up(self) -> i32 {
+pub fn Intercept.rounded_up(self) -> i32 {
   quotient = i32(@numerator / @denominator)
   quotient + i32(@compare_whole(quotient) > 0)
 }
