@@ -1,6 +1,6 @@
 import random
 import /bench/layouts { Layout }
-import /tests/growth { shuffles, tile_of }
+import /tests/one_tile { shuffles, tile_of }
 import /tests/shapes { points }
 import ./draft { Draft, moved }
 import ./owners { Owner, outside, owned_by }

@@ -1,6 +1,6 @@
 import pointmap { Polygon }
 import /tests/crowded { random_layout, random_polygon, zoomed }
-import /tests/growth { whole_tile }
+import /tests/one_tile { whole_tile }
 import /tests/rings { fit_in_blame_sweep, rings_of }
 import /tests/shapes { at, box, numbered, points }
 import ./build

@@ -1,5 +1,5 @@
 import /bench/layouts { Layout }
-import /tests/growth { shuffles, tile_of }
+import /tests/one_tile { shuffles, tile_of }
 import ./chains { Vertex }
 import ./geometry { Point, Segment }
 import ./owners { owned_by, owner_at }

@@ -1,10 +1,10 @@
 import random
 import /bench/messes { Mess }
-import /bench/touches { Facing, Touches }
 import ./maps { forgiving_map_of, is_refused, names_in, refusals_alone_and_in_pairs }
 import ./model
 import ./near
 import ./shapes { at }
+import ./touches { Facing, Touches }
 
 test "a large mess agrees with the model, and its report with what's refused" {
   var rng = random.new(1)

@@ -5,9 +5,9 @@ import random
 import /bench/layouts { Layout }
 import /bench/messes { Mess }
 import /bench/region { Region, city }
-import /bench/touches { Facing, Touches }
 import /tests/maps { forgiving_map_of, map_of, refusal_of }
 import /tests/shapes { at }
+import /tests/touches { Facing, Touches }
 
 // A layout and a city's zones fit, and get the strict build. The others get the forgiving one.
 pub type Input = layout(Layout) | zones | mess(Mess) | touches(Touches, Facing)

@@ -1,8 +1,8 @@
 import pointmap { PointMap, Polygon }
-import /bench/touches
 import /tests/answers { expect_owner }
 import /tests/maps { forgiving_map_of }
 import /tests/shapes { box, numbered }
+import /tests/touches
 
 fn LargeCase.run(self) {
   match self {

@@ -4,7 +4,7 @@
 import io
 import /bench/layouts { Layout }
 import /bench/messes { Mess }
-import /bench/touches { Facing, Touches }
+import /tests/touches { Facing, Touches }
 import ./counts { Count }
 import ./jobs { Input, Job, Step }
 

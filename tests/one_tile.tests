@@ -1,4 +1,4 @@
-// What the tests of costs share. They count steps and nodes, since times vary by machine.
+// Puts a whole layout in one tile, for the tests of its sweep, its decomposition and its search.
 
 import pointmap { Point, Polygon }
 import random
@@ -11,6 +11,7 @@ import /src/runs { Run }
 import /src/tile_sweep { TileSweep }
 import ./rings { rings_of }
 
+// The tests that count steps and nodes take their mean over this many shuffles.
 pub const shuffles = 4
 
 // Puts all the polygons in one tile, and returns its chains and the points that they refer to.

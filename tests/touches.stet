@@ -1,7 +1,7 @@
 // Large sets of polygons whose borders touch at many places, for the forgiving build's tests.
 
 import pointmap { Point, Polygon }
-import /tests/shapes { at, box, numbered }
+import ./shapes { at, box, numbered }
 
 // - fan: thin triangles that share a corner.
 // - spindle: thin darts that share two.
