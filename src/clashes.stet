@@ -113,23 +113,27 @@ fn Survey.find_crossed_edges(edit self, passing: [Edge]) {
 }
 
 // Goes once round the spokes of the polygons that have just one ring at a stop. Borders that only
-// touch there nest like brackets, so a border crosses each that opened after it and is still open.
+// touch there nest like brackets.
 fn Survey.find_crossed_borders(edit self, stop: Point, junction: Junction) {
   var open = List<Edge>()
   junction.each_spoke((edge, _) => {
     polygon = edge.polygon
     if @visits[polygon].role != :one_ring { return }
-    if not @visits[polygon].is_open {
+    if @visits[polygon].is_open {
+      @note_bundles(junction, @close_bracket(edit open, polygon, stop), edge, stop)
+    } else {
       @visits[polygon].is_open = true
       open.push(edge)
-      return
     }
-
-    at = open.find_last_where(other => other.polygon == polygon)
-      else panic("it was opened at this stop")
-    for other in open[at + 1..] { @note_overlap(polygon, other.polygon, stop) }
-    @note_bundles(junction, open.remove(at), edge, stop)
   })
+}
+
+// Removes a polygon's edge from the open ones and returns it. Its border crosses all that follow.
+fn Survey.close_bracket(edit self, edit open: List<Edge>, polygon: Size, stop: Point) -> Edge {
+  at = open.find_last_where(other => other.polygon == polygon)
+    else panic("it was opened at this stop")
+  for other in open[at + 1..] { @note_overlap(polygon, other.polygon, stop) }
+  open.remove(at)
 }
 
 // Where a piece of a polygon may be inside another, notes every polygon that its spokes lie in.
@@ -184,7 +188,7 @@ fn Survey.note_crossing(edit self, lower: Edge, upper: Edge) {
 
 fn Survey.note_overlap(edit self, a: Size, b: Size, near: Point) {
   if a == b { return }
-  _ = @clashes.get_or_insert(pair_of(a, b), Clash { fault: :interiors_overlap, near })
+  _ = @clashes.get_or_insert_by(pair_of(a, b), () => Clash { fault: :interiors_overlap, near })
 }
 
 fn pair_of(a: Size, b: Size) -> (Size, Size) { (min(a, b), max(a, b)) }
